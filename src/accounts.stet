@@ -1,14 +1,31 @@
-// Signing in.
+// Accounts. An admin invites each person, who then chooses their own password.
+import error
 import json { Json }
 import server/account { Password }
-import server/http { Anyone, NoLimit, Request, Response }
+import server/auth
+import server/db { Tx }
+import server/http { Anyone, NoLimit, Request, Response, SignedIn, Staff }
 import server/members
+import server/members_sql
+import server/password_reset
 import server/verbs { Verbs }
 import ./access { Role, accounts }
 
 pub fn add_routes(edit router: http.Router<Text>) {
+  router.write("POST /logout", log_out)
+  router.read("GET /accounts", list_accounts)
+  router.change("POST /accounts/:id/disable", disable)
+  router.change("POST /accounts/:id/enable", enable)
+
+  // A code is never stored, so a retry can't be sent the same one. It gets a new one.
+  router.change("POST /accounts", invite, key: :ignored)
+
   // These hash a password, so they get a longer time limit. The library limits their rate.
-  router.with(members.slow, group => { group.write("POST /login", log_in) })
+  router.with(members.slow, group => {
+    group.write("POST /join", join)
+    group.write("POST /login", log_in)
+    group.write("POST /password", change_password)
+  })
 }
 
 data Account is Json { id: Text, name: Text, role: Role, disabled: Bool }
@@ -18,11 +35,73 @@ fn account_of(member: members.Member) -> Account {
   Account { id: member.id, name: member.name, role, disabled: member.disabled }
 }
 
+fn show(member: members.Member, status: u16 = 200) -> Response {
+  http.json(status, json.encode(account_of(member)))
+}
+
 data Credentials is Json { name: Text, password: Password }
 
 // The library adds the session's token to the reply.
 fn log_in(_: Anyone<NoLimit>, request: Request, given: Credentials) -> Response {
-  members.log_in(request, members.Login(given.name, given.password), accounts, (_, member) => {
-    http.json(200, json.encode(account_of(member)))
-  })
+  members.log_in(
+    request,
+    members.Login(given.name, given.password),
+    accounts,
+    (_, member) => show(member),
+  )
+}
+
+fn log_out(caller: SignedIn<Text>, request: Request) -> Response {
+  members.log_out(request, caller, accounts)
+}
+
+data PasswordChange is Json { old_password: Password, password: Password }
+
+// This ends all of the caller's sessions, and the reply has a new one.
+fn change_password(caller: SignedIn<Text>, request: Request, given: PasswordChange) -> Response {
+  members.new_password(
+    request,
+    caller,
+    given.old_password,
+    given.password,
+    accounts,
+    (_, member) => show(member),
+  )
+}
+
+data Invitation is Json { name: Text, role: Role }
+
+// Inviting someone again before they've joined replaces their code and their role.
+fn invite(admin: Staff<Text>, edit tx: Tx, given: Invitation) -> Response {
+  // One admin can't disable another, so only whoever runs the server adds one.
+  if given.role == :admin {
+    fail error.forbidden("only the server's settings can add an admin")
+  }
+
+  code = auth.new_token()
+  member =
+    password_reset.invite_by_hand(edit tx, given.name, code, members.as_staff(admin), accounts)
+  members.set_role(edit tx, member.id, Int(given.role), members.as_staff(admin), accounts)
+  show(members.Member { ..member, role: Int(given.role) }, status: 201).with_token("code", code)
+}
+
+data Acceptance is Json { code: Text, password: Password }
+
+fn join(_: Anyone<NoLimit>, request: Request, given: Acceptance) -> Response {
+  password_reset.finish(request, given.code, given.password, accounts, (_, member) => show(member))
+}
+
+data AccountList is Json { items: List<Account> }
+
+fn list_accounts(_: Staff<Text>) -> AccountList {
+  AccountList { items: members_sql.list().items.map(member => account_of(member)) }
+}
+
+// Accounts are never removed, since reports name them.
+fn disable(admin: Staff<Text>, edit tx: Tx, id: Str) {
+  members.disable(edit tx, id, members.as_staff(admin), accounts)
+}
+
+fn enable(admin: Staff<Text>, edit tx: Tx, id: Str) {
+  members.enable(edit tx, id, members.as_staff(admin), accounts)
 }

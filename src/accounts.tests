@@ -1,6 +1,6 @@
 import keys
-import server/scenarios
-import ./scenes { try_login, with_server }
+import server/scenarios { anonymous }
+import ./scenes { joined, signed_in, try_invite, try_join, try_login, with_server }
 
 with scenarios
 with Keys, keys.KeyChecks = scenes.database_keys()
@@ -11,5 +11,62 @@ test "the first admin signs in with the password from the settings" {
     expect reply.status() == 200 and reply.text_at("role") == "admin"
     expect not reply.text_at("token").is_empty()
     expect try_login("admin", "a guess at the password").status() == 401
+  })
+}
+
+test "an invitation works once, and gives its role" {
+  with_server(() => {
+    code = try_invite(signed_in("admin"), "ida", "inspector").text_at("code")
+    expect try_join(code, "the password of ida").text_at("role") == "inspector"
+    expect try_join(code, "the password of a thief").status() == 403
+    expect try_login("ida", "the password of ida").text_at("role") == "inspector"
+  })
+}
+
+test "an admin can't take over an account by inviting it again" {
+  with_server(() => {
+    _ = joined("ida", "inspector")
+    expect try_invite(signed_in("admin"), "IDA", "inspector").status() == 409
+  })
+}
+
+test "only an admin manages accounts, and can't add another admin" {
+  with_server(() => {
+    for client in [joined("max"), joined("ida", "inspector")] {
+      expect try_invite(client, "bo", "mechanic").status() == 403
+      expect client.get("/accounts").status() == 403
+    }
+
+    admin = signed_in("admin")
+    expect try_invite(anonymous(), "bo", "mechanic").status() == 401
+    expect try_invite(admin, "bo", "admin").status() == 403
+    expect admin.get("/accounts").int_at("items.size") == 3
+  })
+}
+
+test "a disabled account is signed out, and stays out until it's enabled" {
+  with_server(() => {
+    (max, admin) = (joined("max"), signed_in("admin"))
+    id = try_login("max", "the password of max").text_at("id")
+    expect admin.post("/accounts/{id}/disable", "").status() == 204
+    expect max.post("/logout", "").status() == 401
+    expect try_login("max", "the password of max").status() == 403
+
+    expect admin.post("/accounts/{id}/enable", "").status() == 204
+    expect try_login("max", "the password of max").status() == 200
+  })
+}
+
+test "signing out ends one session, and a new password ends the rest" {
+  with_server(() => {
+    (tablet, phone, desk) = (joined("max"), signed_in("max"), signed_in("max"))
+    expect tablet.post("/logout", "").status() == 204
+    expect tablet.post("/logout", "").status() == 401
+
+    change = `{"old_password": "the password of max", "password": "a new one for max"}`
+    expect phone.post("/password", change).status() == 200
+    expect desk.post("/logout", "").status() == 401
+    expect try_login("max", "the password of max").status() == 401
+    expect try_login("max", "a new one for max").status() == 200
   })
 }

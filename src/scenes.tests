@@ -25,6 +25,21 @@ pub fn try_login(name: Str, password: Str) -> Reply {
 }
 
 // Each call begins a new session, as another device would.
-pub fn log_in(name: Str) -> TestClient {
+pub fn signed_in(name: Str) -> TestClient {
   as_user(name).with_login(try_login(name, "the password of {name}"))
+}
+
+pub fn try_invite(by: TestClient, name: Str, role: Str) -> Reply {
+  by.post("/accounts", json.object().put("name", name).put("role", role).finish())
+}
+
+pub fn try_join(code: Str, password: Str) -> Reply {
+  anonymous().post("/join", json.object().put("code", code).put("password", password).finish())
+}
+
+// Makes an account, and signs in to it.
+pub fn joined(name: Str, role: Str = "mechanic") -> TestClient {
+  code = try_invite(signed_in("admin"), name, role).text_at("code")
+  expect try_join(code, "the password of {name}").status() == 200
+  signed_in(name)
 }
