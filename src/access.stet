@@ -1,8 +1,12 @@
 // Who is calling, and what they may reach.
+import error
 import json { Json }
 import server/auth
-import server/http
+import server/db { Tx }
+import server/http { SignedIn }
 import server/members_sql
+import server/row
+import server/verbs
 
 // The library stores a role as its position here, so don't reorder these.
 pub type Role = mechanic | inspector | admin
@@ -12,4 +16,22 @@ pub const accounts = members_sql.Accounts {}
 
 pub fn sign_in(request: http.SignInRequest) -> auth.SignIn<Text> {
   members_sql.identify_caller(request, accounts)
+}
+
+// The library ranks roles, but here none includes another, so these callers test for an exact one.
+
+pub check Mechanic { pub readonly id: Text, pub readonly owner: auth.Owner }
+
+pub Mechanic is verbs.Caller<Text> {
+  checks = ["mechanic"]
+  fn admit(take by: SignedIn<Text>, _given: (), edit _tx: Tx) -> Mechanic {
+    if by.role != Int(Role.mechanic) { fail error.forbidden("only a mechanic may do that") }
+    Mechanic { id: by.id, owner: by.owner() }
+  }
+}
+
+pub fn name_of(edit tx: Tx, member_id: Str) -> Text {
+  row.required(
+    tx.one<Text>("select name from {members_sql.member_names()} member where id = {member_id}")
+  )
 }

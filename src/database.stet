@@ -1,5 +1,6 @@
 // The tables, and the rules that the database itself keeps.
 import server/db
+import server/db_group
 import server/idempotency_sql
 import server/jobs_sql
 import server/members_sql
@@ -18,5 +19,21 @@ pub Migrations is db.Schema {
     session_sql.create_table,
     jobs_sql.create_calls_table,  // Invitations need these two.
     members_sql.create_reset_table,
+    db_group.create_table,
+    db.step(
+      "create_weighing",
+      """
+        create table weighing (
+          id bigserial primary key,
+          mechanic_id text not null references st_member,
+          mechanic text not null,
+          opened_at timestamptz not null,
+          revision bigint not null,
+          aircraft text not null,
+          tolerance_lb numeric(8, 1) not null check (tolerance_lb >= 0),
+          pitch_deg numeric(4, 2),
+          unique (mechanic_id, id))
+        """,
+    ),
   ]
 }

@@ -43,3 +43,13 @@ pub fn joined(name: Str, role: Str = "mechanic") -> TestClient {
   expect try_join(code, "the password of {name}").status() == 200
   signed_in(name)
 }
+
+// Opens a draft with a tolerance of 2 lb, and returns its path.
+pub fn open_draft(mechanic: TestClient, aircraft: Str = "N12345") -> Text {
+  reply = mechanic.post(
+    "/weighings",
+    json.object().put("aircraft", aircraft).put("tolerance_lb", 2).finish(),
+  )
+  expect reply.status() == 201
+  "/weighings/{reply.int_at("id")}"
+}

@@ -1,0 +1,48 @@
+// The routes for weighings. Each `change` is one transaction, and one that's sent again with the
+// same idempotency-key header gets the first reply.
+import error
+import server/db { Page, Tx }
+import server/http { Created }
+import server/owned
+import server/verbs { Verbs }
+import ./access { Mechanic }
+import ./store { Summary, WeighingId }
+import ./view { View }
+import ./weighing { Details }
+
+pub fn add_routes(edit router: http.Router<Text>) {
+  router.query("GET /weighings", list)
+  router.change("POST /weighings", open)
+  router.query("GET /weighings/:id", show)
+  router.change("PATCH /weighings/:id", change_details)
+  router.change("DELETE /weighings/:id", discard)
+}
+
+fn list(mechanic: Mechanic, edit tx: Tx, paging: owned.Wanted<100>) -> Page<Summary> {
+  store.list(edit tx, mechanic, paging.page())
+}
+
+fn open(mechanic: Mechanic, edit tx: Tx, details: Details) -> Created<View> {
+  (id, name, now) = (store.new_id(edit tx), access.name_of(edit tx, mechanic.id), Clock.now())
+  Created(View(id, store.update(edit tx, mechanic, id, draft => draft.open(details, name, now))))
+}
+
+fn show(mechanic: Mechanic, edit tx: Tx, id: WeighingId) -> View {
+  View(id, store.load(edit tx, mechanic, id))
+}
+
+fn change_details(
+  mechanic: Mechanic,
+  edit tx: Tx,
+  id: WeighingId,
+  patch: http.Patch<Details>,
+) -> View {
+  View(id, store.update(edit tx, mechanic, id, draft => {
+    sheet = draft.sheet else fail error.not_found()
+    draft.set_details(patch.applied_to(sheet.details))
+  }))
+}
+
+fn discard(mechanic: Mechanic, edit tx: Tx, id: WeighingId) {
+  _ = store.update(edit tx, mechanic, id, draft => draft.discard())
+}
