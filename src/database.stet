@@ -35,5 +35,17 @@ pub Migrations is db.Schema {
           unique (mechanic_id, id))
         """,
     ),
+    db.step(
+      "create_reaction",
+      """
+        create table reaction (
+          mechanic_id text not null,
+          weighing_id bigint not null,
+          scale text not null check (scale in ('nose', 'left_main', 'right_main')),
+          measured jsonb not null,
+          primary key (mechanic_id, weighing_id, scale),
+          foreign key (mechanic_id, weighing_id) references weighing (mechanic_id, id))
+        """,
+    ),
   ]
 }

@@ -6,7 +6,8 @@ import ./units { Arm, Height, Inches, Pitch, PoundInches, Pounds, Weight }
 
 // What was measured at one wheel. `cg_height_in` is how far the centre of gravity is above the
 // point where the wheel meets its scale.
-pub data Reaction is Json { arm_in: Arm, cg_height_in: Height, readings: Readings }
+pub data Reaction { arm_in: Arm, cg_height_in: Height, readings: Readings }
+pub Reaction is Json { is_saved = true }
 
 // Where a fluid was during the weighing.
 pub type FluidState = drained | aboard

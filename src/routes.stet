@@ -6,9 +6,10 @@ import server/http { Created }
 import server/owned
 import server/verbs { Verbs }
 import ./access { Mechanic }
+import ./reduction { Reaction }
 import ./store { Summary, WeighingId }
 import ./view { View }
-import ./weighing { Details }
+import ./weighing { Details, Scale }
 
 pub fn add_routes(edit router: http.Router<Text>) {
   router.query("GET /weighings", list)
@@ -16,6 +17,8 @@ pub fn add_routes(edit router: http.Router<Text>) {
   router.query("GET /weighings/:id", show)
   router.change("PATCH /weighings/:id", change_details)
   router.change("DELETE /weighings/:id", discard)
+  router.change("PUT /weighings/:id/scales/:scale", set_reaction)
+  router.change("DELETE /weighings/:id/scales/:scale", clear_reaction)
 }
 
 fn list(mechanic: Mechanic, edit tx: Tx, paging: owned.Wanted<100>) -> Page<Summary> {
@@ -45,4 +48,18 @@ fn change_details(
 
 fn discard(mechanic: Mechanic, edit tx: Tx, id: WeighingId) {
   _ = store.update(edit tx, mechanic, id, draft => draft.discard())
+}
+
+fn set_reaction(
+  mechanic: Mechanic,
+  edit tx: Tx,
+  id: WeighingId,
+  scale: Scale,
+  reaction: Reaction,
+) -> View {
+  View(id, store.update(edit tx, mechanic, id, draft => draft.set_reaction(scale, reaction)))
+}
+
+fn clear_reaction(mechanic: Mechanic, edit tx: Tx, id: WeighingId, scale: Scale) -> View {
+  View(id, store.update(edit tx, mechanic, id, draft => draft.clear_reaction(scale)))
 }

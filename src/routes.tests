@@ -1,6 +1,7 @@
 import keys
+import tasks
 import server/scenarios { anonymous, day, kill, start, wait }
-import ./scenes { joined, open_draft, signed_in, with_server }
+import ./scenes { joined, open_draft, signed_in, weigh, with_server }
 
 with scenarios
 with Keys, KeyChecks = scenes.database_keys()
@@ -11,6 +12,7 @@ test "a draft is resumed from another device, days later and after a restart" {
   with_server(() => {
     tablet = joined("max")
     path = open_draft(tablet)
+    expect weigh(tablet, path, "nose", "-10", ["310.5", "309.5"]).status() == 200
     saved = tablet.patch(path, `{"pitch_deg": -1.25}`)
     expect saved.json_at("pitch_deg") == "-1.25" and saved.text_at("aircraft") == "N12345"
 
@@ -31,6 +33,7 @@ test "nobody else can see or change a draft" {
     for (client, status) in [(bo, 404), (signed_in("admin"), 403), (anonymous(), 401)] {
       expect client.get(path).status() == status
       expect client.patch(path, `{"pitch_deg": 1}`).status() == status
+      expect weigh(client, path, "nose", "-10", ["310"]).status() == status
       expect client.delete(path).status() == status
     }
 
@@ -62,5 +65,77 @@ test "a retry doesn't open a second draft, even if a reply is lost" {
     _ = simulate(only: [:lost_reply], () => max.post("/weighings", body))
     expect max.post("/weighings", body).status() == 201
     expect max.get("/weighings").int_at("items.size") == 1
+  })
+}
+
+// ## Readings
+
+test "a rejected set of readings leaves the draft as it was" {
+  with_server(() => {
+    max = joined("max")
+    path = open_draft(max)
+    accepted = weigh(max, path, "nose", "-10", ["309", "311"])
+    expect accepted.json_at("scales.nose.readings.1.gross_lb") == "311.0"
+
+    apart = weigh(max, path, "nose", "-10", ["310", "309", "311.1"])
+    expect apart.status() == 422 and apart.text_at("code") == "readings_disagree"
+    expect apart.contains("differ by 2.1 lb, and the tolerance is 2.0 lb")
+    expect weigh(max, path, "nose", "-10", ["9.9"]).text_at("code") == "negative_net"
+    expect weigh(max, path, "nose", "-10", []).status() == 400
+    expect weigh(max, path, "nose", "-10", ["310.05"]).status() == 400
+    expect weigh(max, path, "tail", "-10", ["310"]).status() == 404
+    expect max.get(path).body == accepted.body
+  })
+}
+
+test "the tolerance can't be tightened past readings that are there" {
+  with_server(() => {
+    max = joined("max")
+    path = open_draft(max)
+    _ = weigh(max, path, "left_main", "55", ["600", "601"])
+    expect max.patch(path, `{"tolerance_lb": 1}`).status() == 200
+    expect max.patch(path, `{"tolerance_lb": 0.9}`).text_at("code") == "readings_disagree"
+
+    expect max.delete("{path}/scales/left_main").json_at("scales") == "\{}"
+    expect max.patch(path, `{"tolerance_lb": 0.9}`).status() == 200
+  })
+}
+
+test "a draft is discarded with its readings" {
+  with_server(() => {
+    max = joined("max")
+    path = open_draft(max)
+    _ = weigh(max, path, "nose", "-10", ["310"])
+    expect max.delete(path).status() == 204
+    expect max.get(path).status() == 404 and weigh(max, path, "nose", "0", ["310"]).status() == 404
+  })
+}
+
+test "three devices enter a scale each at once, and none is lost" {
+  with_server(() => {
+    devices = [joined("max"), signed_in("max"), signed_in("max")]
+    path = open_draft(devices[0])
+    statuses =
+      tasks.map_index(3, i => weigh(devices[i], path, Scale.all[i].name, "{i}", ["310"]).status())
+    expect statuses == [200, 200, 200]
+
+    draft = devices[0].get(path)
+    expect draft.int_at("revision") == 4
+    for i, scale in Scale.all {
+      expect draft.json_at("scales.{scale.name}.arm_in") == "{i}.00"
+    }
+  })
+}
+
+test "when wide readings race a tighter tolerance, only one is saved" {
+  with_server(() => {
+    max = joined("max")
+    path = open_draft(max)
+    statuses = simulate(only: [], () => tasks.map_index(2, i => {
+      if i == 0 { return max.patch(path, `{"tolerance_lb": 1}`).status() }
+      weigh(max, path, "nose", "-10", ["309", "311"]).status()
+    }))
+
+    expect statuses.sorted() == [200, 422]
   })
 }

@@ -53,3 +53,12 @@ pub fn open_draft(mechanic: TestClient, aircraft: Str = "N12345") -> Text {
   expect reply.status() == 201
   "/weighings/{reply.int_at("id")}"
 }
+
+// Enters one scale's gross readings, each with a tare of 10 lb.
+pub fn weigh(mechanic: TestClient, path: Str, scale: Str, arm: Str, grosses: [Str]) -> Reply {
+  readings = grosses.map(gross => "\{\"gross_lb\": {gross}, \"tare_lb\": 10}").join(", ")
+  mechanic.put(
+    "{path}/scales/{scale}",
+    "\{\"arm_in\": {arm}, \"cg_height_in\": 40, \"readings\": [{readings}]}",
+  )
+}

@@ -9,7 +9,7 @@ import server/db_group
 import server/row_ids { Id }
 import server/tables
 import ./access { Mechanic }
-import ./weighing { Sheet, Weighing }
+import ./weighing { ReactionRow, Sheet, Weighing }
 
 pub type Sheets {}
 
@@ -25,14 +25,33 @@ pub Sheets is row_ids.Table {
 
 pub type WeighingId = Id<Sheets>
 
+type Reactions {}
+
+Reactions is tables.OfMember {
+  name = "reaction"
+  member_column = "mechanic_id"
+}
+
 // ## Writing
 
 fn group_tables(edit group: Weighing, edit stored: db_group.Tables) {
   stored.row("weighing (mechanic_id, id)", edit group.sheet)
+  stored.rows_by_text("reaction (mechanic_id, weighing_id, scale)", edit group.reactions)
 }
 
 fn group_key(owner: auth.Owner, id: WeighingId) -> db_group.Key {
-  db_group.owned_tables(Sheets.writable(owner)).key(["{id.value}"])
+  db_group.owned_tables(Sheets.writable(owner))
+    .with_table(Reactions.writable(owner))
+    .key(["{id.value}"])
+}
+
+// Every write goes through here, so these claims are proved for every route.
+fn keep_rules(edit group: Weighing, change: pure fn(edit Weighing) fails error.Error) {
+  claim if succeeds and (old group).readings_agree() { group.readings_agree() }
+
+  // A new table won't compile until it's listed here. Decide what its rules are then.
+  Weighing { sheet: _, reactions: _ } = group
+  change(edit group)
 }
 
 pub fn new_id(edit tx: Tx) -> WeighingId { WeighingId(db_group.next_id(edit tx, "weighing (id)")) }
@@ -49,18 +68,23 @@ pub fn update(
     group_key(mechanic.owner, id),
     Weighing {},
     group_tables,
-    _ => true,
-    change,
+    Weighing.readings_agree,
+    group => keep_rules(edit group, change),
   ).1
 }
 
 // ## Reading
 
+data NamedReaction is Row { scale: Text, row: ReactionRow }
+
 // Someone else's weighing gets 404, as if it didn't exist.
 pub fn load(edit tx: Tx, mechanic: Mechanic, id: WeighingId) -> Weighing {
   sheet =
     error.found(tx.one<Sheet>("select * from {Sheets.readable(mechanic.owner)} where id = {id}"))
-  Weighing { sheet }
+  reactions = tx.all<NamedReaction>(
+    "select * from {Reactions.readable(mechanic.owner)} where weighing_id = {id}"
+  )
+  Weighing { sheet, reactions: Map.of(reactions, named => (named.scale, named.row)) }
 }
 
 pub data Summary is Json, Row { id: WeighingId, aircraft: Text, mechanic: Text, opened_at: Moment }

@@ -1,8 +1,11 @@
 // A weighing as the API shows it.
 import json { Json }
+import ./reduction { Reaction }
 import ./store { WeighingId }
 import ./units { Pitch, Weight }
 import ./weighing { Weighing }
+
+pub data Scales is Json { nose: Reaction?, left_main: Reaction?, right_main: Reaction? }
 
 pub data View is Json {
   id: WeighingId,
@@ -12,6 +15,7 @@ pub data View is Json {
   opened_at: Moment,
   tolerance_lb: Weight,
   pitch_deg: Pitch?,
+  scales: Scales,
 }
 
 pub fn View.new(id: WeighingId, found: Weighing) -> View {
@@ -24,5 +28,10 @@ pub fn View.new(id: WeighingId, found: Weighing) -> View {
     opened_at: sheet.opened_at,
     tolerance_lb: sheet.details.tolerance_lb,
     pitch_deg: sheet.details.pitch_deg,
+    scales: Scales {
+      nose: found.reaction(:nose),
+      left_main: found.reaction(:left_main),
+      right_main: found.reaction(:right_main),
+    },
   }
 }

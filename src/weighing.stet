@@ -2,6 +2,8 @@
 import error
 import json { Json }
 import sql { Row }
+import ./readings
+import ./reduction { Reaction }
 import ./units { Pitch, Weight }
 
 pub type Name = Text
@@ -17,8 +19,40 @@ pub data Sheet is Row {
   revision: Int = 1,  // This goes up with each edit.
 }
 
-// A weighing that doesn't exist has no sheet.
-pub data Weighing { sheet: Sheet? = none }
+pub type Scale = nose | left_main | right_main
+pub Scale is Json
+
+// A scale's readings are accepted or rejected together, so they're stored together.
+pub data ReactionRow is Row { measured: json.AsText<Reaction> }
+
+pub data Weighing {
+  sheet: Sheet? = none,                       // A weighing that doesn't exist has none.
+  reactions: Map<Text, ReactionRow> = Map(),  // By the name of their Scale.
+}
+
+pub fn Weighing.reaction(self, scale: Scale) -> Reaction? {
+  (try @reactions.get(scale.name)).measured.value
+}
+
+pub fn Weighing.readings_agree(self) -> Bool {
+  sheet = @sheet else return @reactions.is_empty()
+  @reactions.all(
+    (_, row) => readings.problem_with(row.measured.value.readings, sheet.details.tolerance_lb)
+      is none
+  )
+}
+
+fn check_readings(reaction: Reaction, tolerance: Weight) {
+  problem = readings.problem_with(reaction.readings, tolerance) else return
+  fail match problem {
+    :negative_net => error.new(422, "a reading's tare is more than its gross", code: "negative_net")
+    :disagree(spread) => error.new(
+      422,
+      "a scale's readings differ by {spread} lb, and the tolerance is {tolerance} lb",
+      code: "readings_disagree",
+    )
+  }
+}
 
 pub fn Weighing.open(edit self, details: Details, mechanic: Str, now: Moment) {
   if @sheet is not none { fail error.conflict("that weighing is already open") }
@@ -34,7 +68,21 @@ fn Weighing.begin_edit(edit self) {
 pub fn Weighing.set_details(edit self, details: Details) {
   @begin_edit()
   edit sheet = @sheet else fail error.not_found()
+  for _, row in @reactions { check_readings(row.measured.value, details.tolerance_lb) }
   sheet.details = details
+}
+
+// Replaces whatever that scale had.
+pub fn Weighing.set_reaction(edit self, scale: Scale, reaction: Reaction) {
+  @begin_edit()
+  sheet = @sheet else fail error.not_found()
+  check_readings(reaction, sheet.details.tolerance_lb)
+  @reactions[scale.name] = ReactionRow { measured: json.AsText(reaction) }
+}
+
+pub fn Weighing.clear_reaction(edit self, scale: Scale) {
+  @begin_edit()
+  _ = error.found(@reactions.swap_remove(scale.name))
 }
 
 pub fn Weighing.discard(edit self) {
