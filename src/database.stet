@@ -47,5 +47,20 @@ pub Migrations is db.Schema {
           foreign key (mechanic_id, weighing_id) references weighing (mechanic_id, id))
         """,
     ),
+    db.step(
+      "create_fluid",
+      """
+        create table fluid (
+          mechanic_id text not null,
+          weighing_id bigint not null,
+          name text not null,
+          state text not null check (state in ('drained', 'aboard')),
+          counts_in_empty_weight boolean not null,
+          weight_lb numeric(8, 1) not null check (weight_lb >= 0),
+          arm_in numeric(7, 2) not null,
+          primary key (mechanic_id, weighing_id, name),
+          foreign key (mechanic_id, weighing_id) references weighing (mechanic_id, id))
+        """,
+    ),
   ]
 }

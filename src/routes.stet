@@ -6,10 +6,10 @@ import server/http { Created }
 import server/owned
 import server/verbs { Verbs }
 import ./access { Mechanic }
-import ./reduction { Reaction }
+import ./reduction { Fluid, Reaction }
 import ./store { Summary, WeighingId }
 import ./view { View }
-import ./weighing { Details, Scale }
+import ./weighing { Details, Name, Scale }
 
 pub fn add_routes(edit router: http.Router<Text>) {
   router.query("GET /weighings", list)
@@ -19,6 +19,8 @@ pub fn add_routes(edit router: http.Router<Text>) {
   router.change("DELETE /weighings/:id", discard)
   router.change("PUT /weighings/:id/scales/:scale", set_reaction)
   router.change("DELETE /weighings/:id/scales/:scale", clear_reaction)
+  router.change("PUT /weighings/:id/fluids/:name", set_fluid)
+  router.change("DELETE /weighings/:id/fluids/:name", remove_fluid)
 }
 
 fn list(mechanic: Mechanic, edit tx: Tx, paging: owned.Wanted<100>) -> Page<Summary> {
@@ -62,4 +64,12 @@ fn set_reaction(
 
 fn clear_reaction(mechanic: Mechanic, edit tx: Tx, id: WeighingId, scale: Scale) -> View {
   View(id, store.update(edit tx, mechanic, id, draft => draft.clear_reaction(scale)))
+}
+
+fn set_fluid(mechanic: Mechanic, edit tx: Tx, id: WeighingId, name: Name, fluid: Fluid) -> View {
+  View(id, store.update(edit tx, mechanic, id, draft => draft.set_fluid(name, fluid)))
+}
+
+fn remove_fluid(mechanic: Mechanic, edit tx: Tx, id: WeighingId, name: Name) -> View {
+  View(id, store.update(edit tx, mechanic, id, draft => draft.remove_fluid(name)))
 }

@@ -1,7 +1,9 @@
 import keys
 import tasks
 import server/scenarios { anonymous, day, kill, start, wait }
-import ./scenes { joined, open_draft, signed_in, weigh, with_server }
+import ./scenes {
+  complete_draft, drained_oil, fuel_aboard, joined, open_draft, signed_in, weigh, with_server,
+}
 
 with scenarios
 with Keys, KeyChecks = scenes.database_keys()
@@ -34,6 +36,7 @@ test "nobody else can see or change a draft" {
       expect client.get(path).status() == status
       expect client.patch(path, `{"pitch_deg": 1}`).status() == status
       expect weigh(client, path, "nose", "-10", ["310"]).status() == status
+      expect client.put("{path}/fluids/oil", drained_oil).status() == status
       expect client.delete(path).status() == status
     }
 
@@ -101,10 +104,11 @@ test "the tolerance can't be tightened past readings that are there" {
   })
 }
 
-test "a draft is discarded with its readings" {
+test "a draft is discarded with its readings and fluids" {
   with_server(() => {
     max = joined("max")
     path = open_draft(max)
+    _ = max.put("{path}/fluids/oil", drained_oil)
     _ = weigh(max, path, "nose", "-10", ["310"])
     expect max.delete(path).status() == 204
     expect max.get(path).status() == 404 and weigh(max, path, "nose", "0", ["310"]).status() == 404
@@ -137,5 +141,57 @@ test "when wide readings race a tighter tolerance, only one is saved" {
     }))
 
     expect statuses.sorted() == [200, 422]
+  })
+}
+
+// ## Fluids and figures
+
+test "a draft's figures follow its readings, fluids and pitch" {
+  with_server(() => {
+    max = joined("max")
+    path = complete_draft(max)
+    level = max.get(path)
+    expect level.json_at("figures.left_main.weight_lb") == "590.0"
+    expect level.json_at("figures.right_main.weight_lb") == "610.0"
+    expect level.json_at("figures.empty_weight_lb") == "1500.0"
+    expect level.json_at("figures.arm_in") == "42.00"
+
+    // The reactions' moment is 1,500 × 40.60, the oil's is −210 and the fuel's is 11,520.
+    _ = max.patch(path, `{"pitch_deg": 2}`)
+    _ = max.put("{path}/fluids/usable%20fuel", fuel_aboard)
+    tilted = max.put("{path}/fluids/oil", drained_oil)
+    expect tilted.json_at("figures.empty_weight_lb") == "1275.0"
+    expect tilted.json_at("figures.moment_lb_in") == "49170.000"
+    expect tilted.json_at("figures.arm_in") == "38.56"
+    expect max.get(path).body == tilted.body
+
+    expect max.delete("{path}/fluids/usable%20fuel").json_at("figures.empty_weight_lb") == "1515.0"
+    expect max.delete("{path}/fluids/usable%20fuel").status() == 404
+  })
+}
+
+test "a fluid that's entered twice counts once" {
+  with_server(() => {
+    max = joined("max")
+    path = complete_draft(max)
+    for _ in 0..2 {
+      expect max.put("{path}/fluids/oil", drained_oil).json_at("figures.empty_weight_lb")
+        == "1515.0"
+    }
+  })
+}
+
+test "a draft without figures says what's in the way" {
+  with_server(() => {
+    max = joined("max")
+    empty = open_draft(max)
+    expect max.get(empty).text_at("obstacle") == "needs_pitch"
+    expect max.patch(empty, `{"pitch_deg": 0}`).text_at("obstacle") == "needs_readings"
+
+    fuel = "{complete_draft(max)}/fluids/fuel"
+    expect max.put(fuel, fuel_aboard.replace("240", "1500")).text_at("obstacle") == "no_weight"
+    far_aft = max.put(fuel, fuel_aboard.replace("48", "480"))
+    expect far_aft.text_at("obstacle") == "arm_outside_reactions"
+      and not far_aft.contains("figures")
   })
 }

@@ -62,3 +62,19 @@ pub fn weigh(mechanic: TestClient, path: Str, scale: Str, arm: Str, grosses: [St
     "\{\"arm_in\": {arm}, \"cg_height_in\": 40, \"readings\": [{readings}]}",
   )
 }
+
+pub const drained_oil: Str =
+  `{"state": "drained", "counts_in_empty_weight": true, "weight_lb": 15, "arm_in": -14}`
+
+pub const fuel_aboard: Str =
+  `{"state": "aboard", "counts_in_empty_weight": false, "weight_lb": 240, "arm_in": 48}`
+
+// Opens a draft of a level aircraft that comes to 1,500 lb at 42 in, and returns its path.
+pub fn complete_draft(mechanic: TestClient, aircraft: Str = "N12345") -> Text {
+  path = open_draft(mechanic, aircraft)
+  expect mechanic.patch(path, `{"pitch_deg": 0}`).status() == 200
+  expect weigh(mechanic, path, "nose", "-10", ["310.0", "310.1"]).status() == 200
+  expect weigh(mechanic, path, "left_main", "55", ["599.5", "600.5"]).status() == 200
+  expect weigh(mechanic, path, "right_main", "55", ["620"]).status() == 200
+  path
+}

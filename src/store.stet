@@ -9,6 +9,7 @@ import server/db_group
 import server/row_ids { Id }
 import server/tables
 import ./access { Mechanic }
+import ./reduction { Fluid }
 import ./weighing { ReactionRow, Sheet, Weighing }
 
 pub type Sheets {}
@@ -32,16 +33,25 @@ Reactions is tables.OfMember {
   member_column = "mechanic_id"
 }
 
+type Fluids {}
+
+Fluids is tables.OfMember {
+  name = "fluid"
+  member_column = "mechanic_id"
+}
+
 // ## Writing
 
 fn group_tables(edit group: Weighing, edit stored: db_group.Tables) {
   stored.row("weighing (mechanic_id, id)", edit group.sheet)
   stored.rows_by_text("reaction (mechanic_id, weighing_id, scale)", edit group.reactions)
+  stored.rows_by_text("fluid (mechanic_id, weighing_id, name)", edit group.fluids)
 }
 
 fn group_key(owner: auth.Owner, id: WeighingId) -> db_group.Key {
   db_group.owned_tables(Sheets.writable(owner))
     .with_table(Reactions.writable(owner))
+    .with_table(Fluids.writable(owner))
     .key(["{id.value}"])
 }
 
@@ -50,7 +60,7 @@ fn keep_rules(edit group: Weighing, change: pure fn(edit Weighing) fails error.E
   claim if succeeds and (old group).readings_agree() { group.readings_agree() }
 
   // A new table won't compile until it's listed here. Decide what its rules are then.
-  Weighing { sheet: _, reactions: _ } = group
+  Weighing { sheet: _, reactions: _, fluids: _ } = group
   change(edit group)
 }
 
@@ -76,6 +86,7 @@ pub fn update(
 // ## Reading
 
 data NamedReaction is Row { scale: Text, row: ReactionRow }
+data NamedFluid is Row { name: Text, fluid: Fluid }
 
 // Someone else's weighing gets 404, as if it didn't exist.
 pub fn load(edit tx: Tx, mechanic: Mechanic, id: WeighingId) -> Weighing {
@@ -84,7 +95,13 @@ pub fn load(edit tx: Tx, mechanic: Mechanic, id: WeighingId) -> Weighing {
   reactions = tx.all<NamedReaction>(
     "select * from {Reactions.readable(mechanic.owner)} where weighing_id = {id}"
   )
-  Weighing { sheet, reactions: Map.of(reactions, named => (named.scale, named.row)) }
+  fluids =
+    tx.all<NamedFluid>("select * from {Fluids.readable(mechanic.owner)} where weighing_id = {id}")
+  Weighing {
+    sheet,
+    reactions: Map.of(reactions, named => (named.scale, named.row)),
+    fluids: Map.of(fluids, named => (named.name, named.fluid)),
+  }
 }
 
 pub data Summary is Json, Row { id: WeighingId, aircraft: Text, mechanic: Text, opened_at: Moment }

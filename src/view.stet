@@ -1,9 +1,10 @@
 // A weighing as the API shows it.
 import json { Json }
-import ./reduction { Reaction }
+import server/row_ids
+import ./reduction { Figures, Fluid, Reaction }
 import ./store { WeighingId }
 import ./units { Pitch, Weight }
-import ./weighing { Weighing }
+import ./weighing { Obstacle, Weighing }
 
 pub data Scales is Json { nose: Reaction?, left_main: Reaction?, right_main: Reaction? }
 
@@ -16,10 +17,21 @@ pub data View is Json {
   tolerance_lb: Weight,
   pitch_deg: Pitch?,
   scales: Scales,
+  fluids: Map<Text, Fluid>,
+
+  // It has one of these two.
+  figures: Figures?,
+  obstacle: Obstacle?,
 }
+
+// The fluids' names are part of the weighing, and have no ids of their own.
+pub View is row_ids.Searchable { skip fluids }
 
 pub fn View.new(id: WeighingId, found: Weighing) -> View {
   sheet = found.sheet else panic("a weighing that's shown exists")
+  var figures: Figures? = none, obstacle: Obstacle? = none
+  { figures = found.reduce() } catch reason { obstacle = reason }
+
   View {
     id,
     revision: sheet.revision,
@@ -33,5 +45,8 @@ pub fn View.new(id: WeighingId, found: Weighing) -> View {
       left_main: found.reaction(:left_main),
       right_main: found.reaction(:right_main),
     },
+    fluids: Map.of_pairs(found.fluids_by_name()),
+    figures,
+    obstacle,
   }
 }

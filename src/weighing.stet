@@ -3,7 +3,7 @@ import error
 import json { Json }
 import sql { Row }
 import ./readings
-import ./reduction { Reaction }
+import ./reduction { Figures, Fluid, Reaction }
 import ./units { Pitch, Weight }
 
 pub type Name = Text
@@ -25,13 +25,20 @@ pub Scale is Json
 // A scale's readings are accepted or rejected together, so they're stored together.
 pub data ReactionRow is Row { measured: json.AsText<Reaction> }
 
+const max_fluids = 100
+
 pub data Weighing {
   sheet: Sheet? = none,                       // A weighing that doesn't exist has none.
   reactions: Map<Text, ReactionRow> = Map(),  // By the name of their Scale.
+  fluids: Map<Text, Fluid> = Map(),           // By name.
 }
 
 pub fn Weighing.reaction(self, scale: Scale) -> Reaction? {
   (try @reactions.get(scale.name)).measured.value
+}
+
+pub fn Weighing.fluids_by_name(self) -> List<(Text, Fluid)> {
+  @fluids.map((name, fluid) => (copy name, fluid)).sorted_by(named => named.0[..])
 }
 
 pub fn Weighing.readings_agree(self) -> Bool {
@@ -40,6 +47,29 @@ pub fn Weighing.readings_agree(self) -> Bool {
     (_, row) => readings.problem_with(row.measured.value.readings, sheet.details.tolerance_lb)
       is none
   )
+}
+
+// Why a draft doesn't come to an empty weight and an arm yet.
+pub table Obstacle      | message: Literal {
+  needs_pitch           | "the pitch hasn't been entered"
+  needs_readings        | "each of the three scales needs readings"
+  no_weight             | "nothing is left of the weight on the scales once fluids are taken out"
+  arm_outside_reactions | "the fluids put the balance point outside the three reactions"
+}
+
+pub Obstacle is Json
+
+pub fn Weighing.reduce(self) -> Figures {
+  pitch = @sheet?.details.pitch_deg else fail Obstacle.needs_pitch
+  nose = @reaction(:nose) else fail Obstacle.needs_readings
+  left_main = @reaction(:left_main) else fail Obstacle.needs_readings
+  right_main = @reaction(:right_main) else fail Obstacle.needs_readings
+  reduction.reduce(pitch, nose, left_main, right_main, @fluids.values()) catch problem {
+    fail match problem {
+      :no_weight => Obstacle.no_weight
+      :arm_outside_reactions => Obstacle.arm_outside_reactions
+    }
+  }
 }
 
 fn check_readings(reaction: Reaction, tolerance: Weight) {
@@ -83,6 +113,21 @@ pub fn Weighing.set_reaction(edit self, scale: Scale, reaction: Reaction) {
 pub fn Weighing.clear_reaction(edit self, scale: Scale) {
   @begin_edit()
   _ = error.found(@reactions.swap_remove(scale.name))
+}
+
+// Replaces any fluid of that name, so that entering one twice doesn't count it twice.
+pub fn Weighing.set_fluid(edit self, name: Name, fluid: Fluid) {
+  @begin_edit()
+  if @fluids.size >= max_fluids and not @fluids.has(name) {
+    fail error.new(422, "a weighing can have {max_fluids} fluids", code: "too_many_fluids")
+  }
+
+  @fluids[name] = fluid
+}
+
+pub fn Weighing.remove_fluid(edit self, name: Str) {
+  @begin_edit()
+  _ = error.found(@fluids.swap_remove(name))
 }
 
 pub fn Weighing.discard(edit self) {
