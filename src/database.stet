@@ -62,5 +62,14 @@ pub Migrations is db.Schema {
           foreign key (mechanic_id, weighing_id) references weighing (mechanic_id, id))
         """,
     ),
+    db.step(
+      "add_weighing_figures",
+      """
+        alter table weighing
+          add column status text not null default 'draft',
+          add column figures jsonb,
+          add constraint figures_unless_draft check ((status = 'draft') = (figures is null))
+        """,
+    ),
   ]
 }

@@ -21,6 +21,8 @@ pub fn add_routes(edit router: http.Router<Text>) {
   router.change("DELETE /weighings/:id/scales/:scale", clear_reaction)
   router.change("PUT /weighings/:id/fluids/:name", set_fluid)
   router.change("DELETE /weighings/:id/fluids/:name", remove_fluid)
+  router.change("POST /weighings/:id/finish", finish)
+  router.change("POST /weighings/:id/reopen", reopen)
 }
 
 fn list(mechanic: Mechanic, edit tx: Tx, paging: owned.Wanted<100>) -> Page<Summary> {
@@ -72,4 +74,12 @@ fn set_fluid(mechanic: Mechanic, edit tx: Tx, id: WeighingId, name: Name, fluid:
 
 fn remove_fluid(mechanic: Mechanic, edit tx: Tx, id: WeighingId, name: Name) -> View {
   View(id, store.update(edit tx, mechanic, id, draft => draft.remove_fluid(name)))
+}
+
+fn finish(mechanic: Mechanic, edit tx: Tx, id: WeighingId) -> View {
+  View(id, store.update(edit tx, mechanic, id, draft => draft.finish()))
+}
+
+fn reopen(mechanic: Mechanic, edit tx: Tx, id: WeighingId) -> View {
+  View(id, store.update(edit tx, mechanic, id, report => report.reopen()))
 }

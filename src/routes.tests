@@ -1,6 +1,6 @@
 import keys
 import tasks
-import server/scenarios { anonymous, day, kill, start, wait }
+import server/scenarios { Reply, TestClient, anonymous, day, kill, start, wait }
 import ./scenes {
   complete_draft, drained_oil, fuel_aboard, joined, open_draft, signed_in, weigh, with_server,
 }
@@ -193,5 +193,57 @@ test "a draft without figures says what's in the way" {
     far_aft = max.put(fuel, fuel_aboard.replace("48", "480"))
     expect far_aft.text_at("obstacle") == "arm_outside_reactions"
       and not far_aft.contains("figures")
+  })
+}
+
+// ## Finishing
+
+// Sends every request that edits a draft.
+fn try_edits(mechanic: TestClient, path: Str) -> List<Reply> {
+  [
+    mechanic.patch(path, `{"pitch_deg": 1}`),
+    weigh(mechanic, path, "nose", "-10", ["400"]),
+    mechanic.delete("{path}/scales/nose"),
+    mechanic.put("{path}/fluids/fuel", fuel_aboard),
+    mechanic.delete("{path}/fluids/oil"),
+    mechanic.post("{path}/finish", ""),
+    mechanic.delete(path),
+  ]
+}
+
+test "a draft without figures can't be finished" {
+  with_server(() => {
+    max = joined("max")
+    refused = max.post("{open_draft(max)}/finish", "")
+    expect refused.status() == 422 and refused.text_at("code") == "needs_pitch"
+
+    path = complete_draft(max)
+    _ = max.put("{path}/fluids/fuel", fuel_aboard.replace("48", "480"))
+    expect max.post("{path}/finish", "").text_at("code") == "arm_outside_reactions"
+    _ = max.delete("{path}/scales/right_main")
+    expect max.post("{path}/finish", "").text_at("code") == "needs_readings"
+    expect max.get(path).text_at("status") == "draft"
+  })
+}
+
+test "a finished report can't be edited until it's reopened" {
+  with_server(() => {
+    max = joined("max")
+    path = complete_draft(max)
+    draft = max.put("{path}/fluids/oil", drained_oil)
+    expect max.post("{path}/reopen", "").text_at("code") == "not_finished"
+
+    finished = max.post("{path}/finish", "")
+    expect finished.text_at("status") == "finished"
+    expect finished.json_at("figures") == draft.json_at("figures")
+    for reply in try_edits(max, path) {
+      expect reply.status() == 409 and reply.text_at("code") == "finished"
+    }
+
+    expect max.get(path).body == finished.body
+
+    expect max.post("{path}/reopen", "").text_at("status") == "draft"
+    expect max.delete("{path}/fluids/oil").status() == 200
+    expect max.post("{path}/finish", "").json_at("figures.empty_weight_lb") == "1500.0"
   })
 }

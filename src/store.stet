@@ -10,7 +10,7 @@ import server/row_ids { Id }
 import server/tables
 import ./access { Mechanic }
 import ./reduction { Fluid }
-import ./weighing { ReactionRow, Sheet, Weighing }
+import ./weighing { ReactionRow, Sheet, Status, Weighing }
 
 pub type Sheets {}
 
@@ -59,6 +59,17 @@ fn group_key(owner: auth.Owner, id: WeighingId) -> db_group.Key {
 fn keep_rules(edit group: Weighing, change: pure fn(edit Weighing) fails error.Error) {
   claim if succeeds and (old group).readings_agree() { group.readings_agree() }
 
+  // Only a draft is edited. So a report's figures stay beside what they were worked out from.
+  claim if succeeds and (old group).sheet is some(before) and before.status != :draft {
+    group.sheet is some(after)
+      and after.details == before.details
+      and (after.status == :draft or after.figures == before.figures)
+      and identical(group.reactions, (old group).reactions)
+      and identical(group.fluids, (old group).fluids)
+  }
+
+  claim if succeeds and (old group).is_balanced() { group.is_balanced() }
+
   // A new table won't compile until it's listed here. Decide what its rules are then.
   Weighing { sheet: _, reactions: _, fluids: _ } = group
   change(edit group)
@@ -104,7 +115,13 @@ pub fn load(edit tx: Tx, mechanic: Mechanic, id: WeighingId) -> Weighing {
   }
 }
 
-pub data Summary is Json, Row { id: WeighingId, aircraft: Text, mechanic: Text, opened_at: Moment }
+pub data Summary is Json, Row {
+  id: WeighingId,
+  aircraft: Text,
+  mechanic: Text,
+  opened_at: Moment,
+  status: Status,
+}
 
 // The newest comes first.
 pub fn list(edit tx: Tx, mechanic: Mechanic, wanted: db.PageRequest) -> db.Page<Summary> {

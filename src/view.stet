@@ -4,12 +4,13 @@ import server/row_ids
 import ./reduction { Figures, Fluid, Reaction }
 import ./store { WeighingId }
 import ./units { Pitch, Weight }
-import ./weighing { Obstacle, Weighing }
+import ./weighing { Obstacle, Status, Weighing }
 
 pub data Scales is Json { nose: Reaction?, left_main: Reaction?, right_main: Reaction? }
 
 pub data View is Json {
   id: WeighingId,
+  status: Status,
   revision: Int,
   aircraft: Text,
   mechanic: Text,
@@ -29,11 +30,14 @@ pub View is row_ids.Searchable { skip fluids }
 
 pub fn View.new(id: WeighingId, found: Weighing) -> View {
   sheet = found.sheet else panic("a weighing that's shown exists")
-  var figures: Figures? = none, obstacle: Obstacle? = none
-  { figures = found.reduce() } catch reason { obstacle = reason }
+  var figures = sheet.figures?.value, obstacle: Obstacle? = none
+  if sheet.status == :draft {
+    { figures = found.reduce() } catch reason { obstacle = reason }
+  }
 
   View {
     id,
+    status: sheet.status,
     revision: sheet.revision,
     aircraft: sheet.details.aircraft,
     mechanic: sheet.mechanic,

@@ -12,11 +12,19 @@ pub type Name = Text
 // The part that a mechanic edits directly.
 pub data Details is Json, Row { aircraft: Name, tolerance_lb: Weight, pitch_deg: Pitch? = none }
 
+pub type Status = draft | finished
+pub Status is Json
+pub Status is Row
+
 pub data Sheet is Row {
   details: Details,
   mechanic: Text,
   opened_at: Moment,
   revision: Int = 1,  // This goes up with each edit.
+  status: Status = :draft,
+
+  // These are saved as it's finished, so no later change to the arithmetic can alter a report.
+  figures: json.AsText<Figures>? = none,
 }
 
 pub type Scale = nose | left_main | right_main
@@ -47,6 +55,16 @@ pub fn Weighing.readings_agree(self) -> Bool {
     (_, row) => readings.problem_with(row.measured.value.readings, sheet.details.tolerance_lb)
       is none
   )
+}
+
+// Whether any figures that it has saved are of an aircraft that weighs something, and that balances
+// between its wheels.
+pub spec fn Weighing.is_balanced(self) -> Bool {
+  if @sheet is some(sheet) and sheet.figures is some(figures) {
+    figures.value.empty_weight_lb > 0 and figures.value.balances_between_reactions()
+  } else {
+    true
+  }
 }
 
 // Why a draft doesn't come to an empty weight and an arm yet.
@@ -92,6 +110,10 @@ pub fn Weighing.open(edit self, details: Details, mechanic: Str, now: Moment) {
 // Every edit of a draft starts with this.
 fn Weighing.begin_edit(edit self) {
   edit sheet = @sheet else fail error.not_found()
+  if sheet.status == :finished {
+    fail error.conflict("it's finished, so reopen it first", code: "finished")
+  }
+
   sheet.revision += 1
 }
 
@@ -133,4 +155,23 @@ pub fn Weighing.remove_fluid(edit self, name: Str) {
 pub fn Weighing.discard(edit self) {
   @begin_edit()
   self = Weighing {}
+}
+
+// The mechanic's word that everything has been entered.
+pub fn Weighing.finish(edit self) {
+  @begin_edit()
+  figures = @reduce() catch obstacle {
+    fail error.new(422, "{obstacle.message}", code: "{obstacle}")
+  }
+
+  edit sheet = @sheet else fail error.not_found()
+  sheet.status = :finished
+  sheet.figures = json.AsText(figures)
+}
+
+pub fn Weighing.reopen(edit self) {
+  edit sheet = @sheet else fail error.not_found()
+  if sheet.status == :draft { fail error.conflict("it's a draft", code: "not_finished") }
+  sheet.status = :draft
+  sheet.figures = none
 }
