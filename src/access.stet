@@ -30,6 +30,28 @@ pub Mechanic is verbs.Caller<Text> {
   }
 }
 
+pub check Inspector { pub readonly id: Text }
+
+pub Inspector is verbs.Caller<Text> {
+  checks = ["inspector"]
+  fn admit(take by: SignedIn<Text>, _given: (), edit _tx: Tx) -> Inspector {
+    if by.role != Int(Role.inspector) { fail error.forbidden("only an inspector may do that") }
+    Inspector { id: by.id }
+  }
+}
+
+// A mechanic, or an inspector if `mechanic` is none.
+pub check Reader { pub readonly mechanic: auth.Owner? }
+
+pub Reader is verbs.Caller<Text> {
+  checks = ["mechanic or inspector"]
+  fn admit(take by: SignedIn<Text>, _given: (), edit _tx: Tx) -> Reader {
+    if by.role == Int(Role.mechanic) { return Reader { mechanic: by.owner() } }
+    if by.role == Int(Role.inspector) { return Reader { mechanic: none } }
+    fail error.forbidden("only a mechanic or an inspector may do that")
+  }
+}
+
 pub fn name_of(edit tx: Tx, member_id: Str) -> Text {
   row.required(
     tx.one<Text>("select name from {members_sql.member_names()} member where id = {member_id}")

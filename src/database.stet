@@ -71,5 +71,14 @@ pub Migrations is db.Schema {
           add constraint figures_unless_draft check ((status = 'draft') = (figures is null))
         """,
     ),
+    db.step(
+      "add_weighing_signature",
+      """
+        alter table weighing
+          add column signature jsonb,
+          add constraint signature_if_signed check ((status = 'signed') = (signature is not null));
+        create index weighing_by_status on weighing (status, id)
+        """,
+    ),
   ]
 }

@@ -14,6 +14,17 @@ import ./access { Role }
 import ./accounts
 import ./database
 import ./routes
+import ./store
+
+// Every write to a weighing goes through the store's rules.
+claim never uses Db.write except [
+  store.update,
+  store.sign,
+  store.new_id,
+  accounts.add_routes,
+  members.add_admin_from_env,
+  db.Database.migrate,
+]
 
 fn add_routes(edit router: http.Router<Text>) {
   accounts.add_routes(edit router)

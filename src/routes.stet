@@ -1,15 +1,16 @@
 // The routes for weighings. Each `change` is one transaction, and one that's sent again with the
 // same idempotency-key header gets the first reply.
 import error
+import json { Json }
 import server/db { Page, Tx }
 import server/http { Created }
 import server/owned
 import server/verbs { Verbs }
-import ./access { Mechanic }
+import ./access { Inspector, Mechanic, Reader }
 import ./reduction { Fluid, Reaction }
 import ./store { Summary, WeighingId }
 import ./view { View }
-import ./weighing { Details, Name, Scale }
+import ./weighing { Details, Name, Scale, Status }
 
 pub fn add_routes(edit router: http.Router<Text>) {
   router.query("GET /weighings", list)
@@ -23,10 +24,13 @@ pub fn add_routes(edit router: http.Router<Text>) {
   router.change("DELETE /weighings/:id/fluids/:name", remove_fluid)
   router.change("POST /weighings/:id/finish", finish)
   router.change("POST /weighings/:id/reopen", reopen)
+  router.change("POST /weighings/:id/sign", sign)
 }
 
-fn list(mechanic: Mechanic, edit tx: Tx, paging: owned.Wanted<100>) -> Page<Summary> {
-  store.list(edit tx, mechanic, paging.page())
+data Filter is http.Query { status: Status? = none }
+
+fn list(reader: Reader, edit tx: Tx, filter: Filter, paging: owned.Wanted<100>) -> Page<Summary> {
+  store.list(edit tx, reader, filter.status, paging.page())
 }
 
 fn open(mechanic: Mechanic, edit tx: Tx, details: Details) -> Created<View> {
@@ -34,8 +38,8 @@ fn open(mechanic: Mechanic, edit tx: Tx, details: Details) -> Created<View> {
   Created(View(id, store.update(edit tx, mechanic, id, draft => draft.open(details, name, now))))
 }
 
-fn show(mechanic: Mechanic, edit tx: Tx, id: WeighingId) -> View {
-  View(id, store.load(edit tx, mechanic, id))
+fn show(reader: Reader, edit tx: Tx, id: WeighingId) -> View {
+  View(id, store.load(edit tx, reader, id))
 }
 
 fn change_details(
@@ -82,4 +86,10 @@ fn finish(mechanic: Mechanic, edit tx: Tx, id: WeighingId) -> View {
 
 fn reopen(mechanic: Mechanic, edit tx: Tx, id: WeighingId) -> View {
   View(id, store.update(edit tx, mechanic, id, report => report.reopen()))
+}
+
+data Seen is Json { revision: Int }
+
+fn sign(inspector: Inspector, edit tx: Tx, id: WeighingId, seen: Seen) -> View {
+  View(id, store.sign(edit tx, inspector, id, seen.revision))
 }

@@ -2,7 +2,8 @@ import keys
 import tasks
 import server/scenarios { Reply, TestClient, anonymous, day, kill, start, wait }
 import ./scenes {
-  complete_draft, drained_oil, fuel_aboard, joined, open_draft, signed_in, weigh, with_server,
+  complete_draft, drained_oil, finished, fuel_aboard, joined, open_draft, signed_in, try_sign,
+  weigh, with_server,
 }
 
 with scenarios
@@ -233,17 +234,102 @@ test "a finished report can't be edited until it's reopened" {
     draft = max.put("{path}/fluids/oil", drained_oil)
     expect max.post("{path}/reopen", "").text_at("code") == "not_finished"
 
-    finished = max.post("{path}/finish", "")
-    expect finished.text_at("status") == "finished"
-    expect finished.json_at("figures") == draft.json_at("figures")
+    report = max.post("{path}/finish", "")
+    expect report.text_at("status") == "finished"
+    expect report.json_at("figures") == draft.json_at("figures")
     for reply in try_edits(max, path) {
       expect reply.status() == 409 and reply.text_at("code") == "finished"
     }
 
-    expect max.get(path).body == finished.body
+    expect max.get(path).body == report.body
 
     expect max.post("{path}/reopen", "").text_at("status") == "draft"
     expect max.delete("{path}/fluids/oil").status() == 200
     expect max.post("{path}/finish", "").json_at("figures.empty_weight_lb") == "1500.0"
+  })
+}
+
+// ## Signing
+
+test "inspectors see finished reports, and not drafts" {
+  with_server(() => {
+    (max, ida) = (joined("max"), joined("ida", "inspector"))
+    (draft, report) = (complete_draft(max, "N1"), complete_draft(max, "N2"))
+    revision = finished(max, report)
+    expect ida.get(report).body == max.get(report).body
+    expect ida.get(draft).status() == 404
+    expect try_sign(ida, draft, max.get(draft).int_at("revision")).status() == 404
+    expect ida.get("/weighings").int_at("items.size") == 1
+    expect ida.get("/weighings?status=draft").int_at("items.size") == 0
+    expect ida.get("/weighings?status=finished").text_at("items.0.aircraft") == "N2"
+    expect max.get("/weighings?status=draft").text_at("items.0.aircraft") == "N1"
+
+    _ = try_sign(ida, report, revision)
+    expect ida.get("/weighings?status=finished").int_at("items.size") == 0
+  })
+}
+
+test "only an inspector signs, and an inspector only signs" {
+  with_server(() => {
+    (max, ida) = (joined("max"), joined("ida", "inspector"))
+    path = complete_draft(max)
+    revision = finished(max, path)
+    for client in [max, signed_in("admin")] {
+      expect try_sign(client, path, revision).status() == 403
+    }
+
+    for reply in try_edits(ida, path) { expect reply.status() == 403 }
+    expect ida.post("{path}/reopen", "").status() == 403
+    expect ida.post("/weighings", `{"aircraft": "N1", "tolerance_lb": 2}`).status() == 403
+
+    signed = try_sign(ida, path, revision)
+    expect signed.text_at("status") == "signed" and signed.text_at("signature.inspector") == "ida"
+  })
+}
+
+test "a report that changed after the inspector looked isn't signed" {
+  with_server(() => {
+    (max, ida) = (joined("max"), joined("ida", "inspector"))
+    path = complete_draft(max)
+    seen = finished(max, path)
+    _ = max.post("{path}/reopen", "")
+    _ = max.put("{path}/fluids/oil", drained_oil)
+    _ = finished(max, path)
+    expect try_sign(ida, path, seen).text_at("code") == "stale_revision"
+    expect try_sign(ida, path, ida.get(path).int_at("revision")).status() == 200
+  })
+}
+
+test "a signed report never changes" {
+  with_server(() => {
+    (max, ida, ivo) = (joined("max"), joined("ida", "inspector"), joined("ivo", "inspector"))
+    path = complete_draft(max)
+    _ = max.put("{path}/fluids/oil", drained_oil)
+    revision = finished(max, path)
+    signed = try_sign(ida, path, revision)
+
+    for reply in try_edits(max, path)
+        + [max.post("{path}/reopen", ""), try_sign(ivo, path, revision)] {
+      expect reply.status() == 409 and reply.text_at("code") == "signed"
+    }
+
+    _ = signed_in("admin").post("/accounts/{signed.text_at("signature.inspector_id")}/disable", "")
+    kill()
+    start([])
+    expect max.get(path).body == signed.body
+  })
+}
+
+test "when two inspectors sign as the mechanic reopens, only one of the three succeeds" {
+  with_server(() => {
+    (max, inspectors) = (joined("max"), [joined("ida", "inspector"), joined("ivo", "inspector")])
+    path = complete_draft(max)
+    revision = finished(max, path)
+    replies = simulate(only: [], () => tasks.map_index(3, i => {
+      if i < 2 { try_sign(inspectors[i], path, revision) } else { max.post("{path}/reopen", "") }
+    }))
+
+    winners = replies.filter(reply => reply.status() == 200)
+    expect winners.size == 1 and winners[0].body == max.get(path).body
   })
 }

@@ -78,3 +78,12 @@ pub fn complete_draft(mechanic: TestClient, aircraft: Str = "N12345") -> Text {
   expect weigh(mechanic, path, "right_main", "55", ["620"]).status() == 200
   path
 }
+
+pub fn try_sign(inspector: TestClient, path: Str, revision: Int) -> Reply {
+  inspector.post("{path}/sign", json.object().put("revision", revision).finish())
+}
+
+// Finishes a draft, and returns its revision.
+pub fn finished(mechanic: TestClient, path: Str) -> Int {
+  mechanic.post("{path}/finish", "").int_at("revision")
+}

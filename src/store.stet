@@ -6,11 +6,12 @@ import sql { Row }
 import server/auth
 import server/db { Tx }
 import server/db_group
+import server/owned
 import server/row_ids { Id }
 import server/tables
-import ./access { Mechanic }
+import ./access { Inspector, Mechanic, Reader }
 import ./reduction { Fluid }
-import ./weighing { ReactionRow, Sheet, Status, Weighing }
+import ./weighing { ReactionRow, Sheet, Signature, Status, Weighing }
 
 pub type Sheets {}
 
@@ -40,6 +41,15 @@ Fluids is tables.OfMember {
   member_column = "mechanic_id"
 }
 
+// Inspectors see every mechanic's finished and signed reports, and nobody's drafts.
+fn reports() -> sql.Rows<Summary> { Sheets.whole().any_owner_read<Summary>("status <> 'draft'") }
+
+// For an inspector. Fails with 404 unless that's one of `reports`.
+fn owner_of_report(edit tx: Tx, id: WeighingId) -> auth.Owner {
+  _ = error.found(tx.find<Summary>(reports(), id))
+  error.found(owned.owner_by_row_in(edit tx, Sheets.whole(), "id", id))
+}
+
 // ## Writing
 
 fn group_tables(edit group: Weighing, edit stored: db_group.Tables) {
@@ -57,6 +67,11 @@ fn group_key(owner: auth.Owner, id: WeighingId) -> db_group.Key {
 
 // Every write goes through here, so these claims are proved for every route.
 fn keep_rules(edit group: Weighing, change: pure fn(edit Weighing) fails error.Error) {
+  // A signed report never changes.
+  claim if succeeds and (old group).sheet is some(before) and before.status == :signed {
+    identical(group, old group)
+  }
+
   claim if succeeds and (old group).readings_agree() { group.readings_agree() }
 
   // Only a draft is edited. So a report's figures stay beside what they were worked out from.
@@ -68,6 +83,12 @@ fn keep_rules(edit group: Weighing, change: pure fn(edit Weighing) fails error.E
       and identical(group.fluids, (old group).fluids)
   }
 
+  // A revision always stands for the same readings, so an inspector signs what they looked at.
+  claim if succeeds and (old group).sheet is some(before) and group.sheet is some(after) {
+    after.revision > before.revision
+      or (after.revision == before.revision and before.status != :draft)
+  }
+
   claim if succeeds and (old group).is_balanced() { group.is_balanced() }
 
   // A new table won't compile until it's listed here. Decide what its rules are then.
@@ -77,16 +98,16 @@ fn keep_rules(edit group: Weighing, change: pure fn(edit Weighing) fails error.E
 
 pub fn new_id(edit tx: Tx) -> WeighingId { WeighingId(db_group.next_id(edit tx, "weighing (id)")) }
 
-// Locks one of the mechanic's weighings, edits it, and returns it as it's now stored.
-pub fn update(
+// Locks a weighing, edits it, and returns it as it's now stored.
+fn update_owned(
   edit tx: Tx,
-  mechanic: Mechanic,
+  owner: auth.Owner,
   id: WeighingId,
   change: pure fn(edit Weighing) fails error.Error,
 ) -> Weighing {
   db_group.update(
     edit tx,
-    group_key(mechanic.owner, id),
+    group_key(owner, id),
     Weighing {},
     group_tables,
     Weighing.readings_agree,
@@ -94,20 +115,46 @@ pub fn update(
   ).1
 }
 
+fn edit_as_mechanic(edit group: Weighing, change: pure fn(edit Weighing) fails error.Error) {
+  // Nothing that a mechanic does leaves a report signed.
+  claim if succeeds and group.sheet is some(after) { after.status != :signed }
+
+  change(edit group)
+}
+
+pub fn update(
+  edit tx: Tx,
+  mechanic: Mechanic,
+  id: WeighingId,
+  change: pure fn(edit Weighing) fails error.Error,
+) -> Weighing {
+  update_owned(edit tx, mechanic.owner, id, group => edit_as_mechanic(edit group, change))
+}
+
+// This is all that an inspector can change.
+pub fn sign(edit tx: Tx, inspector: Inspector, id: WeighingId, revision: Int) -> Weighing {
+  owner = owner_of_report(edit tx, id)
+  signature = Signature {
+    inspector_id: inspector.id,
+    inspector: access.name_of(edit tx, inspector.id),
+    signed_at: Clock.now(),
+  }
+
+  update_owned(edit tx, owner, id, report => report.sign(revision, signature))
+}
+
 // ## Reading
 
 data NamedReaction is Row { scale: Text, row: ReactionRow }
 data NamedFluid is Row { name: Text, fluid: Fluid }
 
-// Someone else's weighing gets 404, as if it didn't exist.
-pub fn load(edit tx: Tx, mechanic: Mechanic, id: WeighingId) -> Weighing {
-  sheet =
-    error.found(tx.one<Sheet>("select * from {Sheets.readable(mechanic.owner)} where id = {id}"))
-  reactions = tx.all<NamedReaction>(
-    "select * from {Reactions.readable(mechanic.owner)} where weighing_id = {id}"
-  )
-  fluids =
-    tx.all<NamedFluid>("select * from {Fluids.readable(mechanic.owner)} where weighing_id = {id}")
+// One that the reader may not see gets 404, as if it didn't exist.
+pub fn load(edit tx: Tx, reader: Reader, id: WeighingId) -> Weighing {
+  owner = reader.mechanic else owner_of_report(edit tx, id)
+  sheet = error.found(tx.one<Sheet>("select * from {Sheets.readable(owner)} where id = {id}"))
+  reactions =
+    tx.all<NamedReaction>("select * from {Reactions.readable(owner)} where weighing_id = {id}")
+  fluids = tx.all<NamedFluid>("select * from {Fluids.readable(owner)} where weighing_id = {id}")
   Weighing {
     sheet,
     reactions: Map.of(reactions, named => (named.scale, named.row)),
@@ -124,6 +171,18 @@ pub data Summary is Json, Row {
 }
 
 // The newest comes first.
-pub fn list(edit tx: Tx, mechanic: Mechanic, wanted: db.PageRequest) -> db.Page<Summary> {
-  tx.page<Summary>(Sheets.readable(mechanic.owner), "id desc", wanted)
+pub fn list(
+  edit tx: Tx,
+  reader: Reader,
+  status: Status?,
+  wanted: db.PageRequest,
+) -> db.Page<Summary> {
+  var rows: sql.Rows<Summary> = if reader.mechanic is some(owner) {
+    "select * from {Sheets.readable(owner)}"
+  } else {
+    reports()
+  }
+
+  if status is some(only) { rows = rows.where("status = {only}") }
+  tx.page<Summary>(rows, "id desc", wanted)
 }

@@ -4,7 +4,7 @@ import server/row_ids
 import ./reduction { Figures, Fluid, Reaction }
 import ./store { WeighingId }
 import ./units { Pitch, Weight }
-import ./weighing { Obstacle, Status, Weighing }
+import ./weighing { Obstacle, Signature, Status, Weighing }
 
 pub data Scales is Json { nose: Reaction?, left_main: Reaction?, right_main: Reaction? }
 
@@ -23,10 +23,15 @@ pub data View is Json {
   // It has one of these two.
   figures: Figures?,
   obstacle: Obstacle?,
+
+  signature: Signature?,
 }
 
-// The fluids' names are part of the weighing, and have no ids of their own.
-pub View is row_ids.Searchable { skip fluids }
+// The fluids and the signature are part of the weighing, and have no ids of their own.
+pub View is row_ids.Searchable {
+  skip fluids
+  skip signature
+}
 
 pub fn View.new(id: WeighingId, found: Weighing) -> View {
   sheet = found.sheet else panic("a weighing that's shown exists")
@@ -52,5 +57,6 @@ pub fn View.new(id: WeighingId, found: Weighing) -> View {
     fluids: Map.of_pairs(found.fluids_by_name()),
     figures,
     obstacle,
+    signature: sheet.signature?.value,
   }
 }

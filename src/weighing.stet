@@ -12,9 +12,12 @@ pub type Name = Text
 // The part that a mechanic edits directly.
 pub data Details is Json, Row { aircraft: Name, tolerance_lb: Weight, pitch_deg: Pitch? = none }
 
-pub type Status = draft | finished
+pub type Status = draft | finished | signed
 pub Status is Json
 pub Status is Row
+
+pub data Signature { inspector_id: Text, inspector: Text, signed_at: Moment }
+pub Signature is Json { is_saved = true }
 
 pub data Sheet is Row {
   details: Details,
@@ -25,6 +28,7 @@ pub data Sheet is Row {
 
   // These are saved as it's finished, so no later change to the arithmetic can alter a report.
   figures: json.AsText<Figures>? = none,
+  signature: json.AsText<Signature>? = none,
 }
 
 pub type Scale = nose | left_main | right_main
@@ -107,13 +111,19 @@ pub fn Weighing.open(edit self, details: Details, mechanic: Str, now: Moment) {
   @sheet = Sheet { details, mechanic, opened_at: now }
 }
 
+fn check_status(status: Status, needed: Status) {
+  if status == needed { return }
+  fail match status {
+    :draft => error.conflict("it's a draft", code: "not_finished")
+    :finished => error.conflict("it's finished, so reopen it first", code: "finished")
+    :signed => error.conflict("it's signed, and can never change", code: "signed")
+  }
+}
+
 // Every edit of a draft starts with this.
 fn Weighing.begin_edit(edit self) {
   edit sheet = @sheet else fail error.not_found()
-  if sheet.status == :finished {
-    fail error.conflict("it's finished, so reopen it first", code: "finished")
-  }
-
+  check_status(sheet.status, needed: :draft)
   sheet.revision += 1
 }
 
@@ -171,7 +181,25 @@ pub fn Weighing.finish(edit self) {
 
 pub fn Weighing.reopen(edit self) {
   edit sheet = @sheet else fail error.not_found()
-  if sheet.status == :draft { fail error.conflict("it's a draft", code: "not_finished") }
+  check_status(sheet.status, needed: :finished)
   sheet.status = :draft
   sheet.figures = none
+}
+
+// `revision` is the one that the inspector looked at.
+pub fn Weighing.sign(edit self, revision: Int, signature: Signature) {
+  claim succeeds
+    == ((old @sheet) is some(before) and before.status == :finished and before.revision == revision)
+
+  edit sheet = @sheet else fail error.not_found()
+  check_status(sheet.status, needed: :finished)
+  if sheet.revision != revision {
+    fail error.conflict(
+      "that isn't the report's current revision, so look at it again",
+      code: "stale_revision",
+    )
+  }
+
+  sheet.status = :signed
+  sheet.signature = json.AsText(signature)
 }
