@@ -1,12 +1,25 @@
 // The tables, and the rules that the database itself keeps.
 import server/db
 import server/db_group
+import server/db_rules
 import server/idempotency_sql
 import server/jobs_sql
 import server/members_sql
 import server/session_sql
 
 pub type Migrations {}
+
+// Conditions on a row that's part of a weighing. Steps that have run use them, so never edit them.
+const new_is_unsigned: Literal =
+  "not exists (select 1 from weighing where id = new.weighing_id and status = 'signed')"
+
+const old_is_unsigned: Literal =
+  "not exists (select 1 from weighing where id = old.weighing_id and status = 'signed')"
+
+const stays_in_unsigned: Literal = """
+  not exists (select 1 from weighing where id = old.weighing_id and status = 'signed')
+  and new.weighing_id = old.weighing_id
+  """
 
 // At startup the server runs any of these that it hasn't run before. To change a table, add a step
 // at the end, and never edit one that has run.
@@ -80,5 +93,15 @@ pub Migrations is db.Schema {
         create index weighing_by_status on weighing (status, id)
         """,
     ),
+
+    // The database keeps a signed report as it is too, whatever program asks.
+    db_rules.on_update("signed_weighing_not_updated", "weighing", "old.status <> 'signed'"),
+    db_rules.on_delete("signed_weighing_not_deleted", "weighing", "old.status <> 'signed'"),
+    db_rules.on_insert("signed_reaction_not_added", "reaction", new_is_unsigned),
+    db_rules.on_update("signed_reaction_not_updated", "reaction", stays_in_unsigned),
+    db_rules.on_delete("signed_reaction_not_deleted", "reaction", old_is_unsigned),
+    db_rules.on_insert("signed_fluid_not_added", "fluid", new_is_unsigned),
+    db_rules.on_update("signed_fluid_not_updated", "fluid", stays_in_unsigned),
+    db_rules.on_delete("signed_fluid_not_deleted", "fluid", old_is_unsigned),
   ]
 }

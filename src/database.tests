@@ -1,0 +1,50 @@
+import keys
+import sql
+import server/scenarios
+import server/test_db
+import ./scenes { complete_draft, drained_oil, finished, joined, try_sign, with_server }
+
+with scenarios
+with Keys, KeyChecks = scenes.database_keys()
+
+// Sends a statement as another program would, and returns whether it was saved.
+fn is_saved(statement: sql.Statement) -> Bool {
+  with db.Pool = db.new_pool(), db.Db = test_db.of_scene() {
+    db.transaction(tx => tx.must_change(statement)) catch _ { return false }
+  }
+
+  true
+}
+
+// Returns whether each of these direct writes to the only weighing was saved.
+fn tamper() -> List<Bool> {
+  [
+    is_saved("update weighing set aircraft = 'N0'"),
+    is_saved("update fluid set weight_lb = 1"),
+    is_saved("""
+      insert into fluid (mechanic_id, weighing_id, name, state, counts_in_empty_weight, weight_lb, arm_in)
+      select mechanic_id, id, 'fuel', 'aboard', false, 1, 1 from weighing
+      """),
+    is_saved("delete from fluid"),
+    is_saved("update reaction set measured = '[]'"),
+    is_saved("delete from reaction"),
+    is_saved("update weighing set status = 'draft', figures = null, signature = null"),
+    is_saved("delete from weighing"),
+  ]
+}
+
+test "the database refuses any other program's write to a signed report" {
+  is_signed = each(true, false)
+  with_server(() => {
+    max = joined("max")
+    path = complete_draft(max)
+    _ = max.put("{path}/fluids/oil", drained_oil)
+    revision = finished(max, path)
+    if is_signed {
+      expect try_sign(joined("ida", "inspector"), path, revision).status() == 200
+    }
+
+    // That each works on an unsigned one shows that it's the signature which stops it.
+    expect tamper() == List.filled(8, not is_signed)
+  })
+}
