@@ -5,8 +5,10 @@ import json { Json }
 import server/db { Page, Tx }
 import server/http { Created }
 import server/owned
+import server/page
 import server/verbs { Verbs }
 import ./access { Inspector, Mechanic, Reader }
+import ./printout
 import ./reduction { Fluid, Reaction }
 import ./store { Summary, WeighingId }
 import ./view { View }
@@ -25,6 +27,7 @@ pub fn add_routes(edit router: http.Router<Text>) {
   router.change("POST /weighings/:id/finish", finish)
   router.change("POST /weighings/:id/reopen", reopen)
   router.change("POST /weighings/:id/sign", sign)
+  router.query("GET /weighings/:id/report", print_report)
 }
 
 data Filter is http.Query { status: Status? = none }
@@ -92,4 +95,8 @@ data Seen is Json { revision: Int }
 
 fn sign(inspector: Inspector, edit tx: Tx, id: WeighingId, seen: Seen) -> View {
   View(id, store.sign(edit tx, inspector, id, seen.revision))
+}
+
+fn print_report(reader: Reader, edit tx: Tx, id: WeighingId) -> http.Response {
+  page.html(200, printout.render(id.value, store.load(edit tx, reader, id)))
 }

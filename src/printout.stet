@@ -1,0 +1,133 @@
+// A signed report as a page to print. It has all that's needed to check the figures by hand.
+import error
+import markup
+import time
+import ./reduction { Figures, Fluid, Load, Reaction }
+import ./weighing { Scale, Weighing }
+
+const style: Html = embed "printout_style.html"
+
+table title_of(scale: Scale) -> Str {
+  :nose       => "Nose"
+  :left_main  => "Left main"
+  :right_main => "Right main"
+}
+
+fn load_at(figures: Figures, scale: Scale) -> Load {
+  match scale {
+    :nose => figures.nose
+    :left_main => figures.left_main
+    :right_main => figures.right_main
+  }
+}
+
+fn treatment_of(fluid: Fluid) -> Str {
+  match (fluid.state, fluid.counts_in_empty_weight) {
+    (:drained, true) => "drained, added back"
+    (:drained, false) => "drained, doesn't count"
+    (:aboard, true) => "aboard, counts"
+    (:aboard, false) => "aboard, taken out"
+  }
+}
+
+fn number<D: Decimal>(value: D) -> Html { "<td class='number'>{value.text().with_commas()}</td>" }
+
+fn heading(first: Str, numbers: [Str]) -> Html {
+  var cells = List<Html>()
+  for title in numbers { cells.push("<th class='number'>{title}</th>") }
+  "<thead><tr><th>{first}</th>{cells}</tr></thead>"
+}
+
+fn reaction_at(report: Weighing, scale: Scale) -> Reaction {
+  report.reaction(scale) else panic("a signed report has all three reactions")
+}
+
+fn readings_table(report: Weighing) -> Html {
+  var rows = List<Html>()
+  for scale in Scale.all {
+    for reading in reaction_at(report, scale).readings {
+      rows.push(
+        "<tr><td>{title_of(scale)}</td>{number(reading.gross_lb)}{number(reading.tare_lb)}{number(reading.net())}</tr>"
+      )
+    }
+  }
+
+  "<table>{heading("Scale", ["Gross (lb)", "Tare (lb)", "Net (lb)"])}{rows}</table>"
+}
+
+fn attitude_table(report: Weighing, figures: Figures) -> Html {
+  var rows = List<Html>()
+  for scale in Scale.all {
+    (measured, corrected) = (reaction_at(report, scale), load_at(figures, scale).arm_in)
+    rows.push(
+      "<tr><td>{title_of(scale)}</td>{number(measured.arm_in)}{number(measured.cg_height_in)}{number(corrected)}</tr>"
+    )
+  }
+
+  "<table>{heading("Reaction", ["Arm (in)", "CG height (in)", "Corrected arm (in)"])}{rows}</table>"
+}
+
+fn balance_row(item: Str, load: Load, class: Str = "") -> Html {
+  "<tr class='{class}'><td>{item}</td>{number(load.weight_lb)}{number(load.arm_in)}{number(load.moment_lb_in)}</tr>"
+}
+
+fn balance_table(report: Weighing, figures: Figures) -> Html {
+  var rows = List<Html>()
+  for scale in Scale.all {
+    rows.push(balance_row("{title_of(scale)} (average net)", load_at(figures, scale)))
+  }
+
+  for (name, fluid) in report.fluids_by_name() {
+    item = "{name} ({fluid.weight_lb.text().with_commas()} lb {treatment_of(fluid)})"
+    (weight_lb, arm_in) = (fluid.adjustment(), fluid.arm_in)
+    rows.push(balance_row(item, Load {
+      weight_lb,
+      arm_in,
+      moment_lb_in: reduction.moment(weight_lb, arm_in),
+    }))
+  }
+
+  empty = Load {
+    weight_lb: figures.empty_weight_lb,
+    arm_in: figures.arm_in,
+    moment_lb_in: figures.moment_lb_in,
+  }
+
+  rows.push(balance_row("Empty aircraft", empty, class: "total"))
+  "<table>{heading("Item", ["Weight (lb)", "Arm (in)", "Moment (lb·in)"])}{rows}</table>"
+}
+
+// Fails with 409 unless it's signed, so that no printout can be taken for a signed one.
+pub fn render(id: Int, report: Weighing) -> Html {
+  sheet = report.sheet else panic("a weighing that's shown exists")
+  signature = sheet.signature?.value
+    else fail error.conflict("only a signed report can be printed", code: "not_signed")
+  figures = sheet.figures?.value else panic("a signed report has figures")
+  pitch = sheet.details.pitch_deg else panic("a signed report has a pitch")
+  """
+    <!doctype html>
+    <html lang="en">
+    <meta charset="utf-8">
+    <title>Weighing report {id}: {sheet.details.aircraft}</title>
+    {style}
+    <h1>Weighing report {id}: {sheet.details.aircraft}</h1>
+    <dl class="result">
+      <dt>Empty weight</dt><dd>{figures.empty_weight_lb.text().with_commas()} lb</dd>
+      <dt>Centre of gravity arm</dt><dd>{figures.arm_in.text().with_commas()} in</dd>
+    </dl>
+    <dl>
+      <dt>Mechanic</dt><dd>{sheet.mechanic}, opened {time.date(sheet.opened_at)} (UTC)</dd>
+      <dt>Signed by inspector</dt><dd>{signature.inspector}, {time.date(signature.signed_at)} (UTC)</dd>
+    </dl>
+    <h2>Readings</h2>
+    {readings_table(report)}
+    <p class="note">The net readings at each scale agree within the tolerance of {sheet.details.tolerance_lb} lb.</p>
+    <h2>Attitude</h2>
+    {attitude_table(report, figures)}
+    <p class="note">Pitch {pitch}°, where nose up is positive. Corrected arm = arm − CG height × tan(pitch).</p>
+    <h2>Weight and balance</h2>
+    {balance_table(report, figures)}
+    <p class="note">Arms are aft of the datum. Averages and arms are rounded half to even.</p>
+    </html>
+    """
+}
