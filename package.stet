@@ -7,4 +7,7 @@ limits src/main.stet
 
   // One file says whose weighings a statement can reach.
   only src/store may use server/tables, server/db_group
-  nobody may use db.unchecked
+  only src/store may use owned.Whole.any_owner_read, owned.owner_by_row_in
+  only src/access may use members_sql.member_names
+  only src/accounts may use password_reset.invite_by_hand
+  nobody may use other opt-outs

@@ -61,6 +61,7 @@ pub fn Fluid.adjustment(self) -> Pounds {
 }
 
 fn load_of(reaction: Reaction, pitch: Pitch) -> Load {
+  claim result.moment_lb_in.units == result.weight_lb.units * result.arm_in.units
   claim if every reading in reaction.readings { reading.gross_lb >= reading.tare_lb } {
     result.is_sound()
   }
@@ -177,6 +178,12 @@ pub fn reduce(
 ) -> Figures {
   claim if succeeds {
     result.empty_weight_lb > 0 and result.balances_between_reactions()
+  }
+
+  claim if succeeds {
+    result.nose.weight_lb == readings.average_net(nose.readings)
+      and result.left_main.weight_lb == readings.average_net(left_main.readings)
+      and result.right_main.weight_lb == readings.average_net(right_main.readings)
   }
 
   balance(load_of(nose, pitch), load_of(left_main, pitch), load_of(right_main, pitch), fluids)

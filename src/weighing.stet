@@ -136,6 +136,12 @@ pub fn Weighing.set_details(edit self, details: Details) {
 
 // Replaces whatever that scale had.
 pub fn Weighing.set_reaction(edit self, scale: Scale, reaction: Reaction) {
+  claim if (old @sheet) is some(before) and before.status == :draft {
+    succeeds == readings.are_acceptable(reaction.readings, before.details.tolerance_lb)
+  }
+
+  claim if succeeds { @reaction(scale) == some(reaction) }
+
   @begin_edit()
   sheet = @sheet else fail error.not_found()
   check_readings(reaction, sheet.details.tolerance_lb)
@@ -169,6 +175,10 @@ pub fn Weighing.discard(edit self) {
 
 // The mechanic's word that everything has been entered.
 pub fn Weighing.finish(edit self) {
+  claim if succeeds {
+    @sheet is some(after) and after.figures is some(saved) and saved.value == (old self).reduce()
+  }
+
   @begin_edit()
   figures = @reduce() catch obstacle {
     fail error.new(422, "{obstacle.message}", code: "{obstacle}")
