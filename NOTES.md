@@ -25,3 +25,22 @@
 5. A signed report never changes.
 6. Only an inspector signs, and only the finished report that they looked at.
 7. Nobody else can see or change my draft, and it's still there when I come back on another device.
+
+## Other rules that a user would notice
+
+- Each account has one role for good. Inspectors don't weigh, mechanics don't sign, and admins see
+  no weighings. So no account signs its own work.
+- An invitation's code works once, for seven days. Whoever holds it can use it, including the admin.
+- Admins come only from ADMIN_NAME and ADMIN_PASSWORD. Accounts can be disabled, but not removed.
+- A session lasts 30 days. A draft lasts until its mechanic discards it.
+- One reading is a valid set. A rejected set isn't saved, and the scale keeps what it had.
+- If two devices set the same scale or fluid, the later one wins.
+- The tolerance can't be tightened so far that saved readings would disagree.
+- A corrected arm is rounded to a hundredth before it's used, so a printout can be checked by hand.
+- `cg_height_in` is for the aircraft as it stood on the scales. A fluid's arm isn't corrected for
+  pitch, since it's applied once the aircraft has been reduced to level.
+- A fluid's name is matched exactly, so "Oil" and "oil" are two fluids. It can't have a slash.
+- The scales have to bear more than the fluids that are taken out, whatever is added back.
+- A number with too many decimal places is refused, not rounded.
+- The limits are 1,000,000 lb for a weight, ±10,000 in for an arm, 0 to 1,000 in for a height, ±45°
+  of pitch, 100 readings at a scale, 100 fluids, and 100 characters for an aircraft or a fluid.

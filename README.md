@@ -1,3 +1,102 @@
 # Weighing Report Service
 
-An HTTP service, on Postgres, for three-point aircraft weighings. SPEC.md describes it.
+An HTTP service, on Postgres, for three-point aircraft weighings. A mechanic enters scale readings,
+pitch and fluids in a draft, which the service reduces to an empty weight and the arm of its centre
+of gravity. An inspector signs the finished report, which can then be printed and never changes.
+
+## Running it
+
+Build it with `stet build`, which writes tmp/main. It needs Postgres 14 or later, and makes its own
+tables.
+
+    export DATABASE_URL=postgres://app:secret@localhost/weighings
+    ADMIN_NAME=admin ADMIN_PASSWORD='choose a long one' tmp/main
+
+It listens on 127.0.0.1:8080, unless HOST and PORT say otherwise. HOSTS lists the names that it
+answers to. Any number of copies can share the database. This goes from no accounts to a printout:
+
+```sh
+api() { curl -s -X "$2" "127.0.0.1:8080$3" -H "Authorization: Bearer $1" ${4:+--json "$4"}; echo; }
+field() { python3 -c "import json, sys; print(json.load(sys.stdin)['$1'])"; }
+login() { curl -s 127.0.0.1:8080/login --json "{\"name\": \"$1\", \"password\": \"$2\"}" | field token; }
+
+admin=$(login admin 'choose a long one')
+for person in max:mechanic ida:inspector; do
+  code=$(api $admin POST /accounts "{\"name\": \"${person%:*}\", \"role\": \"${person#*:}\"}" | field code)
+  curl -s 127.0.0.1:8080/join --json "{\"code\": \"$code\", \"password\": \"three level scales\"}"
+done
+max=$(login max 'three level scales'); ida=$(login ida 'three level scales')
+
+w=/weighings/$(api $max POST /weighings '{"aircraft": "N12345", "tolerance_lb": 2, "pitch_deg": 2}' | field id)
+api $max PUT $w/scales/nose '{"arm_in": -10, "cg_height_in": 40, "readings":
+  [{"gross_lb": 310.0, "tare_lb": 10}, {"gross_lb": 310.1, "tare_lb": 10}]}'
+for side in left right; do
+  api $max PUT $w/scales/${side}_main '{"arm_in": 55, "cg_height_in": 40, "readings": [{"gross_lb": 610, "tare_lb": 10}]}'
+done
+api $max PUT $w/fluids/oil '{"state": "drained", "counts_in_empty_weight": true, "weight_lb": 15, "arm_in": -14}'
+api $max POST $w/finish
+
+revision=$(api $ida GET $w | field revision)
+api $ida POST $w/sign "{\"revision\": $revision}"
+api $ida GET $w/report > report.html  # 1,515.0 lb at 40.06 in
+```
+
+## The API
+
+Bodies are JSON. Weights are pounds with one decimal place, arms are inches aft of the datum with
+two, and pitch is degrees with two, where nose up is positive. `cg_height_in` is how far the centre
+of gravity is above that wheel's contact point, and a corrected arm is
+`arm_in − cg_height_in × tan(pitch_deg)`.
+
+| Route | Who | What it does |
+|-|-|-|
+| `POST /login` | anyone | Takes `name` and `password`, and returns a bearer `token` |
+| `POST /join` | anyone | Takes an invitation's `code`, and the `password` to set |
+| `POST /logout`, `POST /password` | signed in | Ends this session, or takes `old_password` and `password` and ends them all |
+| `POST /accounts` | admin | Takes `name` and `role` (`mechanic` or `inspector`), and returns a `code` |
+| `GET /accounts`, `POST /accounts/:id/disable`, `…/enable` | admin | Lists accounts, shuts one out, or lets it back in |
+| `POST /weighings` | mechanic | Opens a draft with `aircraft`, `tolerance_lb` and, if it's known, `pitch_deg` |
+| `PATCH`, `DELETE /weighings/:id` | its mechanic | Changes any of those three, or discards the draft |
+| `PUT`, `DELETE /weighings/:id/scales/:scale` | its mechanic | Sets or clears `nose`, `left_main` or `right_main`, with all of its readings |
+| `PUT`, `DELETE /weighings/:id/fluids/:name` | its mechanic | Sets or removes a fluid, whose `state` is `drained` or `aboard` |
+| `POST /weighings/:id/finish`, `…/reopen` | its mechanic | Hands it to the inspectors, or takes it back if it's unsigned |
+| `POST /weighings/:id/sign` | inspector | Signs it, if `revision` is still its current one |
+| `GET /weighings` | mechanic, inspector | Lists them, newest first. Takes `status`, `limit`, and a page's `next` as `after` |
+| `GET /weighings/:id` | its mechanic, inspector | Shows it, with its `figures` or else the `obstacle` to them |
+| `GET /weighings/:id/report` | its mechanic, inspector | The signed report, as a page to print |
+| `GET /healthz` | anyone | Says whether the server is ready |
+
+A weighing's `status` is `draft`, `finished` or `signed`, and inspectors don't see drafts. A refusal
+has an `error`, and these have a `code` too:
+
+- 422 for readings or fluids: `negative_net`, `readings_disagree`, `too_many_fluids`.
+- 422 for finishing, and as a draft's `obstacle`: `needs_pitch`, `needs_readings`, `no_weight`,
+  `arm_outside_reactions`.
+- 409: `finished`, `signed`, `not_finished`, `not_signed`, `stale_revision`.
+
+A write to a weighing that's sent again with the same `idempotency-key` header isn't done twice.
+
+## What's proved, and what's only tested
+
+Proved, for every input:
+
+- A set of readings is accepted exactly when no net weight is negative and all are within the
+  tolerance of each other. No route can leave a weighing with a set that isn't.
+- A scale's weight is the average of its net readings, rounded half to even.
+- The empty weight is the three scales' weights, plus drained fluids that count, less fluids aboard
+  that don't. Its arm is the total moment over that weight, rounded half to even.
+- Without fluids, scales that bear any weight always give an arm between the three corrected arms.
+  With fluids that's checked on every reduction, and no route can save figures that break it.
+- No route changes a signed report, or edits a finished one's entries or figures without reopening
+  it. Every edit makes a new revision, only a finished report's current revision can be signed, and
+  nothing that a mechanic does signs one.
+
+Only tested:
+
+- The attitude correction, which uses a floating-point tangent. It's compared with the lever rule on
+  a tilted body.
+- That each entry reaches its place in the reduction, the JSON and the printed page. test/service.py
+  compares the built server with exact fractions, up to the largest weighing allowed.
+- Signing in, roles, and who can see which weighing.
+- Loading, saving and locking, with races, retries and restarts.
+- The database's own rules, which refuse another program's change to a signed report at run time.
