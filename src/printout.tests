@@ -1,7 +1,10 @@
+import json
 import keys
+import sql
 import server/scenarios { anonymous, day, kill, start, wait }
 import ./scenes {
-  complete_draft, drained_oil, finished, fuel_aboard, joined, try_sign, with_server,
+  complete_draft, drained_oil, finished, fuel_aboard, joined, try_sign, with_earlier_rows,
+  with_server,
 }
 
 with scenarios
@@ -46,6 +49,51 @@ test "a signed report prints with its figures, and the same way later" {
     expect ida.get("{path}/report").body == printed.body
     expect joined("bo").get("{path}/report").status() == 404
     expect anonymous().get("{path}/report").status() == 401
+  })
+}
+
+// These stand for reports that have already been signed and filed, so never edit them to suit a
+// change. If new reports are to print differently, the old ones still have to print like this.
+const earlier_rows: Sql = embed "golden/finished_report.sql"
+const earlier_page: Str = embed "golden/signed_report.html"
+const earlier_json: Str = embed "golden/signed_report.json"
+
+const earlier_signing: Sql = """
+  update weighing set status = 'signed', signature =
+    '\{"inspector_id": "m-ida", "inspector": "ida", "signed_at": "2027-01-04T00:15:17.432286Z"}'
+  """
+
+test "a report that the first release saved is shown and printed just as it was then" {
+  with_earlier_rows([earlier_rows, earlier_signing], () => {
+    ivo = joined("ivo", "inspector")
+    expect ivo.get("/weighings/7001/report").body == earlier_page
+    expect json.decode<json.Tree>(ivo.get("/weighings/7001").body)
+      == json.decode<json.Tree>(earlier_json)
+  })
+}
+
+// With another pitch, the saved figures are no longer what the entries come to, just as if the
+// arithmetic had changed since.
+test "a signed report keeps its saved figures, whatever its entries would come to today" {
+  with_earlier_rows([earlier_rows, "update weighing set pitch_deg = 9", earlier_signing], () => {
+    ivo = joined("ivo", "inspector")
+    expect ivo.get("/weighings/7001/report").body == earlier_page.replace("-1.75°", "9.00°")
+    expect ivo.get("/weighings/7001").json_at("figures.arm_in") == "45.56"
+  })
+}
+
+test "a report is dated with the day that it's opened and the day that it's signed" {
+  with_server(() => {
+    (max, ida) = (joined("max"), joined("ida", "inspector"))
+    wait(day)
+    path = complete_draft(max)
+    wait(day * 2)
+    revision = finished(max, path)
+    wait(day * 4)
+    _ = try_sign(ida, path, revision)
+    wait(day * 8)
+    expect words_of(max.get("{path}/report").body)
+      .contains("Mechanic|max, opened 2027-03-02 (UTC)|Signed by inspector|ida, 2027-03-08 (UTC)")
   })
 }
 

@@ -2,6 +2,7 @@
 // clock.
 import json
 import keys { FakeKeys }
+import sql
 import server/db { Schema }
 import server/scenarios { Reply, TestClient, anonymous, as_user }
 import server/test_db
@@ -11,11 +12,21 @@ import ./main
 // The test database accepts any client, so its password is empty.
 pub fn database_keys() -> FakeKeys { FakeKeys.with_keys([("DATABASE_URL", "".bytes)]) }
 
+const settings: [Str] = ["ADMIN_NAME=admin", "ADMIN_PASSWORD=the password of admin"]
+
 pub fn with_server(scene: fn()) {
+  test_db.run(main.main, database.Migrations.steps, settings: settings, scene)
+}
+
+const steps_in_first_release = 20
+
+// Starts on a database that the first release left, so any later migration runs on its rows.
+pub fn with_earlier_rows(rows: [Sql], scene: fn()) {
   test_db.run(
     main.main,
-    database.Migrations.steps,
-    settings: ["ADMIN_NAME=admin", "ADMIN_PASSWORD=the password of admin"],
+    database.Migrations.steps[..steps_in_first_release],
+    settings: settings,
+    inserts: rows,
     scene,
   )
 }
