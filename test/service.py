@@ -2,11 +2,13 @@
 # Runs two copies of the built server on one database, and compares their reports with exact
 # fractions that are worked out here. The program's path is in PROGRAM, a free port is in PORT, and
 # an empty database is in DATABASE_URL.
+import html
 import http.client
 import json
 import math
 import os
 import random
+import re
 import socket
 import subprocess
 import time
@@ -16,6 +18,12 @@ from urllib.parse import quote
 
 PORTS = [int(os.environ["PORT"]), int(os.environ["PORT"]) + 1]
 SCALES = ["nose", "left_main", "right_main"]
+TREATMENTS = {
+    ("drained", True): "added back",
+    ("drained", False): "doesn't count",
+    ("aboard", True): "counts",
+    ("aboard", False): "taken out",
+}
 servers = []
 
 
@@ -62,22 +70,60 @@ def joined(admin, name, role):
     return log_in(name)
 
 
-def expected(pitch, scales, fluids):
-    """Returns the empty weight and its arm. Python rounds a Fraction half to even."""
-    loads = []
-    for scale in scales:
-        nets = [reading["gross_lb"] - reading["tare_lb"] for reading in scale["readings"]]
-        shift = round(Fraction(scale["cg_height_in"] * math.tan(math.radians(pitch))), 2)
-        loads.append((round(Fraction(sum(nets), len(nets)), 1), scale["arm_in"] - shift))
-    for fluid in fluids.values():
-        sign = fluid["counts_in_empty_weight"] - (fluid["state"] == "aboard")
-        loads.append((sign * fluid["weight_lb"], fluid["arm_in"]))
-    weight = sum(weight for weight, _ in loads)
-    return weight, round(sum(weight * arm for weight, arm in loads) / weight, 2)
+def load(weight, arm):
+    return {"weight_lb": weight, "arm_in": arm, "moment_lb_in": weight * arm}
+
+
+def scale_load(pitch, scale):
+    """Python rounds a Fraction half to even."""
+    nets = [reading["gross_lb"] - reading["tare_lb"] for reading in scale["readings"]]
+    shift = round(Fraction(scale["cg_height_in"] * math.tan(math.radians(pitch))), 2)
+    return load(round(Fraction(sum(nets), len(nets)), 1), scale["arm_in"] - shift)
+
+
+def fluid_load(fluid):
+    sign = fluid["counts_in_empty_weight"] - (fluid["state"] == "aboard")
+    return load(sign * fluid["weight_lb"], fluid["arm_in"])
+
+
+def expected_figures(pitch, scales, fluids):
+    at_scales = [scale_load(pitch, scale) for scale in scales]
+    of_fluids = [fluid_load(fluid) for fluid in fluids.values()]
+    weight = sum(each["weight_lb"] for each in at_scales + of_fluids)
+    moment = sum(each["moment_lb_in"] for each in at_scales + of_fluids)
+    return {
+        **dict(zip(SCALES, at_scales)),
+        "fluids_weight_lb": sum(each["weight_lb"] for each in of_fluids),
+        "fluids_moment_lb_in": sum(each["moment_lb_in"] for each in of_fluids),
+        "empty_weight_lb": weight,
+        "moment_lb_in": moment,
+        "arm_in": round(moment / weight, 2),
+    }
+
+
+def expected_rows(pitch, scales, fluids):
+    """Returns the rows of the printed page's three tables, each as its title and three numbers."""
+    figures = expected_figures(pitch, scales, fluids)
+    readings, attitude, balance = [], [], []
+    for name, title, scale in zip(SCALES, ["Nose", "Left main", "Right main"], scales):
+        readings += [[title, r["gross_lb"], r["tare_lb"], r["gross_lb"] - r["tare_lb"]] for r in scale["readings"]]
+        attitude.append([title, scale["arm_in"], scale["cg_height_in"], figures[name]["arm_in"]])
+        balance.append([f"{title} (average net)", *figures[name].values()])
+    for name, fluid in sorted(fluids.items()):
+        treatment = TREATMENTS[fluid["state"], fluid["counts_in_empty_weight"]]
+        title = f"{name} ({float(fluid['weight_lb']):,.1f} lb {fluid['state']}, {treatment})"
+        balance.append([title, *fluid_load(fluid).values()])
+    balance.append(["Empty aircraft", figures["empty_weight_lb"], figures["arm_in"], figures["moment_lb_in"]])
+    return readings + attitude + balance
+
+
+def printed_rows(page):
+    rows = [re.findall("<td.*?>(.*?)</td>", row) for row in re.findall("<tr.*?</tr>", page)]
+    return [[html.unescape(row[0])] + [Fraction(cell.replace(",", "")) for cell in row[1:]] for row in rows if row]
 
 
 def weigh_and_sign(aircraft, pitch, scales, fluids):
-    """Enters a weighing through both copies at once, checks its figures, and returns its path."""
+    """Enters a weighing through both copies at once, checks its JSON and its page, and returns its path."""
     details = {"aircraft": aircraft, "tolerance_lb": 2, "pitch_deg": pitch}
     path = f"/weighings/{call(mechanic, 'POST', '/weighings', details, 201)['id']}"
     entries = [(f"{path}/scales/{name}", scale) for name, scale in zip(SCALES, scales)]
@@ -89,8 +135,13 @@ def weigh_and_sign(aircraft, pitch, scales, fluids):
 
     revision = call(mechanic, "POST", f"{path}/finish")["revision"]
     assert revision == len(entries) + 2
-    figures = call(inspector, "POST", f"{path}/sign", {"revision": revision}, copy=1)["figures"]
-    assert (figures["empty_weight_lb"], figures["arm_in"]) == expected(pitch, scales, fluids), (path, figures)
+    report = call(inspector, "POST", f"{path}/sign", {"revision": revision}, copy=1)
+    entered = {**details, "mechanic": "max", "scales": dict(zip(SCALES, scales)), "fluids": fluids}
+    assert {name: report[name] for name in entered} == entered, report
+    assert report["figures"] == expected_figures(pitch, scales, fluids), report
+
+    page = call(mechanic, "GET", f"{path}/report")
+    assert printed_rows(page) == expected_rows(pitch, scales, fluids), page
     return path
 
 
