@@ -48,3 +48,49 @@ test "the database refuses any other program's write to a signed report" {
     expect tamper() == List.filled(8, not is_signed)
   })
 }
+
+fn is_run(statement: sql.Statement) -> Bool {
+  with db.Pool = db.new_pool(), db.Db = test_db.of_scene() {
+    db.transaction(tx => tx.execute(statement)) catch _ { return false }
+  }
+
+  true
+}
+
+test "a signed report can't be truncated away, directly or by a cascade" {
+  with_server(() => {
+    max = joined("max")
+    path = complete_draft(max)
+    _ = max.put("{path}/fluids/oil", drained_oil)
+    signed = try_sign(joined("ida", "inspector"), path, finished(max, path))
+
+    expect not is_run("truncate fluid")
+    expect not is_run("truncate reaction")
+    expect not is_run("truncate weighing, reaction, fluid")
+    expect not is_run("truncate st_member cascade")
+    expect max.get(path).body == signed.body
+
+    // This shows that it's the rules which stop those, and not how they're sent.
+    expect is_run("truncate st_reset_code")
+  })
+}
+
+test "an entry can't be moved into or out of a signed report" {
+  with_server(() => {
+    max = joined("max")
+    (report, draft) = (complete_draft(max), complete_draft(max))
+    _ = max.put("{report}/fluids/oil", drained_oil)
+    _ = max.put("{draft}/fluids/coolant", drained_oil)
+    _ = max.delete("{draft}/scales/nose")
+    signed = try_sign(joined("ida", "inspector"), report, finished(max, report))
+
+    (signed_id, draft_id) = (signed.int_at("id"), max.get(draft).int_at("id"))
+    expect not is_saved("update fluid set weighing_id = {signed_id} where name = 'coolant'")
+    expect not is_saved("update fluid set weighing_id = {draft_id} where name = 'oil'")
+    expect not is_saved("update reaction set weighing_id = {draft_id} where scale = 'nose'")
+    expect max.get(report).body == signed.body
+
+    // The same statement works if it leaves the entry in its draft.
+    expect is_saved("update fluid set weighing_id = {draft_id} where name = 'coolant'")
+  })
+}
