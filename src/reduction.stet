@@ -61,7 +61,7 @@ pub fn Fluid.adjustment(self) -> Pounds {
 }
 
 fn load_of(reaction: Reaction, pitch: Pitch) -> Load {
-  claim result.moment_lb_in.units == result.weight_lb.units * result.arm_in.units
+  claim result.is_of(reaction, pitch)
   claim if every reading in reaction.readings { reading.gross_lb >= reading.tare_lb } {
     result.is_sound()
   }
@@ -86,6 +86,74 @@ spec fn Load.is_sound(self) -> Bool {
   @weight_lb >= 0 and @moment_lb_in.units == @weight_lb.units * @arm_in.units
 }
 
+// Whether this is that reaction's average net weight, at its corrected arm.
+pub spec fn Load.is_of(self, reaction: Reaction, pitch: Pitch) -> Bool {
+  total_net = reaction.readings.sum(r => r.gross_lb.units - r.tare_lb.units)
+  is_half_even(@weight_lb.units, total_net, reaction.readings.size)
+    and @arm_in == corrected_arm(reaction, pitch)
+    and @moment_lb_in.units == @weight_lb.units * @arm_in.units
+}
+
+// Whether every total is what the three loads and these fluids come to.
+pub spec fn Figures.add_up(self, fluids: [Fluid]) -> Bool {
+  on_scales = @nose.weight_lb.units + @left_main.weight_lb.units + @right_main.weight_lb.units
+  scale_moment =
+    @nose.moment_lb_in.units + @left_main.moment_lb_in.units + @right_main.moment_lb_in.units
+  @fluids_weight_lb.units == fluids.sum(fluid => missing_from_scales(fluid))
+    and @fluids_moment_lb_in.units
+      == fluids.sum(fluid => missing_from_scales(fluid) * fluid.arm_in.units)
+    and @empty_weight_lb.units == on_scales + @fluids_weight_lb.units
+    and @moment_lb_in.units == scale_moment + @fluids_moment_lb_in.units
+    and is_half_even(@arm_in.units, @moment_lb_in.units, @empty_weight_lb.units)
+}
+
+// Whether the scales bore more than the fluids that are to be taken out.
+spec fn bear_an_aircraft(a: Load, b: Load, c: Load, fluids: [Fluid]) -> Bool {
+  a.weight_lb.units + b.weight_lb.units + c.weight_lb.units
+    > fluids.sum(fluid => if fluid.state == :aboard and not fluid.counts_in_empty_weight {
+      fluid.weight_lb.units
+    } else {
+      0
+    })
+}
+
+// Whether the empty aircraft's balance point rounds to an arm that's between those of the loads.
+spec fn balance_between(a: Load, b: Load, c: Load, fluids: [Fluid]) -> Bool {
+  weight = a.weight_lb.units
+    + b.weight_lb.units
+    + c.weight_lb.units
+    + fluids.sum(fluid => missing_from_scales(fluid))
+  total_moment = a.moment_lb_in.units
+    + b.moment_lb_in.units
+    + c.moment_lb_in.units
+    + fluids.sum(fluid => missing_from_scales(fluid) * fluid.arm_in.units)
+  low = min(a.arm_in.units, min(b.arm_in.units, c.arm_in.units))
+  high = max(a.arm_in.units, max(b.arm_in.units, c.arm_in.units))
+  any arm in low..=high { is_half_even(arm, total_moment, weight) }
+}
+
+// Why these measurements have no figures, or none if they have. The loads are pinned down by
+// `load_of`'s own claim.
+pub spec fn problem_in(
+  pitch: Pitch,
+  nose: Reaction,
+  left_main: Reaction,
+  right_main: Reaction,
+  fluids: [Fluid],
+) -> ReductionProblem? {
+  (a, b, c) = (load_of(nose, pitch), load_of(left_main, pitch), load_of(right_main, pitch))
+  if not bear_an_aircraft(a, b, c, fluids) { return :no_weight }
+  if not balance_between(a, b, c, fluids) { return :arm_outside_reactions }
+  none
+}
+
+proof fn only_one_rounding(rounded: Int, total: Int, count: Int) {
+  require count > 0, is_half_even(rounded, total, count)
+  claim every other: Int {
+    if is_half_even(other, total, count) { other == rounded }
+  }
+}
+
 proof fn mean_is_between(a: Load, b: Load, c: Load, low: Int, high: Int) {
   require a.is_sound(), b.is_sound(), c.is_sound()
   require low <= a.arm_in.units <= high,
@@ -105,7 +173,6 @@ proof fn rounding_stays_between(rounded: Int, total: Int, count: Int, low: Int, 
 
 fn balance(nose: Load, left_main: Load, right_main: Load, fluids: [Fluid]) -> Figures {
   spec on_scales = nose.weight_lb.units + left_main.weight_lb.units + right_main.weight_lb.units
-  spec empty = on_scales + fluids.sum(fluid => missing_from_scales(fluid))
   spec total_moment = nose.moment_lb_in.units
     + left_main.moment_lb_in.units
     + right_main.moment_lb_in.units
@@ -115,10 +182,16 @@ fn balance(nose: Load, left_main: Load, right_main: Load, fluids: [Fluid]) -> Fi
     result.nose == nose and result.left_main == left_main and result.right_main == right_main
   }
 
-  claim if succeeds { result.empty_weight_lb.units == empty and empty > 0 }
-  claim if succeeds { result.moment_lb_in.units == total_moment }
-  claim if succeeds { is_half_even(result.arm_in.units, total_moment, empty) }
+  claim if succeeds { result.add_up(fluids) and result.empty_weight_lb > 0 }
   claim if succeeds { result.balances_between_reactions() }
+
+  claim if not bear_an_aircraft(nose, left_main, right_main, fluids) {
+    fails :no_weight
+  } else if not balance_between(nose, left_main, right_main, fluids) {
+    fails :arm_outside_reactions
+  } else {
+    succeeds
+  }
 
   // Without fluids, scales that bear some weight always give an answer.
   claim if fluids.is_empty()
@@ -155,6 +228,7 @@ fn balance(nose: Load, left_main: Load, right_main: Load, fluids: [Fluid]) -> Fi
     rounding_stays_between(arm_in.units, total_moment, on_scales, foremost.units, aftmost.units)
   }
 
+  proof only_one_rounding(arm_in.units, moment_lb_in.units, empty_weight_lb.units)
   if arm_in < foremost or arm_in > aftmost { fail ReductionProblem.arm_outside_reactions }
 
   Figures {
@@ -181,9 +255,28 @@ pub fn reduce(
   }
 
   claim if succeeds {
-    result.nose.weight_lb == readings.average_net(nose.readings)
-      and result.left_main.weight_lb == readings.average_net(left_main.readings)
-      and result.right_main.weight_lb == readings.average_net(right_main.readings)
+    result.nose.is_of(nose, pitch)
+      and result.left_main.is_of(left_main, pitch)
+      and result.right_main.is_of(right_main, pitch)
+      and result.add_up(fluids)
+  }
+
+  // A weighing is refused only for a reason that's true of it.
+  claim if problem_in(pitch, nose, left_main, right_main, fluids) is some(problem) {
+    fails problem
+  } else {
+    succeeds
+  }
+
+  // Without fluids, accepted readings that come to any weight always give an answer.
+  claim if fluids.is_empty()
+      and (every r in nose.readings + left_main.readings + right_main.readings {
+        r.gross_lb >= r.tare_lb
+      })
+      and (readings.average_net(nose.readings) > 0
+        or readings.average_net(left_main.readings) > 0
+        or readings.average_net(right_main.readings) > 0) {
+    succeeds
   }
 
   balance(load_of(nose, pitch), load_of(left_main, pitch), load_of(right_main, pitch), fluids)
