@@ -91,6 +91,9 @@ fn keep_rules(edit group: Weighing, change: pure fn(edit Weighing) fails error.E
 
   claim if succeeds and (old group).is_balanced() { group.is_balanced() }
 
+  // A report's figures are those of the readings, pitch and fluids that are saved with them.
+  claim if succeeds and (old group).figures_match_entries() { group.figures_match_entries() }
+
   // A new table won't compile until it's listed here. Decide what its rules are then.
   Weighing { sheet: _, reactions: _, fluids: _ } = group
   change(edit group)

@@ -34,6 +34,21 @@ pub View is row_ids.Searchable {
 }
 
 pub fn View.new(id: WeighingId, found: Weighing) -> View {
+  // A draft shows what its entries come to, or else what's in the way.
+  claim if found.has_status(:draft) and found.figures_match_entries() {
+    result.obstacle == found.obstacle()
+      and if result.figures is some(shown) {
+        found.comes_to(shown)
+      } else {
+        result.obstacle is not none
+      }
+  }
+
+  // A report shows the figures that were saved, and they're never worked out again.
+  claim if found.sheet is some(saved) and saved.status != :draft {
+    result.figures == saved.figures?.value and result.obstacle is none
+  }
+
   sheet = found.sheet else panic("a weighing that's shown exists")
   var figures = sheet.figures?.value, obstacle: Obstacle? = none
   if sheet.status == :draft {

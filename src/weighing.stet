@@ -45,6 +45,10 @@ pub data Weighing {
   fluids: Map<Text, Fluid> = Map(),           // By name.
 }
 
+pub spec fn Weighing.has_status(self, status: Status) -> Bool {
+  @sheet is some(sheet) and sheet.status == status
+}
+
 pub fn Weighing.reaction(self, scale: Scale) -> Reaction? {
   (try @reactions.get(scale.name)).measured.value
 }
@@ -81,7 +85,43 @@ pub table Obstacle      | message: Literal {
 
 pub Obstacle is Json
 
+// Whether these are the figures of its pitch, its readings and its fluids.
+pub spec fn Weighing.comes_to(self, figures: Figures) -> Bool {
+  @sheet is some(sheet)
+    and sheet.details.pitch_deg is some(pitch)
+    and (@reaction(:nose) is some(nose) and figures.nose.is_of(nose, pitch))
+    and (@reaction(:left_main) is some(left) and figures.left_main.is_of(left, pitch))
+    and (@reaction(:right_main) is some(right) and figures.right_main.is_of(right, pitch))
+    and figures.add_up(@fluids.values())
+}
+
+// What's in the way of its figures, or none if nothing is.
+pub spec fn Weighing.obstacle(self) -> Obstacle? {
+  sheet = @sheet else return :needs_pitch
+  pitch = sheet.details.pitch_deg else return :needs_pitch
+  nose = @reaction(:nose) else return :needs_readings
+  left_main = @reaction(:left_main) else return :needs_readings
+  right_main = @reaction(:right_main) else return :needs_readings
+  problem =
+    reduction.problem_in(pitch, nose, left_main, right_main, @fluids.values()) else return none
+  if problem == :no_weight { :no_weight } else { :arm_outside_reactions }
+}
+
+// Whether it has saved figures just when it's past being a draft, and they're those of its entries.
+pub spec fn Weighing.figures_match_entries(self) -> Bool {
+  sheet = @sheet else return true
+  saved = sheet.figures else return sheet.status == :draft
+  sheet.status != :draft and @comes_to(saved.value)
+}
+
 pub fn Weighing.reduce(self) -> Figures {
+  claim if succeeds { @comes_to(result) }
+  claim if succeeds {
+    result.empty_weight_lb > 0 and result.balances_between_reactions()
+  }
+
+  claim if @obstacle() is some(obstacle) { fails obstacle } else { succeeds }
+
   pitch = @sheet?.details.pitch_deg else fail Obstacle.needs_pitch
   nose = @reaction(:nose) else fail Obstacle.needs_readings
   left_main = @reaction(:left_main) else fail Obstacle.needs_readings
@@ -178,6 +218,9 @@ pub fn Weighing.finish(edit self) {
   claim if succeeds {
     @sheet is some(after) and after.figures is some(saved) and saved.value == (old self).reduce()
   }
+
+  claim succeeds == ((old self).has_status(:draft) and (old self).obstacle() is none)
+  claim if succeeds { @has_status(:finished) and @figures_match_entries() }
 
   @begin_edit()
   figures = @reduce() catch obstacle {
