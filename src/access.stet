@@ -25,6 +25,9 @@ pub check Mechanic { pub readonly id: Text, pub readonly owner: auth.Owner }
 pub Mechanic is verbs.Caller<Text> {
   checks = ["mechanic"]
   fn admit(take by: SignedIn<Text>, _given: (), edit _tx: Tx) -> Mechanic {
+    claim succeeds == (by.role == Int(Role.mechanic) and by.owner() succeeds)
+    claim if succeeds { result.id == by.id and identical(result.owner, by.owner()) }
+
     if by.role != Int(Role.mechanic) { fail error.forbidden("only a mechanic may do that") }
     Mechanic { id: by.id, owner: by.owner() }
   }
@@ -35,6 +38,9 @@ pub check Inspector { pub readonly id: Text }
 pub Inspector is verbs.Caller<Text> {
   checks = ["inspector"]
   fn admit(take by: SignedIn<Text>, _given: (), edit _tx: Tx) -> Inspector {
+    claim succeeds == (by.role == Int(Role.inspector))
+    claim if succeeds { result.id == by.id }
+
     if by.role != Int(Role.inspector) { fail error.forbidden("only an inspector may do that") }
     Inspector { id: by.id }
   }
@@ -46,6 +52,16 @@ pub check Reader { pub readonly mechanic: auth.Owner? }
 pub Reader is verbs.Caller<Text> {
   checks = ["mechanic or inspector"]
   fn admit(take by: SignedIn<Text>, _given: (), edit _tx: Tx) -> Reader {
+    claim succeeds
+      == ((by.role == Int(Role.mechanic) and by.owner() succeeds) or by.role == Int(Role.inspector))
+    claim if succeeds {
+      if result.mechanic is some(owner) {
+        identical(owner, by.owner())
+      } else {
+        by.role == Int(Role.inspector)
+      }
+    }
+
     if by.role == Int(Role.mechanic) { return Reader { mechanic: by.owner() } }
     if by.role == Int(Role.inspector) { return Reader { mechanic: none } }
     fail error.forbidden("only a mechanic or an inspector may do that")

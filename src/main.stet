@@ -18,13 +18,15 @@ import ./store
 
 // Every write to a weighing goes through the store's rules.
 claim never uses Db.write except [
-  store.update,
-  store.sign,
+  store.update_owned,
   store.new_id,
   accounts.add_routes,
   members.add_admin_from_env,
   db.Database.migrate,
 ]
+
+// A mechanic's edit and an inspector's signing are the only ways to reach that.
+claim never uses store.update_owned except [store.update, store.sign]
 
 fn add_routes(edit router: http.Router<Text>) {
   accounts.add_routes(edit router)

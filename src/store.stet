@@ -94,6 +94,21 @@ fn keep_rules(edit group: Weighing, change: pure fn(edit Weighing) fails error.E
   // A report's figures are those of the readings, pitch and fluids that are saved with them.
   claim if succeeds and (old group).figures_match_entries() { group.figures_match_entries() }
 
+  // It always names the mechanic who opened it, and the time that they did.
+  claim if succeeds and (old group).sheet is some(before) and group.sheet is some(after) {
+    after.mechanic == before.mechanic and after.opened_at == before.opened_at
+  }
+
+  // Only a finished report is signed, and that changes nothing but its status and its signature.
+  claim if succeeds and group.sheet is some(after) and after.status == :signed {
+    (old group).sheet is some(before)
+      and before.status != :draft
+      and after == Sheet { ..before, status: :signed, signature: after.signature }
+  }
+
+  // The page prints whatever has a signature, so nothing has one unless it's signed.
+  claim if succeeds and (old group).signature_matches_status() { group.signature_matches_status() }
+
   // A new table won't compile until it's listed here. Decide what its rules are then.
   Weighing { sheet: _, reactions: _, fluids: _ } = group
   change(edit group)
@@ -108,6 +123,8 @@ fn update_owned(
   id: WeighingId,
   change: pure fn(edit Weighing) fails error.Error,
 ) -> Weighing {
+  claim if succeeds { keep_rules returned _ }
+
   db_group.update(
     edit tx,
     group_key(owner, id),
@@ -131,11 +148,22 @@ pub fn update(
   id: WeighingId,
   change: pure fn(edit Weighing) fails error.Error,
 ) -> Weighing {
+  claim if succeeds { edit_as_mechanic returned _ }
+
   update_owned(edit tx, mechanic.owner, id, group => edit_as_mechanic(edit group, change))
 }
 
 // This is all that an inspector can change.
 pub fn sign(edit tx: Tx, inspector: Inspector, id: WeighingId, revision: Int) -> Weighing {
+  // It's signed in the caller's own name, and only at the revision that they gave.
+  claim before Weighing.sign(_, signed_revision, signature) {
+    signed_revision == revision
+      and signature.inspector_id == inspector.id
+      and any access.name_of(_, member_id) returned name {
+        member_id == inspector.id and name == signature.inspector
+      }
+  }
+
   owner = owner_of_report(edit tx, id)
   signature = Signature {
     inspector_id: inspector.id,

@@ -75,6 +75,11 @@ pub spec fn Weighing.is_balanced(self) -> Bool {
   }
 }
 
+pub spec fn Weighing.signature_matches_status(self) -> Bool {
+  sheet = @sheet else return true
+  (sheet.signature is not none) == (sheet.status == :signed)
+}
+
 // Why a draft doesn't come to an empty weight and an arm yet.
 pub table Obstacle      | message: Literal {
   needs_pitch           | "the pitch hasn't been entered"
@@ -243,6 +248,9 @@ pub fn Weighing.reopen(edit self) {
 pub fn Weighing.sign(edit self, revision: Int, signature: Signature) {
   claim succeeds
     == ((old @sheet) is some(before) and before.status == :finished and before.revision == revision)
+  claim if succeeds {
+    @has_status(:signed) and @sheet?.signature?.value == some(signature)
+  }
 
   edit sheet = @sheet else fail error.not_found()
   check_status(sheet.status, needed: :finished)
