@@ -9,7 +9,11 @@ pub type Readings = List<Reading> where 1 <= it.size <= max_readings
 
 pub type ReadingProblem = negative_net | disagree(spread: Pounds)
 
-pub fn Reading.net(self) -> Pounds { @gross_lb - @tare_lb }
+pub fn Reading.net(self) -> Pounds {
+  claim result.units + @tare_lb.units == @gross_lb.units
+
+  @gross_lb - @tare_lb
+}
 
 // The spec's rule for a set of readings, in words that the code doesn't share.
 pub spec fn are_acceptable(readings: [Reading], tolerance: Weight) -> Bool {

@@ -50,6 +50,8 @@ pub spec fn Weighing.has_status(self, status: Status) -> Bool {
 }
 
 pub fn Weighing.reaction(self, scale: Scale) -> Reaction? {
+  claim result == @reactions.get(scale.name)?.measured.value
+
   (try @reactions.get(scale.name)).measured.value
 }
 
@@ -58,6 +60,11 @@ pub fn Weighing.fluids_by_name(self) -> List<(Text, Fluid)> {
 }
 
 pub fn Weighing.readings_agree(self) -> Bool {
+  claim result == every _, row in @reactions {
+    @sheet is some(saved)
+      and readings.are_acceptable(row.measured.value.readings, saved.details.tolerance_lb)
+  }
+
   sheet = @sheet else return @reactions.is_empty()
   @reactions.all(
     (_, row) => readings.problem_with(row.measured.value.readings, sheet.details.tolerance_lb)
@@ -151,7 +158,18 @@ fn check_readings(reaction: Reaction, tolerance: Weight) {
   }
 }
 
+// Whether the sheet is as it was in `before`, but for being its next revision.
+spec fn Weighing.is_next_revision_of(self, before: Weighing) -> Bool {
+  before.sheet is some(earlier)
+    and @sheet is some(sheet)
+    and sheet.revision == earlier.revision + 1
+    and earlier == Sheet { ..sheet, revision: earlier.revision }
+}
+
 pub fn Weighing.open(edit self, details: Details, mechanic: Str, now: Moment) {
+  claim succeeds == ((old @sheet) is none)
+  claim if succeeds { @sheet == some(Sheet { details, mechanic, opened_at: now }) }
+
   if @sheet is not none { fail error.conflict("that weighing is already open") }
   @sheet = Sheet { details, mechanic, opened_at: now }
 }
@@ -173,6 +191,14 @@ fn Weighing.begin_edit(edit self) {
 }
 
 pub fn Weighing.set_details(edit self, details: Details) {
+  claim succeeds
+    == ((old self).has_status(:draft) and every _, row in old @reactions {
+      readings.are_acceptable(row.measured.value.readings, details.tolerance_lb)
+    })
+
+  claim if succeeds { @sheet?.details == some(details) and @has_status(:draft) }
+  claim @reactions == old @reactions and @fluids == old @fluids
+
   @begin_edit()
   edit sheet = @sheet else fail error.not_found()
   for _, row in @reactions { check_readings(row.measured.value, details.tolerance_lb) }
@@ -185,7 +211,15 @@ pub fn Weighing.set_reaction(edit self, scale: Scale, reaction: Reaction) {
     succeeds == readings.are_acceptable(reaction.readings, before.details.tolerance_lb)
   }
 
-  claim if succeeds { @reaction(scale) == some(reaction) }
+  claim if succeeds {
+    @reaction(scale) == some(reaction) and @is_next_revision_of(old self)
+  }
+
+  claim every other: Scale {
+    other == scale or @reaction(other) == (old self).reaction(other)
+  }
+
+  claim @fluids == old @fluids
 
   @begin_edit()
   sheet = @sheet else fail error.not_found()
@@ -194,12 +228,32 @@ pub fn Weighing.set_reaction(edit self, scale: Scale, reaction: Reaction) {
 }
 
 pub fn Weighing.clear_reaction(edit self, scale: Scale) {
+  claim succeeds == ((old self).has_status(:draft) and (old self).reaction(scale) is not none)
+  claim if succeeds { @reaction(scale) is none and @is_next_revision_of(old self) }
+  claim every other: Scale {
+    other == scale or @reaction(other) == (old self).reaction(other)
+  }
+
+  claim @fluids == old @fluids
+
   @begin_edit()
   _ = error.found(@reactions.swap_remove(scale.name))
 }
 
 // Replaces any fluid of that name, so that entering one twice doesn't count it twice.
 pub fn Weighing.set_fluid(edit self, name: Name, fluid: Fluid) {
+  claim succeeds
+    == ((old self).has_status(:draft) and ((old @fluids).size < 100 or (old @fluids).has(name)))
+  claim if succeeds {
+    @fluids.get(name) == some(fluid) and @is_next_revision_of(old self)
+  }
+
+  claim every other: Text {
+    other == name or @fluids.get(other) == (old @fluids).get(other)
+  }
+
+  claim @reactions == old @reactions
+
   @begin_edit()
   if @fluids.size >= max_fluids and not @fluids.has(name) {
     fail error.new(422, "a weighing can have {max_fluids} fluids", code: "too_many_fluids")
@@ -209,11 +263,22 @@ pub fn Weighing.set_fluid(edit self, name: Name, fluid: Fluid) {
 }
 
 pub fn Weighing.remove_fluid(edit self, name: Str) {
+  claim succeeds == ((old self).has_status(:draft) and (old @fluids).has(name))
+  claim if succeeds { not @fluids.has(name) and @is_next_revision_of(old self) }
+  claim every other: Text {
+    other == name or @fluids.get(other) == (old @fluids).get(other)
+  }
+
+  claim @reactions == old @reactions
+
   @begin_edit()
   _ = error.found(@fluids.swap_remove(name))
 }
 
 pub fn Weighing.discard(edit self) {
+  claim succeeds == (old self).has_status(:draft)
+  claim if succeeds { self == Weighing {} }
+
   @begin_edit()
   self = Weighing {}
 }
@@ -226,6 +291,9 @@ pub fn Weighing.finish(edit self) {
 
   claim succeeds == ((old self).has_status(:draft) and (old self).obstacle() is none)
   claim if succeeds { @has_status(:finished) and @figures_match_entries() }
+  claim @sheet?.details == (old @sheet)?.details
+    and @reactions == old @reactions
+    and @fluids == old @fluids
 
   @begin_edit()
   figures = @reduce() catch obstacle {
@@ -238,6 +306,9 @@ pub fn Weighing.finish(edit self) {
 }
 
 pub fn Weighing.reopen(edit self) {
+  claim succeeds == (old self).has_status(:finished)
+  claim if succeeds { @has_status(:draft) }
+
   edit sheet = @sheet else fail error.not_found()
   check_status(sheet.status, needed: :finished)
   sheet.status = :draft
