@@ -2,7 +2,7 @@
 import error
 import markup
 import time
-import ./reduction { Figures, Fluid, Load, Reaction }
+import ./reduction { Figures, Fluid, Load, Reaction, missing_from_scales }
 import ./weighing { Scale, Weighing }
 
 const style: Html = embed "printout_style.html"
@@ -71,22 +71,68 @@ fn balance_row(item: Str, load: Load, class: Str = "") -> Html {
   "<tr class='{class}'><td>{item}</td>{number(load.weight_lb)}{number(load.arm_in)}{number(load.moment_lb_in)}</tr>"
 }
 
+data Item { title: Text, load: Load }
+
+fn scale_item(figures: Figures, scale: Scale) -> Item {
+  Item { title: "{title_of(scale)} (average net)", load: load_at(figures, scale) }
+}
+
+fn fluid_item(name: Str, fluid: Fluid) -> Item {
+  claim result.load.weight_lb.units == missing_from_scales(fluid)
+  claim result.load.moment_lb_in.units == missing_from_scales(fluid) * fluid.arm_in.units
+
+  (weight_lb, arm_in) = (fluid.adjustment(), fluid.arm_in)
+  Item {
+    title: "{name} ({fluid.weight_lb.text().with_commas()} lb {treatment_of(fluid)})",
+    load: Load { weight_lb, arm_in, moment_lb_in: reduction.moment(weight_lb, arm_in) },
+  }
+}
+
+// The rows above the total. The fluids' rows are worked out afresh, and the total is a saved one.
+fn balance_items(report: Weighing, figures: Figures) -> List<Item> {
+  // Someone who checks the page by hand gets its total.
+  claim if report.comes_to(figures) {
+    result.sum(item => item.load.weight_lb.units) == figures.empty_weight_lb.units
+      and result.sum(item => item.load.moment_lb_in.units) == figures.moment_lb_in.units
+  }
+
+  claim if report.comes_to(figures) {
+    every item in result {
+      item.load.moment_lb_in.units == item.load.weight_lb.units * item.load.arm_in.units
+    }
+  }
+
+  claim result.size == 3 + report.fluids.size
+
+  scales = Scale.all.map(scale => scale_item(figures, scale))
+  named = report.fluids_by_name()
+  fluids = named.map(((name, fluid)) => fluid_item(name, fluid))
+
+  spec sorted = named.map(pair => pair.1)
+  proof permutation_sum(sorted, report.fluids.values(), fluid => missing_from_scales(fluid))
+  proof permutation_sum(
+    sorted,
+    report.fluids.values(),
+    fluid => missing_from_scales(fluid) * fluid.arm_in.units,
+  )
+  prove fluids.sum(item => item.load.weight_lb.units)
+    == sorted.sum(fluid => missing_from_scales(fluid))
+  prove fluids.sum(item => item.load.moment_lb_in.units)
+    == sorted.sum(fluid => missing_from_scales(fluid) * fluid.arm_in.units)
+  prove scales.map(item => item.load) == [figures.nose, figures.left_main, figures.right_main]
+  prove scales.sum(item => item.load.weight_lb.units)
+    == figures.nose.weight_lb.units
+      + figures.left_main.weight_lb.units
+      + figures.right_main.weight_lb.units
+  prove scales.sum(item => item.load.moment_lb_in.units)
+    == figures.nose.moment_lb_in.units
+      + figures.left_main.moment_lb_in.units
+      + figures.right_main.moment_lb_in.units
+  scales + fluids
+}
+
 fn balance_table(report: Weighing, figures: Figures) -> Html {
-  var rows = List<Html>()
-  for scale in Scale.all {
-    rows.push(balance_row("{title_of(scale)} (average net)", load_at(figures, scale)))
-  }
-
-  for (name, fluid) in report.fluids_by_name() {
-    item = "{name} ({fluid.weight_lb.text().with_commas()} lb {treatment_of(fluid)})"
-    (weight_lb, arm_in) = (fluid.adjustment(), fluid.arm_in)
-    rows.push(balance_row(item, Load {
-      weight_lb,
-      arm_in,
-      moment_lb_in: reduction.moment(weight_lb, arm_in),
-    }))
-  }
-
+  var rows = balance_items(report, figures).map(item => balance_row(item.title, item.load))
   empty = Load {
     weight_lb: figures.empty_weight_lb,
     arm_in: figures.arm_in,

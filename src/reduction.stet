@@ -72,7 +72,7 @@ fn load_of(reaction: Reaction, pitch: Pitch) -> Load {
 
 // The weight in tenths of a pound that a fluid has in the empty aircraft, less what it had on the
 // scales. This says what `adjustment` does in another way, so keep them apart.
-spec fn missing_from_scales(fluid: Fluid) -> Int {
+pub spec fn missing_from_scales(fluid: Fluid) -> Int {
   (if fluid.counts_in_empty_weight { fluid.weight_lb.units } else { 0 })
     - (if fluid.state == :aboard { fluid.weight_lb.units } else { 0 })
 }

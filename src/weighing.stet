@@ -56,6 +56,8 @@ pub fn Weighing.reaction(self, scale: Scale) -> Reaction? {
 }
 
 pub fn Weighing.fluids_by_name(self) -> List<(Text, Fluid)> {
+  claim is_permutation(result.map(named => named.1), @fluids.values())
+
   @fluids.map((name, fluid) => (copy name, fluid)).sorted_by(named => named.0[..])
 }
 
