@@ -14,6 +14,9 @@
 4. **Does the tolerance apply to gross or net readings?** To net ones, since each has its own tare.
 5. **How does someone who has forgotten their password get back in?** They can't yet. The service
    sends no mail, and an admin who could set a password could sign in an inspector's name.
+6. **May others tell how many weighings have been opened?** They can. Weighings are numbered in one
+   sequence, so a gap shows that someone opened one, though not who or what's in it. A finished
+   report's `revision` also shows inspectors how many edits its draft had.
 
 ## Rules that must always hold
 

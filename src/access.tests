@@ -1,7 +1,11 @@
 import keys
 import server/access_test { Customer }
 import server/scenarios
-import ./scenes { complete_draft, drained_oil, finished, joined, signed_in, try_sign, with_server }
+import server/two_worlds
+import ./scenes {
+  complete_draft, drained_oil, finished, fuel_aboard, joined, open_draft, signed_in, try_sign,
+  with_server,
+}
 
 with scenarios
 with Keys, KeyChecks = scenes.database_keys()
@@ -29,4 +33,38 @@ test "each route keeps mechanics apart" {
   access_test.run(with_server, set_up_mechanic, [
     :shared_input("POST /join", "code"),  // An invitation works for whoever has its code.
   ])
+}
+
+// This plays one scene where the draft exists and one where it was discarded while still empty, and
+// fails if any reply to an outsider differs, even by a count, an order or the words of a refusal.
+// Both use up a number, since a gap in the numbers does show (see NOTES.md).
+test "nobody else can tell that a mechanic has a draft, even one that was finished and reopened" {
+  set_time_limit(5m)
+  two_worlds.run(with_server, worlds => {
+    (max, bo, ida) = (joined("max"), joined("bo"), joined("ida", "inspector"))
+    _ = finished(bo, complete_draft(bo))
+
+    // Admins and strangers are refused before any weighing is read.
+    outsiders = [bo, ida]
+    draft = worlds.secretly_either(
+      owner: max,
+      outsiders: outsiders,
+      () => {
+        reopened = complete_draft(max)
+        _ = max.put("{reopened}/fluids/fuel", fuel_aboard)
+        _ = finished(max, reopened)
+        max.post("{reopened}/reopen", "")
+      },
+      () => max.delete(open_draft(max)),
+    )
+
+    // The library makes up every other request by itself.
+    path = "/weighings/{draft.int_at("id")}"
+    for outsider in outsiders {
+      _ = try_sign(outsider, path, draft.int_at("revision"))
+      _ = outsider.delete("{path}/scales/nose")
+    }
+
+    worlds.also_get(["/weighings?limit=1", "/weighings?status=draft"])
+  })
 }
