@@ -1,5 +1,5 @@
 import keys
-import server/scenarios { anonymous }
+import server/scenarios { anonymous, day, move_clock }
 import ./scenes { joined, signed_in, try_invite, try_join, try_login, with_server }
 
 with scenarios
@@ -20,6 +20,40 @@ test "an invitation works once, and gives its role" {
     expect try_join(code, "the password of ida").text_at("role") == "inspector"
     expect try_join(code, "the password of a thief").status() == 403
     expect try_login("ida", "the password of ida").text_at("role") == "inspector"
+  })
+}
+
+test "an invitation lasts seven days" {
+  with_server(() => {
+    codes =
+      ["max", "bo"].map(name => try_invite(signed_in("admin"), name, "mechanic").text_at("code"))
+    move_clock(day * 7 - 1m)
+    expect try_join(codes[0], "the password of max").status() == 200
+    move_clock(2m)
+    expect try_join(codes[1], "the password of bo").status() == 403
+  })
+}
+
+test "a session lasts 30 days, even if it's in use" {
+  with_server(() => {
+    max = joined("max")
+    move_clock(day * 30 - 1m)
+    expect max.get("/weighings").status() == 200
+    move_clock(2m)
+    expect max.get("/weighings").status() == 401
+  })
+}
+
+// If one could, they could sign their own work.
+test "a mechanic can't be made an inspector, even while they're disabled" {
+  with_server(() => {
+    (_, admin) = (joined("max"), signed_in("admin"))
+    id = try_login("max", "the password of max").text_at("id")
+    expect try_invite(admin, "max", "inspector").status() == 409
+    expect admin.post("/accounts/{id}/disable", "").status() == 204
+    expect try_invite(admin, "max", "inspector").status() == 409
+    expect admin.post("/accounts/{id}/enable", "").status() == 204
+    expect try_login("max", "the password of max").text_at("role") == "mechanic"
   })
 }
 

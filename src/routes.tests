@@ -92,6 +92,33 @@ test "a rejected set of readings leaves the draft as it was" {
   })
 }
 
+test "an entry that's just past a limit is refused" {
+  with_server(() => {
+    max = joined("max")
+    path = open_draft(max)
+    scale = `{"arm_in": 1, "cg_height_in": 2, "readings": [{"gross_lb": 4, "tare_lb": 3}]}`
+    for (good, bad) in [
+      ("1", "10000.01"),
+      ("1", "-10000.01"),
+      ("1", "1.001"),
+      ("2", "1000.01"),
+      ("2", "-0.01"),
+      ("3", "-0.1"),
+      ("4", "1000000.1"),
+    ] {
+      expect max.put("{path}/scales/nose", scale.replace(good, bad)).status() == 400
+    }
+
+    expect weigh(max, path, "nose", "-10", List.filled(101, "310")).status() == 400
+    expect max.put("{path}/fluids/oil", drained_oil.replace("15", "-0.1")).status() == 400
+    expect max.put("{path}/fluids/{"x".repeat(101)}", drained_oil).status() == 404
+    expect max.put("{path}/fluids/a%2Fb", drained_oil).status() == 400
+    expect max.get(path).int_at("revision") == 1
+
+    expect max.put("{path}/scales/nose", scale).status() == 200
+  })
+}
+
 test "the tolerance can't be tightened past readings that are there" {
   with_server(() => {
     max = joined("max")
@@ -182,6 +209,18 @@ test "a fluid that's entered twice counts once" {
   })
 }
 
+test "a fluid's name is matched exactly, and its later entry wins" {
+  with_server(() => {
+    max = joined("max")
+    path = complete_draft(max)
+    _ = max.put("{path}/fluids/oil", drained_oil)
+    _ = max.put("{path}/fluids/Oil", drained_oil)
+    later = max.put("{path}/fluids/oil", drained_oil.replace("15", "7"))
+    expect later.json_at("figures.fluids_weight_lb") == "22.0"
+    expect later.json_at("figures.fluids_moment_lb_in") == "-308.000"
+  })
+}
+
 test "a draft without figures says what's in the way" {
   with_server(() => {
     max = joined("max")
@@ -246,6 +285,22 @@ test "a finished report can't be edited until it's reopened" {
     expect max.post("{path}/reopen", "").text_at("status") == "draft"
     expect max.delete("{path}/fluids/oil").status() == 200
     expect max.post("{path}/finish", "").json_at("figures.empty_weight_lb") == "1500.0"
+  })
+}
+
+test "when a fluid races the finish, the report has it in its figures or not at all" {
+  with_server(() => {
+    max = joined("max")
+    path = complete_draft(max)
+    statuses = simulate(only: [], () => tasks.map_index(2, i => {
+      if i == 0 { return max.put("{path}/fluids/oil", drained_oil).status() }
+      max.post("{path}/finish", "").status()
+    }))
+
+    report = max.get(path)
+    expect statuses[1] == 200 and report.text_at("status") == "finished"
+    outcome = (statuses[0], report.contains("oil"), report.json_at("figures.empty_weight_lb"))
+    expect outcome is (200, true, "1515.0") | (409, false, "1500.0")
   })
 }
 
