@@ -38,7 +38,7 @@ pub fn View.new(id: WeighingId, found: Weighing) -> View {
   claim if found.has_status(:draft) and found.figures_match_entries() {
     result.obstacle == found.obstacle()
       and if result.figures is some(shown) {
-        found.comes_to(shown)
+        found.comes_to(shown) and result.obstacle is none
       } else {
         result.obstacle is not none
       }
