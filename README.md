@@ -78,25 +78,59 @@ A write to a weighing that's sent again with the same `idempotency-key` header i
 
 ## What's proved, and what's only tested
 
-Proved, for every input:
+The proofs are about calls that return, and about a weighing as a value, between loading and saving
+it. Those that say "no route" cover any route that's added later too, but not another program's
+writes.
+
+Proved about the figures, for every input:
 
 - A set of readings is accepted exactly when no net weight is negative and all are within the
   tolerance of each other. No route can leave a weighing with a set that isn't.
 - A scale's weight is the average of its net readings, rounded half to even.
 - The empty weight is the three scales' weights, plus drained fluids that count, less fluids aboard
-  that don't. Its arm is the total moment over that weight, rounded half to even.
+  that don't. Its arm is the total moment over that weight, rounded half to even. The fluids' own
+  weight and moment are their parts of those totals. This takes each corrected arm as given.
+- A draft shows the figures of its own entries, and can be finished, exactly when it has a pitch and
+  three scales, they bear more than is taken out, and the arm is between the three corrected arms.
+  Otherwise it shows an obstacle that's true of it.
 - Without fluids, scales that bear any weight always give an arm between the three corrected arms.
   With fluids that's checked on every reduction, and no route can save figures that break it.
+- No route can leave a report with figures other than those of its saved entries. Its JSON is made
+  from the saved figures, which aren't worked out again.
+- The rows for the printed weight and balance table add up to those figures' totals. This stops at
+  the rows' numbers, before they're written as HTML.
+
+Proved about changes:
+
+- A valid change to a draft's details, scales or fluids is accepted, takes effect, and leaves the
+  other entries alone. A draft can always be discarded, and a finished report reopened.
 - No route changes a signed report, or edits a finished one's entries or figures without reopening
-  it. Every edit makes a new revision, only a finished report's current revision can be signed, and
-  nothing that a mechanic does signs one.
+  it. None changes a weighing's mechanic or the time that it was opened.
+- Every edit makes a new revision, and a report can be signed exactly when it's finished and the
+  revision given is its current one. Signing changes only its status and its signature, which has the
+  caller's id and the name that was looked up for it.
+- Nothing that a mechanic does signs a report, or gives it a signature.
+- A route for inspectors lets in only inspectors, one for mechanics only mechanics, and one for both
+  nobody else. This takes the session's role as given, and which route is for whom is only tested.
+
+Checked at run time, and tested:
+
+- Each save tests again that the weighing's readings agree.
+- The database refuses another program's `insert`, `update`, `delete` or `truncate` that would change
+  a signed report. These rules are triggers, so they don't stop a superuser or the tables' owner from
+  turning them off, or from altering or dropping a table. They don't protect an unsigned report.
 
 Only tested:
 
 - The attitude correction, which uses a floating-point tangent. It's compared with the lever rule on
   a tilted body.
-- That each entry reaches its place in the reduction, the JSON and the printed page. test/service.py
-  compares the built server with exact fractions, up to the largest weighing allowed.
-- Signing in, roles, and who can see which weighing.
+- That each route passes on what it was sent, and that each entry and figure reaches its place in the
+  JSON and the printed page. test/service.py compares the built server's entries, figures and printed
+  rows with exact fractions, up to the largest weighing allowed.
+- That a signed report goes on printing as it did. The page is made afresh each time, so src/golden/
+  holds a report as the first release saved it, with its whole page and its JSON.
+- That drafts are private, since that rests on SQL, which a proof can't see into. Another mechanic and
+  an inspector call every route with a draft there and with it discarded, and get the same replies.
+  How long a reply takes isn't compared.
+- Signing in, invitations, how long each lasts, and that a role is for good.
 - Loading, saving and locking, with races, retries and restarts.
-- The database's own rules, which refuse another program's change to a signed report at run time.
