@@ -1,3 +1,4 @@
+import json
 import keys
 import tasks
 import server/scenarios { Reply, TestClient, anonymous, day, kill, start, wait }
@@ -59,6 +60,29 @@ test "details that are out of range or too precise are refused" {
     ] {
       expect max.patch(path, body).status() == 400
     }
+  })
+}
+
+// A right-to-left override makes the first print as N12345. The second prints as nothing, and the
+// third has a backspace.
+test "a name that wouldn't print as it's written is refused" {
+  with_server(() => {
+    max = joined("max")
+    path = open_draft(max)
+    for name in ["N\u{202e}54321", "\u{ad}", "N1\u{8}2"] {
+      details = json.object().put("aircraft", name).put("tolerance_lb", 2).finish()
+      for reply in [max.post("/weighings", details), max.patch(path, details)] {
+        expect reply.status() == 422 and reply.text_at("code") == "unprintable_name"
+      }
+    }
+
+    // With the override, the "(15.0 lb" that's printed after this name would read as 0.51.
+    for name in ["oil\u{202e}", "\u{ad}"] {
+      reply = max.put("{path}/fluids/{name.percent_encode()}", drained_oil)
+      expect reply.status() == 422 and reply.text_at("code") == "unprintable_name"
+    }
+
+    expect max.get(path).int_at("revision") == 1 and max.get("/weighings").int_at("items.size") == 1
   })
 }
 
