@@ -10,6 +10,7 @@ import server/owned
 import server/row_ids { Id }
 import server/tables
 import ./access { Inspector, Mechanic, Reader }
+import ./names
 import ./reduction { Fluid }
 import ./weighing { ReactionRow, Sheet, Signature, Status, Weighing }
 
@@ -108,6 +109,20 @@ fn keep_rules(edit group: Weighing, change: pure fn(edit Weighing) fails error.E
 
   // The page prints whatever has a signature, so nothing has one unless it's signed.
   claim if succeeds and (old group).signature_matches_status() { group.signature_matches_status() }
+
+  // No route enters a name that would print as something else. One that's already saved may stay.
+  claim if succeeds and group.sheet is some(after) {
+    names.prints_as_written(after.details.aircraft)
+      or ((old group).sheet is some(before) and before.details.aircraft == after.details.aircraft)
+  }
+
+  claim if succeeds {
+    every name: Text {
+      if group.fluids.has(name) {
+        names.prints_as_written(name) or (old group).fluids.has(name)
+      }
+    }
+  }
 
   // A new table won't compile until it's listed here. Decide what its rules are then.
   Weighing { sheet: _, reactions: _, fluids: _ } = group
