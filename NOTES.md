@@ -43,6 +43,8 @@
 - `cg_height_in` is for the aircraft as it stood on the scales. A fluid's arm isn't corrected for
   pitch, since it's applied once the aircraft has been reduced to level.
 - A fluid's name is matched exactly, so "Oil" and "oil" are two fluids. It can't have a slash.
+- An aircraft's or a fluid's name has to show something, and can't have a control character or a mark
+  that changes the text's direction. One that's already saved stays until its mechanic changes it.
 - The scales have to bear more than the fluids that are taken out, whatever is added back.
 - A number with too many decimal places is refused, not rounded.
 - The limits are 1,000,000 lb for a weight, ±10,000 in for an arm, 0 to 1,000 in for a height, ±45°

@@ -69,7 +69,7 @@ of gravity is above that wheel's contact point, and a corrected arm is
 A weighing's `status` is `draft`, `finished` or `signed`, and inspectors don't see drafts. A refusal
 has an `error`, and these have a `code` too:
 
-- 422 for readings or fluids: `negative_net`, `readings_disagree`, `too_many_fluids`.
+- 422 for an entry: `negative_net`, `readings_disagree`, `too_many_fluids`, `unprintable_name`.
 - 422 for finishing, and as a draft's `obstacle`: `needs_pitch`, `needs_readings`, `no_weight`,
   `arm_outside_reactions`.
 - 409: `finished`, `signed`, `not_finished`, `not_signed`, `stale_revision`.
@@ -106,6 +106,8 @@ Proved about changes:
   other entries alone. A draft can always be discarded, and a finished report reopened.
 - No route changes a signed report, or edits a finished one's entries or figures without reopening
   it. None changes a weighing's mechanic or the time that it was opened.
+- No route enters a name for an aircraft or a fluid that fails the check for printing. Which
+  characters that check refuses is only tested.
 - Every edit makes a new revision, and a report can be signed exactly when it's finished and the
   revision given is its current one. Signing changes only its status and its signature, which has the
   caller's id and the name that was looked up for it.

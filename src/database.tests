@@ -94,3 +94,17 @@ test "an entry can't be moved into or out of a signed report" {
     expect is_saved("update fluid set weighing_id = {draft_id} where name = 'coolant'")
   })
 }
+
+test "a draft that was saved with unprintable names can be mended" {
+  with_server(() => {
+    max = joined("max")
+    path = complete_draft(max)
+    _ = max.put("{path}/fluids/oil", drained_oil)
+    expect is_saved("update weighing set aircraft = chr(173)")
+    expect is_saved("update fluid set name = chr(173)")
+
+    expect max.get(path).json_at("figures.empty_weight_lb") == "1515.0"
+    expect max.delete("{path}/fluids/%C2%AD").json_at("figures.empty_weight_lb") == "1500.0"
+    expect max.patch(path, `{"aircraft": "N12345"}`).text_at("aircraft") == "N12345"
+  })
+}

@@ -82,6 +82,14 @@ test "a signed report keeps its saved figures, whatever its entries would come t
   })
 }
 
+test "a signed report prints as it did, even with a name that can't be entered today" {
+  renaming: Sql = "update weighing set aircraft = 'N4821K' || chr(8206)"
+  with_earlier_rows([earlier_rows, renaming, earlier_signing], () => {
+    expect joined("ivo", "inspector").get("/weighings/7001/report").body
+      == earlier_page.replace("N4821K", "N4821K\u{200e}")
+  })
+}
+
 test "a report is dated with the day that it's opened and the day that it's signed" {
   with_server(() => {
     (max, ida) = (joined("max"), joined("ida", "inspector"))

@@ -2,6 +2,7 @@
 import error
 import json { Json }
 import sql { Row }
+import ./names
 import ./readings
 import ./reduction { Figures, Fluid, Reaction }
 import ./units { Pitch, Weight }
@@ -160,6 +161,17 @@ fn check_readings(reaction: Reaction, tolerance: Weight) {
   }
 }
 
+// This isn't part of `Name`, which saved rows have to fit too. A signed report has to go on
+// loading, whatever names it has.
+fn check_name(name: Str, of: Literal) {
+  if names.prints_as_written(name) { return }
+  fail error.new(
+    422,
+    "the {of}'s name has to be visible, with no control characters or direction marks",
+    code: "unprintable_name",
+  )
+}
+
 // Whether the sheet is as it was in `before`, but for being its next revision.
 spec fn Weighing.is_next_revision_of(self, before: Weighing) -> Bool {
   before.sheet is some(earlier)
@@ -169,10 +181,11 @@ spec fn Weighing.is_next_revision_of(self, before: Weighing) -> Bool {
 }
 
 pub fn Weighing.open(edit self, details: Details, mechanic: Str, now: Moment) {
-  claim succeeds == ((old @sheet) is none)
+  claim succeeds == ((old @sheet) is none and names.prints_as_written(details.aircraft))
   claim if succeeds { @sheet == some(Sheet { details, mechanic, opened_at: now }) }
 
   if @sheet is not none { fail error.conflict("that weighing is already open") }
+  check_name(details.aircraft, of: "aircraft")
   @sheet = Sheet { details, mechanic, opened_at: now }
 }
 
@@ -194,15 +207,18 @@ fn Weighing.begin_edit(edit self) {
 
 pub fn Weighing.set_details(edit self, details: Details) {
   claim succeeds
-    == ((old self).has_status(:draft) and every _, row in old @reactions {
-      readings.are_acceptable(row.measured.value.readings, details.tolerance_lb)
-    })
+    == ((old self).has_status(:draft)
+      and names.prints_as_written(details.aircraft)
+      and every _, row in old @reactions {
+        readings.are_acceptable(row.measured.value.readings, details.tolerance_lb)
+      })
 
   claim if succeeds { @sheet?.details == some(details) and @has_status(:draft) }
   claim @reactions == old @reactions and @fluids == old @fluids
 
   @begin_edit()
   edit sheet = @sheet else fail error.not_found()
+  check_name(details.aircraft, of: "aircraft")
   for _, row in @reactions { check_readings(row.measured.value, details.tolerance_lb) }
   sheet.details = details
 }
@@ -245,7 +261,9 @@ pub fn Weighing.clear_reaction(edit self, scale: Scale) {
 // Replaces any fluid of that name, so that entering one twice doesn't count it twice.
 pub fn Weighing.set_fluid(edit self, name: Name, fluid: Fluid) {
   claim succeeds
-    == ((old self).has_status(:draft) and ((old @fluids).size < 100 or (old @fluids).has(name)))
+    == ((old self).has_status(:draft)
+      and names.prints_as_written(name)
+      and ((old @fluids).size < 100 or (old @fluids).has(name)))
   claim if succeeds {
     @fluids.get(name) == some(fluid) and @is_next_revision_of(old self)
   }
@@ -257,6 +275,7 @@ pub fn Weighing.set_fluid(edit self, name: Name, fluid: Fluid) {
   claim @reactions == old @reactions
 
   @begin_edit()
+  check_name(name, of: "fluid")
   if @fluids.size >= max_fluids and not @fluids.has(name) {
     fail error.new(422, "a weighing can have {max_fluids} fluids", code: "too_many_fluids")
   }
