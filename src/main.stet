@@ -6,8 +6,10 @@ import settings
 import system
 import server/config
 import server/db { Db, Tx }
+import server/db_group
 import server/http
 import server/members
+import server/password_reset
 import server/session
 import server/session_sql
 import ./access { Role }
@@ -16,14 +18,24 @@ import ./database
 import ./routes
 import ./store
 
-// Every write to a weighing goes through the store's rules.
+// Every write to a weighing goes through the store's rules. Whatever is listed here is let off with
+// all that it calls, so list only the library's functions, which run no statement of ours.
 claim never uses Db.write except [
-  store.update_owned,
-  store.new_id,
-  accounts.add_routes,
-  members.add_admin_from_env,
+  db_group.update,
+  db_group.next_id,
   db.Database.migrate,
+  members.add_admin_from_env,
+  members.log_in,
+  members.log_out,
+  members.new_password,
+  members.set_role,
+  members.disable,
+  members.enable,
+  password_reset.invite_by_hand,
+  password_reset.finish,
 ]
+
+claim never uses db_group.update except [store.update_owned]
 
 // A mechanic's edit and an inspector's signing are the only ways to reach that.
 claim never uses store.update_owned except [store.update, store.sign]
