@@ -31,11 +31,13 @@
 
 ## Other rules that a user would notice
 
-- Each account has one role for good. Inspectors don't weigh, mechanics don't sign, and admins see
-  no weighings. So no account signs its own work.
+- An account's role is for good once it has joined. Inspectors don't weigh, mechanics don't sign, and
+  admins see no weighings. So no account signs its own work.
 - An invitation's code works once, for seven days. Whoever holds it can use it, including the admin.
+  Inviting the same name again, or disabling its account, ends the code.
 - Admins come only from ADMIN_NAME and ADMIN_PASSWORD. Accounts can be disabled, but not removed.
-- A session lasts 30 days. A draft lasts until its mechanic discards it.
+- A session lasts 30 days. An account can have 20, and one more ends the least recently used.
+- A draft lasts until its mechanic discards it.
 - One reading is a valid set. A rejected set isn't saved, and the scale keeps what it had.
 - If two devices set the same scale or fluid, the later one wins.
 - The tolerance can't be tightened so far that saved readings would disagree.

@@ -44,6 +44,30 @@ test "a session lasts 30 days, even if it's in use" {
   })
 }
 
+test "an account's twenty-first session ends the one that was used least recently" {
+  with_server(() => {
+    first = joined("max")
+    move_clock(1h)
+    others = List.filled_by(19, _ => signed_in("max"))
+    _ = signed_in("max")
+    expect first.get("/weighings").status() == 401
+    expect others.all(device => device.get("/weighings").status() == 200)
+  })
+}
+
+test "disabling an account ends its invitation, and it can be invited again once it's enabled" {
+  with_server(() => {
+    admin = signed_in("admin")
+    invited = try_invite(admin, "max", "mechanic")
+    for action in ["disable", "enable"] {
+      expect admin.post("/accounts/{invited.text_at("id")}/{action}", "").status() == 204
+      expect try_join(invited.text_at("code"), "the password of max").status() == 403
+    }
+
+    expect joined("max").get("/weighings").status() == 200
+  })
+}
+
 // If one could, they could sign their own work.
 test "a mechanic can't be made an inspector, even while they're disabled" {
   with_server(() => {
