@@ -8,15 +8,36 @@
    each wheel's contact point. On a level aircraft that makes no difference.
 2. **What if fluids move the balance point outside the three reactions?** The spec says that it's
    always between them, but a heavy fluid with a far arm can break that. We refuse such a weighing,
-   and never clamp the arm. "The arms of the three reactions" is read as the corrected arms.
+   and never clamp the arm. "The arms of the three reactions" is read as the corrected arms, so at a
+   steep pitch the answer can be outside the arms as they were entered.
 3. **Who sets the tolerance?** The mechanic does, for each weighing. It's on the report, for the
-   inspector to judge.
+   inspector to judge. Nothing stops a tolerance that accepts any readings, as a shop's limit would.
 4. **Does the tolerance apply to gross or net readings?** To net ones, since each has its own tare.
+   So 310 lb with a tare of 10 agrees with 400 lb with a tare of 100.
 5. **How does someone who has forgotten their password get back in?** They can't yet. The service
    sends no mail, and an admin who could set a password could sign in an inspector's name.
 6. **May others tell how many weighings have been opened?** They can. Weighings are numbered in one
    sequence, so a gap shows that someone opened one, though not who or what's in it. A finished
    report's `revision` also shows inspectors how many edits its draft had.
+7. **Is an admin trusted not to sign?** They have to be. An admin can invite an inspector and use the
+   code themselves, even under a name that looks just like another's, such as "ida" with a Cyrillic
+   "і". The printout shows only the name. Mailing the codes, and printing a certificate number, would
+   make that harder.
+8. **Should names that look alike be one fluid?** They aren't, so "oil", "Oil" and "oil " are each
+   counted, and each has its row on the report. The alternative is to refuse the second.
+9. **May a scale bear nothing?** It may, since the spec refuses only a negative net weight. So a
+   report with 0 lb on two wheels can be finished and signed.
+10. **Should signing check the figures again?** It doesn't, so that new arithmetic can't alter or
+    strand a finished report. But if another program edits a finished report's entries, it can be
+    signed with figures that no longer match them.
+11. **Should the service own its tables?** It does, since it makes them. So whoever has its
+    DATABASE_URL can turn off the database's protection of signed reports. The alternative is a
+    separate owner that runs the migrations.
+12. **How much may one mechanic store?** There's no limit on drafts, or on the replies that are kept
+    for a day under idempotency keys. Each is 64 KB for the largest draft, so one client can add about
+    5 MB a second. A quota or a rate limit would bound that.
+13. **Should `/healthz` fail while the database is down?** It doesn't, though requests for weighings
+    get 503. Failing would alert a monitor, but would take every copy out of service at once.
 
 ## Rules that must always hold
 

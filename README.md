@@ -64,7 +64,7 @@ of gravity is above that wheel's contact point, and a corrected arm is
 | `GET /weighings` | mechanic, inspector | Lists them, newest first. Takes `status`, `limit`, and a page's `next` as `after` |
 | `GET /weighings/:id` | its mechanic, inspector | Shows it, with its `figures` or else the `obstacle` to them |
 | `GET /weighings/:id/report` | its mechanic, inspector | The signed report, as a page to print |
-| `GET /healthz` | anyone | Says whether the server is ready |
+| `GET /healthz` | anyone | Says whether this copy takes requests. It doesn't check the database |
 
 A weighing's `status` is `draft`, `finished` or `signed`, and inspectors don't see drafts. A refusal
 has an `error`, and these have a `code` too:
@@ -79,8 +79,8 @@ A write to a weighing that's sent again with the same `idempotency-key` header i
 ## What's proved, and what's only tested
 
 The proofs are about calls that return, and about a weighing as a value, between loading and saving
-it. Those that say "no route" cover any route that's added later too, but not another program's
-writes.
+it. Those that say "no route" cover any route that's added later too, but not a migration or another
+program's writes.
 
 Proved about the figures, for every input:
 
@@ -135,4 +135,5 @@ Only tested:
   an inspector call every route with a draft there and with it discarded, and get the same replies.
   How long a reply takes isn't compared.
 - Signing in, invitations, how long each lasts, and that a role is for good.
-- Loading, saving and locking, with races, retries and restarts.
+- Loading, saving and locking, with races, retries and restarts. That includes that what's saved is
+  the weighing just as the proved code left it.
