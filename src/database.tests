@@ -2,7 +2,9 @@ import keys
 import sql
 import server/scenarios
 import server/test_db
-import ./scenes { complete_draft, drained_oil, finished, joined, try_sign, with_server }
+import ./scenes {
+  complete_draft, drained_oil, finished, joined, set_drained, try_sign, weight_and_arm, with_server,
+}
 
 with scenarios
 with Keys, KeyChecks = scenes.database_keys()
@@ -106,5 +108,28 @@ test "a draft that was saved with unprintable names can be mended" {
     expect max.get(path).json_at("figures.empty_weight_lb") == "1515.0"
     expect max.delete("{path}/fluids/%C2%AD").json_at("figures.empty_weight_lb") == "1500.0"
     expect max.patch(path, `{"aircraft": "N12345"}`).text_at("aircraft") == "N12345"
+  })
+}
+
+test "a draft that was saved with alike fluids keeps both, and can be edited, signed and printed" {
+  with_server(() => {
+    max = joined("max")
+    path = complete_draft(max)
+    _ = set_drained(max, path, "oil", "15.0")
+    _ = set_drained(max, path, "second", "13.5")
+    expect is_saved("update fluid set name = 'Oil' where name = 'second'")
+    expect weight_and_arm(max.get(path)) == "1528.5 at 40.96"
+
+    edited = set_drained(max, path, "Oil", "10.0")
+    expect edited.status() == 200 and weight_and_arm(edited) == "1525.0 at 41.08"
+    third = set_drained(max, path, "OIL")
+    expect third.status() == 422 and third.text_at("code") == "similar_fluid"
+    expect third.text_at("error").contains(`"Oil"`)
+    expect set_drained(max, path, "coolant").status() == 200
+    expect max.delete("{path}/fluids/coolant").status() == 200
+
+    expect try_sign(joined("ida", "inspector"), path, finished(max, path)).status() == 200
+    page = max.get("{path}/report")
+    expect page.contains("oil (15.0 lb drained") and page.contains("Oil (10.0 lb drained")
   })
 }

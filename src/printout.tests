@@ -90,6 +90,14 @@ test "a signed report prints as it did, even with a name that can't be entered t
   })
 }
 
+test "a signed report prints as it did, even with two alike fluids" {
+  renaming: Sql = "update fluid set name = 'oil ' where name = 'usable fuel'"
+  with_earlier_rows([earlier_rows, renaming, earlier_signing], () => {
+    expect joined("ivo", "inspector").get("/weighings/7001/report").body
+      == earlier_page.replace("usable fuel", "oil ")
+  })
+}
+
 test "a report is dated with the day that it's opened and the day that it's signed" {
   with_server(() => {
     (max, ida) = (joined("max"), joined("ida", "inspector"))

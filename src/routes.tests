@@ -3,8 +3,8 @@ import keys
 import tasks
 import server/scenarios { Reply, TestClient, anonymous, day, kill, start, wait }
 import ./scenes {
-  complete_draft, drained_oil, finished, fuel_aboard, joined, open_draft, signed_in, try_sign,
-  weigh, with_server,
+  complete_draft, drained_oil, finished, fuel_aboard, joined, open_draft, set_drained, signed_in,
+  try_sign, weigh, weight_and_arm, with_server,
 }
 
 with scenarios
@@ -242,6 +242,108 @@ test "a fluid's name is matched exactly, and its later entry wins" {
     later = max.put("{path}/fluids/oil", drained_oil.replace("15", "7"))
     expect later.json_at("figures.fluids_weight_lb") == "22.0"
     expect later.json_at("figures.fluids_moment_lb_in") == "-308.000"
+  })
+}
+
+test "a fluid is corrected by its saved name, and isn't counted again under an alike one" {
+  with_server(() => {
+    max = joined("max")
+    path = complete_draft(max)
+    before = set_drained(max, path, "oil", "15.0")
+    expect weight_and_arm(before) == "1515.0 at 41.45"
+
+    refused = set_drained(max, path, "Oil", "13.5")
+    expect refused.status() == 422 and refused.text_at("code") == "similar_fluid"
+    expect refused.text_at("error").contains(`"oil"`)
+    expect max.get(path).body == before.body
+
+    corrected = set_drained(max, path, "oil", "13.5")
+    expect corrected.status() == 200 and weight_and_arm(corrected) == "1513.5 at 41.50"
+  })
+}
+
+test "fluids are alike whatever their case, spacing, invisible characters or form of accent" {
+  with_server(() => {
+    max = joined("max")
+    path = complete_draft(max)
+    for name in ["engine oil", "Öl"] { expect set_drained(max, path, name).status() == 200 }
+    for (name, saved) in [
+      ("engine oil ", "engine oil"),
+      (" ENGINE OIL", "engine oil"),
+      ("engine  oil", "engine oil"),
+      ("engine\u{a0}oil", "engine oil"),
+      ("engine o\u{200b}il", "engine oil"),
+      ("öl", "Öl"),
+      ("O\u{308}l", "Öl"),
+    ] {
+      reply = set_drained(max, path, name)
+      expect reply.status() == 422 and reply.text_at("code") == "similar_fluid"
+      expect reply.text_at("error").contains("\"{saved}\"")
+    }
+
+    for name in ["engineoil", "engine oil 2", "Ol"] {
+      expect set_drained(max, path, name).status() == 200
+    }
+  })
+}
+
+test "a fluid's name is saved as it was typed, and is given like that when an alike one is refused" {
+  with_server(() => {
+    max = joined("max")
+    path = open_draft(max)
+    for name in [" O\u{308}l\u{200b}\u{a0} ", `"{name}" \ <b>`, "A" + "🛢".repeat(99)] {
+      saved = set_drained(max, path, name)
+      expect json.parse(saved.body).at("fluids").at(name).at("state").text() == "drained"
+      expect set_drained(max, path, name.replace("O", "o").replace("A", "a").replace("b", "B"))
+        .text_at("error")
+        .contains("\"{name}\"")
+    }
+  })
+}
+
+test "an alike name doesn't remove a fluid, and is free once it's gone or in another draft" {
+  with_server(() => {
+    max = joined("max")
+    (path, other) = (complete_draft(max), complete_draft(max))
+    for draft in [path, other] { expect set_drained(max, draft, "oil").status() == 200 }
+    expect max.delete("{path}/fluids/Oil").status() == 404
+    expect max.delete("{path}/fluids/oil").status() == 200
+
+    renamed = set_drained(max, path, "Oil")
+    expect renamed.status() == 200 and renamed.json_at("fluids.Oil.weight_lb") == "15.0"
+    expect max.get(other).json_at("fluids.oil.weight_lb") == "15.0"
+  })
+}
+
+test "the other refusals of a fluid come before that it's alike to another" {
+  with_server(() => {
+    max = joined("max")
+    path = complete_draft(max)
+    _ = set_drained(max, path, "oil")
+    expect set_drained(max, path, "Oil", "-1").status() == 400
+    expect set_drained(max, path, "oil\u{200e}").text_at("code") == "unprintable_name"
+
+    _ = finished(max, path)
+    late = set_drained(max, path, "Oil")
+    expect late.status() == 409 and late.text_at("code") == "finished"
+
+    _ = max.post("{path}/reopen", "")
+    for n in 1..100 { expect set_drained(max, path, "fluid {n}").status() == 200 }
+    expect set_drained(max, path, "Oil").text_at("code") == "too_many_fluids"
+  })
+}
+
+test "when three devices enter alike fluids at once, only one is saved" {
+  with_server(() => {
+    max = joined("max")
+    (path, spellings) = (complete_draft(max), ["oil", "Oil", "oil "])
+    statuses = simulate(
+      only: [],
+      () => tasks.map_index(3, i => set_drained(max, path, spellings[i]).status()),
+    )
+
+    expect statuses.sorted() == [200, 422, 422]
+    expect weight_and_arm(max.get(path)) == "1515.0 at 41.45"
   })
 }
 

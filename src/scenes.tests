@@ -77,6 +77,16 @@ pub fn weigh(mechanic: TestClient, path: Str, scale: Str, arm: Str, grosses: [St
 pub const drained_oil: Str =
   `{"state": "drained", "counts_in_empty_weight": true, "weight_lb": 15, "arm_in": -14}`
 
+// Sets a fluid that's drained, counts, and is at −14 in.
+pub fn set_drained(mechanic: TestClient, path: Str, name: Str, pounds: Str = "15") -> Reply {
+  mechanic.put("{path}/fluids/{name.percent_encode()}", drained_oil.replace("15", pounds))
+}
+
+// The empty weight and the arm that a reply shows, as in "1500.0 at 42.00".
+pub fn weight_and_arm(reply: Reply) -> Text {
+  "{reply.json_at("figures.empty_weight_lb")} at {reply.json_at("figures.arm_in")}"
+}
+
 pub const fuel_aboard: Str =
   `{"state": "aboard", "counts_in_empty_weight": false, "weight_lb": 240, "arm_in": 48}`
 
