@@ -1,4 +1,4 @@
-// Which names of aircraft and fluids are fit for a printed report.
+// Which names are fit for a printed report, and which a reader would take for each other.
 import unicode
 
 fn is_visible(c: Char) -> Bool { not c.is_space() and not unicode.is_default_ignorable(c) }
@@ -9,3 +9,22 @@ pub fn prints_as_written(name: Str) -> Bool {
   chars = name.char_list()
   chars.any(c => is_visible(c)) and not chars.any(c => c.is_unsafe_to_print())
 }
+
+// A name that was saved before `prints_as_written` was asked of it may have control characters.
+fn is_invisible(c: Char) -> Bool {
+  not c.is_space() and (unicode.is_default_ignorable(c) or c.is_unsafe_to_print())
+}
+
+// Invisible characters go first, since one may be among spaces, or between a letter and its accent.
+fn likeness_key(name: Str) -> Text {
+  var shown = ""
+  for c in name.chars {
+    if not is_invisible(c) { shown.push_char(c) }
+  }
+
+  unicode.name_key(unicode.words(shown).join(" "))
+}
+
+// Whether they differ only in case, in white space at their ends or between their words, in
+// invisible characters, or in whether an accented letter is one character or two.
+pub fn are_alike(a: Str, b: Str) -> Bool { likeness_key(a) == likeness_key(b) }

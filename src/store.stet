@@ -124,6 +124,15 @@ fn keep_rules(edit group: Weighing, change: pure fn(edit Weighing) fails error.E
     }
   }
 
+  // No fluid is counted twice under alike names. Two that are both already saved may stay.
+  claim if succeeds {
+    every name: Text, other: Text {
+      if group.fluids.has(name) and group.fluids.has(other) and names.are_alike(name, other) {
+        name == other or ((old group).fluids.has(name) and (old group).fluids.has(other))
+      }
+    }
+  }
+
   // A new table won't compile until it's listed here. Decide what its rules are then.
   Weighing { sheet: _, reactions: _, fluids: _ } = group
   change(edit group)
