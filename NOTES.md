@@ -23,8 +23,6 @@
    code themselves, even under a name that looks just like another's, such as "ida" with a Cyrillic
    "і". The printout shows only the name. Mailing the codes, and printing a certificate number, would
    make that harder.
-8. **Should names that look alike be one fluid?** They aren't, so "oil", "Oil" and "oil " are each
-   counted, and each has its row on the report. The alternative is to refuse the second.
 9. **May a scale bear nothing?** It may, since the spec refuses only a negative net weight. So a
    report with 0 lb on two wheels can be finished and signed.
 10. **Should signing check the figures again?** It doesn't, so that new arithmetic can't alter or
@@ -46,9 +44,10 @@
    average is rounded half to even.
 3. The empty weight has every fluid that counts toward it, and none that doesn't.
 4. A report's balance point is always between the smallest and largest arms of its three reactions.
-5. A signed report never changes.
+5. A signed report never changes, whatever names it has.
 6. Only an inspector signs, and only the finished report that they looked at.
 7. Nobody else can see or change my draft, and it's still there when I come back on another device.
+8. No entry gives a draft a new fluid whose name is alike to another of its fluids.
 
 ## Other rules that a user would notice
 
@@ -65,7 +64,13 @@
 - A corrected arm is rounded to a hundredth before it's used, so a printout can be checked by hand.
 - `cg_height_in` is for the aircraft as it stood on the scales. A fluid's arm isn't corrected for
   pitch, since it's applied once the aircraft has been reduced to level.
-- A fluid's name is matched exactly, so "Oil" and "oil" are two fluids. It can't have a slash.
+- A fluid's name can't have a slash.
+- By Unicode's default rules of case, "Straße" is alike to "STRASSE", but the Turkish "ı" isn't alike
+  to "I". "m²" isn't alike to "m2", nor a Cyrillic letter to the Latin one that it looks like.
+- The invisible characters are Unicode's default ignorable ones, and any control character in an
+  older name. One of them alone isn't a space between words.
+- If several saved fluids are alike to a new one, the error names the first that the draft shows. Once
+  one of two alike fluids is removed, it can't be entered again beside the other.
 - An aircraft's or a fluid's name has to show something, and can't have a control character or a mark
   that changes the text's direction. One that's already saved stays until its mechanic changes it.
 - The scales have to bear more than the fluids that are taken out, whatever is added back.

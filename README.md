@@ -69,10 +69,17 @@ of gravity is above that wheel's contact point, and a corrected arm is
 A weighing's `status` is `draft`, `finished` or `signed`, and inspectors don't see drafts. A refusal
 has an `error`, and these have a `code` too:
 
-- 422 for an entry: `negative_net`, `readings_disagree`, `too_many_fluids`, `unprintable_name`.
+- 422 for an entry: `negative_net`, `readings_disagree`, `too_many_fluids`, `unprintable_name`,
+  `similar_fluid`.
 - 422 for finishing, and as a draft's `obstacle`: `needs_pitch`, `needs_readings`, `no_weight`,
   `arm_outside_reactions`.
 - 409: `finished`, `signed`, `not_finished`, `not_signed`, `stale_revision`.
+
+A fluid's name is saved as it was typed, and it's set again or removed by exactly that name. A new
+name that's alike to a saved one gets `similar_fluid`, after any other refusal, and the `error` gives
+the saved name. Names are alike if they differ only in case, in white space at their ends, in the
+kind or amount of it between words, in invisible characters, or in whether an accented letter is one
+character or two. A weighing that already has two alike names keeps and counts both.
 
 A write to a weighing that's sent again with the same `idempotency-key` header isn't done twice.
 
@@ -108,6 +115,8 @@ Proved about changes:
   it. None changes a weighing's mechanic or the time that it was opened.
 - No route enters a name for an aircraft or a fluid that fails the check for printing. Which
   characters that check refuses is only tested.
+- No route gives a weighing a new fluid whose name is alike to another of its fluids. Which names
+  are alike, and that the error gives the saved one, are only tested.
 - Every edit makes a new revision, and a report can be signed exactly when it's finished and the
   revision given is its current one. Signing changes only its status and its signature, which has the
   caller's id and the name that was looked up for it.

@@ -133,3 +133,17 @@ test "a draft that was saved with alike fluids keeps both, and can be edited, si
     expect page.contains("oil (15.0 lb drained") and page.contains("Oil (10.0 lb drained")
   })
 }
+
+test "a name is refused while an older one that's alike but for a control character is saved" {
+  with_server(() => {
+    max = joined("max")
+    path = complete_draft(max)
+    for name in ["oil", "second"] { _ = set_drained(max, path, name) }
+    expect is_saved("update fluid set name = 'oil' || chr(144) where name = 'second'")
+
+    expect max.delete("{path}/fluids/oil").status() == 200
+    expect set_drained(max, path, "oil").text_at("error").contains("\"oil\u{90}\"")
+    expect max.delete("{path}/fluids/oil%C2%90").status() == 200
+    expect set_drained(max, path, "oil").status() == 200
+  })
+}

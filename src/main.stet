@@ -2,6 +2,8 @@
 // database. NOTES.md lists the rules that must always hold.
 
 import cores
+import error
+import json
 import settings
 import system
 import server/config
@@ -46,6 +48,20 @@ fn add_routes(edit router: http.Router<Text>) {
   router.health("/healthz", () => true)
 }
 
+// An error's own message may be logged, so it can't have a name that someone typed. A refusal that
+// gives one has a sentence, which is filled in here.
+fn error_reply(request: http.Request, failure: error.Error) -> http.Response {
+  if failure.client_code() == "similar_fluid"
+      and failure.sentence() is some((sentence, [(_, name)])) {
+    body = json.object()
+      .put("error", sentence.replace(`{name}`, name))
+      .put("code", failure.client_code())
+    return http.json(failure.status, body.finish())
+  }
+
+  http.json_errors(request, failure)
+}
+
 // HOSTS lists the names that the server answers to, and DATABASE_URL names the database.
 // ADMIN_NAME and ADMIN_PASSWORD add the first admin.
 pub fn main() {
@@ -64,7 +80,7 @@ pub fn main() {
   with Db = opened, session.Sessions = session_sql.in_db() {
     members.add_admin_from_env("ADMIN_NAME", "ADMIN_PASSWORD", access.accounts, Int(Role.admin))
     cores.each(config.core_count(port), _ => {
-      http.serve(host, port, http_config, access.sign_in, http.json_errors, add_routes)
+      http.serve(host, port, http_config, access.sign_in, error_reply, add_routes)
     })
   }
 }

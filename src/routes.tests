@@ -233,12 +233,12 @@ test "a fluid that's entered twice counts once" {
   })
 }
 
-test "a fluid's name is matched exactly, and its later entry wins" {
+test "a fluid's later entry wins, and leaves the other fluids alone" {
   with_server(() => {
     max = joined("max")
     path = complete_draft(max)
     _ = max.put("{path}/fluids/oil", drained_oil)
-    _ = max.put("{path}/fluids/Oil", drained_oil)
+    _ = max.put("{path}/fluids/coolant", drained_oil)
     later = max.put("{path}/fluids/oil", drained_oil.replace("15", "7"))
     expect later.json_at("figures.fluids_weight_lb") == "22.0"
     expect later.json_at("figures.fluids_moment_lb_in") == "-308.000"

@@ -258,12 +258,29 @@ pub fn Weighing.clear_reaction(edit self, scale: Scale) {
   _ = error.found(@reactions.swap_remove(scale.name))
 }
 
-// Replaces any fluid of that name, so that entering one twice doesn't count it twice.
+// An older weighing may have several alike fluids, and then the error names the first that's shown.
+fn Weighing.check_new_fluid(self, name: Str) {
+  if @fluids.size >= max_fluids {
+    fail error.new(422, "a weighing can have {max_fluids} fluids", code: "too_many_fluids")
+  }
+
+  alike = @fluids.keys().filter(saved => names.are_alike(saved, name)).min() else return
+  fail error.with_sentence(
+    error.new(422, code: "similar_fluid"),
+    `the draft already has a fluid named "{name}", so set or remove it by that name`,
+    [("name", alike)],
+  )
+}
+
+// Replaces any fluid of exactly that name, and refuses a new one whose name is alike to a saved
+// one's, so that entering one twice doesn't count it twice.
 pub fn Weighing.set_fluid(edit self, name: Name, fluid: Fluid) {
   claim succeeds
     == ((old self).has_status(:draft)
       and names.prints_as_written(name)
-      and ((old @fluids).size < 100 or (old @fluids).has(name)))
+      and ((old @fluids).has(name)
+        or ((old @fluids).size < 100
+          and every saved, _ in old @fluids { not names.are_alike(saved, name) })))
   claim if succeeds {
     @fluids.get(name) == some(fluid) and @is_next_revision_of(old self)
   }
@@ -276,10 +293,7 @@ pub fn Weighing.set_fluid(edit self, name: Name, fluid: Fluid) {
 
   @begin_edit()
   check_name(name, of: "fluid")
-  if @fluids.size >= max_fluids and not @fluids.has(name) {
-    fail error.new(422, "a weighing can have {max_fluids} fluids", code: "too_many_fluids")
-  }
-
+  if not @fluids.has(name) { @check_new_fluid(name) }
   @fluids[name] = fluid
 }
 
