@@ -88,6 +88,28 @@ test "an admin can't take over an account by inviting it again" {
   })
 }
 
+// The first begins with a Cyrillic letter, and the second with a Greek one.
+test "a name that mixes Latin letters with Cyrillic or Greek ones can't be invited" {
+  with_server(() => {
+    (_, admin) = (joined("ida", "inspector"), signed_in("admin"))
+    before = admin.get("/accounts")
+    for name in ["\u{456}da", "\u{3a4}om"] {
+      for role in ["inspector", "mechanic"] {
+        reply = try_invite(admin, name, role)
+        expect reply.status() == 400 and reply.text_at("code") == "bad_name"
+        expect reply.text_at("error").contains("both Latin letters and Cyrillic or Greek ones")
+      }
+    }
+
+    expect admin.get("/accounts").body == before.body
+    expect try_invite(admin, "\u{456}da", "admin").status() == 403
+    for name in ["José", "Иван", "Νίκος 2", "田中 Ken"] {
+      reply = try_invite(admin, name, "inspector")
+      expect reply.status() == 201 and reply.text_at("name") == name
+    }
+  })
+}
+
 test "only an admin manages accounts, and can't add another admin" {
   with_server(() => {
     for client in [joined("max"), joined("ida", "inspector")] {

@@ -1,9 +1,10 @@
 import keys
 import sql
-import server/scenarios
+import server/scenarios { as_user }
 import server/test_db
 import ./scenes {
-  complete_draft, drained_oil, finished, joined, set_drained, try_sign, weight_and_arm, with_server,
+  complete_draft, drained_oil, finished, joined, set_drained, signed_in, try_invite, try_join,
+  try_login, try_sign, weight_and_arm, with_server,
 }
 
 with scenarios
@@ -145,5 +146,38 @@ test "a name is refused while an older one that's alike but for a control charac
     expect set_drained(max, path, "oil").text_at("error").contains("\"oil\u{90}\"")
     expect max.delete("{path}/fluids/oil%C2%90").status() == 200
     expect set_drained(max, path, "oil").status() == 200
+  })
+}
+
+// This stands for an account that was made before its name would have been refused.
+fn rename_account(from: Str, to: Str) {
+  expect is_saved("""
+    update st_member set name = {to}, login_name = {to},
+      confirmed_name = case when confirmed_name is not null then {to} end
+    where name = {from}
+    """)
+}
+
+test "an inspector who joined under a name that mixes scripts still signs in and signs" {
+  with_server(() => {
+    (max, _) = (joined("max"), joined("ida", "inspector"))
+    rename_account("ida", to: "\u{456}da")
+    inspector = as_user("ida").with_login(try_login("\u{456}da", "the password of ida"))
+
+    path = complete_draft(max)
+    signed = try_sign(inspector, path, finished(max, path))
+    expect signed.status() == 200 and signed.text_at("signature.inspector") == "\u{456}da"
+  })
+}
+
+test "an invitation of a name that mixes scripts still works, but can't be sent again" {
+  with_server(() => {
+    admin = signed_in("admin")
+    code = try_invite(admin, "ida", "inspector").text_at("code")
+    rename_account("ida", to: "\u{456}da")
+
+    expect try_invite(admin, "\u{456}da", "mechanic").status() == 400
+    accepted = try_join(code, "the password of ida")
+    expect accepted.text_at("name") == "\u{456}da" and accepted.text_at("role") == "inspector"
   })
 }

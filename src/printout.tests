@@ -98,6 +98,17 @@ test "a signed report prints as it did, even with two alike fluids" {
   })
 }
 
+test "a signed report prints as it did, even if its inspector's name mixes scripts" {
+  signing: Sql = """
+    update weighing set status = 'signed', signature = jsonb_build_object(
+      'inspector_id', 'm-ida', 'inspector', chr(1110) || 'da', 'signed_at', '2027-01-04T00:15:17.432286Z')
+    """
+  with_earlier_rows([earlier_rows, signing], () => {
+    expect joined("ivo", "inspector").get("/weighings/7001/report").body
+      == earlier_page.replace("<dd>ida,", "<dd>\u{456}da,")
+  })
+}
+
 test "a report is dated with the day that it's opened and the day that it's signed" {
   with_server(() => {
     (max, ida) = (joined("max"), joined("ida", "inspector"))
