@@ -17,6 +17,7 @@ import server/session_sql
 import ./access { Role }
 import ./accounts
 import ./database
+import ./names
 import ./routes
 import ./store
 
@@ -41,6 +42,10 @@ claim never uses db_group.update except [store.update_owned]
 
 // A mechanic's edit and an inspector's signing are the only ways to reach that.
 claim never uses store.update_owned except [store.update, store.sign]
+
+// No route invites a name that mixes Latin letters with ones that may pass for them. Of the writes
+// that are listed above, only this one lets a route add an account or choose its name.
+claim before password_reset.invite_by_hand(_, name, _, _, _, _) { not names.mixes_scripts(name) }
 
 fn add_routes(edit router: http.Router<Text>) {
   accounts.add_routes(edit router)

@@ -28,3 +28,12 @@ fn likeness_key(name: Str) -> Text {
 // Whether they differ only in case, in white space at their ends or between their words, in
 // invisible characters, or in whether an accented letter is one character or two.
 pub fn are_alike(a: Str, b: Str) -> Bool { likeness_key(a) == likeness_key(b) }
+
+fn has_letter_of(name: Str, script: unicode.Script) -> Bool {
+  name.char_list().any(c => unicode.is_letter(c) and unicode.script(c) == script)
+}
+
+// Whether it has a Latin letter and also a Cyrillic or a Greek one, many of which look Latin.
+pub fn mixes_scripts(name: Str) -> Bool {
+  has_letter_of(name, :latin) and (has_letter_of(name, :cyrillic) or has_letter_of(name, :greek))
+}

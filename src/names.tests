@@ -127,3 +127,23 @@ test "every kind of space, invisible character and case is alike to the plain on
     )
   }
 }
+
+// ## Mixed scripts
+
+test "any Latin letter mixes with any Cyrillic or Greek one, wherever each is" {
+  for c in chars_with("Latin").filter(c => unicode.is_letter(c)) {
+    expect mixes_scripts("{c}ж") and mixes_scripts("λ 2 {c}") and not mixes_scripts("{c}a")
+  }
+
+  for c in (chars_with("Cyrillic") + chars_with("Greek")).filter(c => unicode.is_letter(c)) {
+    expect mixes_scripts("{c}da") and mixes_scripts("i{c}a") and mixes_scripts("é 田 {c}")
+    expect not mixes_scripts("{c}жλ")
+  }
+}
+
+// The last three have a Roman numeral, a Cyrillic thousands sign and a micro sign.
+test "other scripts, and what isn't a letter of those three, may go with any name" {
+  expect not mixes_scripts(
+    each("", "Jose\u{301}", "Иван-2", "田中 Ken", "Dana דנה", "Иван Ⅷ", "ida \u{482}", "\u{b5}a")
+  )
+}
