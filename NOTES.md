@@ -19,10 +19,6 @@
 6. **May others tell how many weighings have been opened?** They can. Weighings are numbered in one
    sequence, so a gap shows that someone opened one, though not who or what's in it. A finished
    report's `revision` also shows inspectors how many edits its draft had.
-7. **Is an admin trusted not to sign?** They have to be. An admin can invite an inspector and use the
-   code themselves, even under a name that looks just like another's, such as "ida" with a Cyrillic
-   "і". The printout shows only the name. Mailing the codes, and printing a certificate number, would
-   make that harder.
 9. **May a scale bear nothing?** It may, since the spec refuses only a negative net weight. So a
    report with 0 lb on two wheels can be finished and signed.
 10. **Should signing check the figures again?** It doesn't, so that new arithmetic can't alter or
@@ -55,6 +51,9 @@
   admins see no weighings. So no account signs its own work.
 - An invitation's code works once, for seven days. Whoever holds it can use it, including the admin.
   Inviting the same name again, or disabling its account, ends the code.
+- A letter's script is the one that Unicode gives it, so the micro sign "µ" and the mathematical "𝐢"
+  aren't Greek or Latin. An older invitation of a name that mixes scripts works until it runs out, but
+  can't be sent again. ADMIN_NAME isn't an invitation, so it may mix them.
 - Admins come only from ADMIN_NAME and ADMIN_PASSWORD. Accounts can be disabled, but not removed.
 - A session lasts 30 days. An account can have 20, and one more ends the least recently used.
 - A draft lasts until its mechanic discards it.

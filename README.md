@@ -69,6 +69,7 @@ of gravity is above that wheel's contact point, and a corrected arm is
 A weighing's `status` is `draft`, `finished` or `signed`, and inspectors don't see drafts. A refusal
 has an `error`, and these have a `code` too:
 
+- 400 for an invitation: `bad_name`, as when a name has both a Latin letter and a Cyrillic or Greek one.
 - 422 for an entry: `negative_net`, `readings_disagree`, `too_many_fluids`, `unprintable_name`,
   `similar_fluid`.
 - 422 for finishing, and as a draft's `obstacle`: `needs_pitch`, `needs_readings`, `no_weight`,
@@ -82,6 +83,13 @@ kind or amount of it between words, in invisible characters, or in whether an ac
 character or two. A weighing that already has two alike names keeps and counts both.
 
 A write to a weighing that's sent again with the same `idempotency-key` header isn't done twice.
+
+## Accounts and trust
+
+The admin is trusted, since they can invite an inspector, use the code themselves, and sign. A report
+prints only its inspector's name. A name that has both a Latin letter and a Cyrillic or Greek letter
+can't be invited, though an account that already has one goes on working. Other names can still look
+alike, such as "Ida" and "lda", or "TOM" and the wholly Cyrillic "ТОМ".
 
 ## What's proved, and what's only tested
 
@@ -121,6 +129,8 @@ Proved about changes:
   revision given is its current one. Signing changes only its status and its signature, which has the
   caller's id and the name that was looked up for it.
 - Nothing that a mechanic does signs a report, or gives it a signature.
+- No route invites a name that fails the check for mixed scripts. Which letters that check counts,
+  and that other names are accepted, are only tested.
 - A route for inspectors lets in only inspectors, one for mechanics only mechanics, and one for both
   nobody else. This takes the session's role as given, and which route is for whom is only tested.
 

@@ -10,6 +10,7 @@ import server/members_sql
 import server/password_reset
 import server/verbs { Verbs }
 import ./access { Role, accounts }
+import ./names
 
 pub fn add_routes(edit router: http.Router<Text>) {
   router.write("POST /logout", log_out)
@@ -76,6 +77,13 @@ fn invite(admin: Staff<Text>, edit tx: Tx, given: Invitation) -> Response {
   // One admin can't disable another, so only whoever runs the server adds one.
   if given.role == :admin {
     fail error.forbidden("only the server's settings can add an admin")
+  }
+
+  if names.mixes_scripts(given.name) {
+    fail error.bad_request(
+      "a name can't have both Latin letters and Cyrillic or Greek ones, since it could pass for another",
+      code: "bad_name",
+    )
   }
 
   code = auth.new_token()
