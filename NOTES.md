@@ -2,36 +2,7 @@
 
 ## Open questions about the spec
 
-1. **Which attitude correction is meant?** The spec gives no formula. We use
-   `arm − cg_height × tan(pitch)`, with nose up positive, which gives the balance point of the level
-   aircraft. It needs one input that the spec doesn't list: how far the centre of gravity is above
-   each wheel's contact point. On a level aircraft that makes no difference.
-2. **What if fluids move the balance point outside the three reactions?** The spec says that it's
-   always between them, but a heavy fluid with a far arm can break that. We refuse such a weighing,
-   and never clamp the arm. "The arms of the three reactions" is read as the corrected arms, so at a
-   steep pitch the answer can be outside the arms as they were entered.
-3. **Who sets the tolerance?** The mechanic does, for each weighing. It's on the report, for the
-   inspector to judge. Nothing stops a tolerance that accepts any readings, as a shop's limit would.
-4. **Does the tolerance apply to gross or net readings?** To net ones, since each has its own tare.
-   So 310 lb with a tare of 10 agrees with 400 lb with a tare of 100.
-5. **How does someone who has forgotten their password get back in?** They can't yet. The service
-   sends no mail, and an admin who could set a password could sign in an inspector's name.
-6. **May others tell how many weighings have been opened?** They can. Weighings are numbered in one
-   sequence, so a gap shows that someone opened one, though not who or what's in it. A finished
-   report's `revision` also shows inspectors how many edits its draft had.
-9. **May a scale bear nothing?** It may, since the spec refuses only a negative net weight. So a
-   report with 0 lb on two wheels can be finished and signed.
-10. **Should signing check the figures again?** It doesn't, so that new arithmetic can't alter or
-    strand a finished report. But if another program edits a finished report's entries, it can be
-    signed with figures that no longer match them.
-11. **Should the service own its tables?** It does, since it makes them. So whoever has its
-    DATABASE_URL can turn off the database's protection of signed reports. The alternative is a
-    separate owner that runs the migrations.
-12. **How much may one mechanic store?** There's no limit on drafts, or on the replies that are kept
-    for a day under idempotency keys. Each is 64 KB for the largest draft, so one client can add about
-    5 MB a second. A quota or a rate limit would bound that.
-13. **Should `/healthz` fail while the database is down?** It doesn't, though requests for weighings
-    get 503. Failing would alert a monitor, but would take every copy out of service at once.
+There are none.
 
 ## Rules that must always hold
 
@@ -76,3 +47,19 @@
 - A number with too many decimal places is refused, not rounded.
 - The limits are 1,000,000 lb for a weight, ±10,000 in for an arm, 0 to 1,000 in for a height, ±45°
   of pitch, 100 readings at a scale, 100 fluids, and 100 characters for an aircraft or a fluid.
+
+### Decided by the owner
+
+- The attitude correction is `arm − cg_height × tan(pitch)`, with nose up positive.
+- A weighing whose fluids put its balance point outside the three corrected arms is refused, and the
+  arm is never clamped. At a steep pitch, an accepted one can be outside the arms as they were entered.
+- The mechanic sets each weighing's tolerance, with no shop's limit, and the inspector judges it.
+- The tolerance applies to net readings, so 310 lb with a tare of 10 agrees with 400 lb with a tare
+  of 100.
+- A scale may bear 0 lb, and the inspector judges that.
+- An admin never resets a password.
+- Gaps in the weighings' numbers aren't private, and nor is a finished report's `revision`, which
+  shows how many edits its draft had.
+- The service owns its tables, and is their only writer. Signing doesn't work the figures out again.
+- There's no quota on drafts, or on the replies that are kept for a day under idempotency keys.
+- `/healthz` doesn't check the database.

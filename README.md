@@ -7,7 +7,7 @@ of gravity. An inspector signs the finished report, which can then be printed an
 ## Running it
 
 Build it with `stet build`, which writes tmp/main. It needs Postgres 14 or later, and makes its own
-tables.
+tables, which no other program should write to.
 
     export DATABASE_URL=postgres://app:secret@localhost/weighings
     ADMIN_NAME=admin ADMIN_PASSWORD='choose a long one' tmp/main
@@ -90,6 +90,10 @@ The admin is trusted, since they can invite an inspector, use the code themselve
 prints only its inspector's name. A name that has both a Latin letter and a Cyrillic or Greek letter
 can't be invited, though an account that already has one goes on working. Other names can still look
 alike, such as "Ida" and "lda", or "TOM" and the wholly Cyrillic "ТОМ".
+
+An admin never resets a password. If someone forgets theirs, disable the account and invite them under
+a new name. That leaves the old account's drafts behind, since nobody else can reach them. Inspectors
+still see its finished and signed reports.
 
 ## What's proved, and what's only tested
 

@@ -1,6 +1,9 @@
 import keys
 import server/scenarios { anonymous, day, move_clock }
-import ./scenes { joined, signed_in, try_invite, try_join, try_login, with_server }
+import ./scenes {
+  complete_draft, finished, joined, signed_in, try_invite, try_join, try_login, try_sign,
+  with_server,
+}
 
 with scenarios
 with Keys, keys.KeyChecks = scenes.database_keys()
@@ -134,6 +137,19 @@ test "a disabled account is signed out, and stays out until it's enabled" {
 
     expect admin.post("/accounts/{id}/enable", "").status() == 204
     expect try_login("max", "the password of max").status() == 200
+  })
+}
+
+test "someone who is invited again under a new name leaves their drafts behind, but not reports" {
+  with_server(() => {
+    (max, ida) = (joined("max"), joined("ida", "inspector"))
+    (draft, report) = (complete_draft(max), complete_draft(max))
+    revision = finished(max, report)
+    id = try_login("max", "the password of max").text_at("id")
+    expect signed_in("admin").post("/accounts/{id}/disable", "").status() == 204
+
+    expect joined("max 2").get(draft).status() == 404 and ida.get(draft).status() == 404
+    expect try_sign(ida, report, revision).status() == 200
   })
 }
 

@@ -468,6 +468,16 @@ test "only an inspector signs, and an inspector only signs" {
   })
 }
 
+test "a report can be signed with 0 lb on a scale" {
+  with_server(() => {
+    max = joined("max")
+    path = complete_draft(max)
+    expect weigh(max, path, "nose", "-10", ["10"]).status() == 200
+    signed = try_sign(joined("ida", "inspector"), path, finished(max, path))
+    expect signed.text_at("status") == "signed" and weight_and_arm(signed) == "1200.0 at 55.00"
+  })
+}
+
 test "a report that changed after the inspector looked isn't signed" {
   with_server(() => {
     (max, ida) = (joined("max"), joined("ida", "inspector"))
