@@ -11,10 +11,16 @@ There are none.
    average is rounded half to even.
 3. The empty weight has every fluid that counts toward it, and none that doesn't.
 4. A report's balance point is always between the smallest and largest arms of its three reactions.
-5. A signed report never changes, whatever names it has.
+   An amendment's are those of the weighing that its chain began with.
+5. A signed report never changes, whatever names it has, and even once it's no longer current.
 6. Only an inspector signs, and only the finished report that they looked at.
 7. Nobody else can see or change my draft, and it's still there when I come back on another device.
-8. No entry gives a draft a new fluid whose name is alike to another of its fluids.
+8. No entry gives a draft a new fluid whose name is alike to another of its fluids, or an item whose
+   name is alike to another in the same list.
+9. An amendment is signed only while its base is the aircraft's current report, even when several
+   inspectors sign at once.
+10. An amendment's weight and moment are exactly its base's, plus what was installed, less what was
+    removed.
 
 ## Other rules that a user would notice
 
@@ -34,19 +40,32 @@ There are none.
 - A corrected arm is rounded to a hundredth before it's used, so a printout can be checked by hand.
 - `cg_height_in` is for the aircraft as it stood on the scales. A fluid's arm isn't corrected for
   pitch, since it's applied once the aircraft has been reduced to level.
-- A fluid's name can't have a slash.
+- A fluid's or an item's name can't have a slash.
 - By Unicode's default rules of case, "Straße" is alike to "STRASSE", but the Turkish "ı" isn't alike
   to "I". "m²" isn't alike to "m2", nor a Cyrillic letter to the Latin one that it looks like.
 - The invisible characters are Unicode's default ignorable ones, and any control character in an
   older name. One of them alone isn't a space between words.
 - If several saved fluids are alike to a new one, the error names the first that the draft shows. Once
   one of two alike fluids is removed, it can't be entered again beside the other.
-- An aircraft's or a fluid's name has to show something, and can't have a control character or a mark
-  that changes the text's direction. One that's already saved stays until its mechanic changes it.
+- An aircraft's, a fluid's or an item's name has to show something, and can't have a control character
+  or a mark that changes the text's direction. One that's already saved stays until its mechanic
+  changes it, and an amendment takes its base's aircraft just as that's spelled.
 - The scales have to bear more than the fluids that are taken out, whatever is added back.
 - A number with too many decimal places is refused, not rounded.
 - The limits are 1,000,000 lb for a weight, ±10,000 in for an arm, 0 to 1,000 in for a height, ±45°
-  of pitch, 100 readings at a scale, 100 fluids, and 100 characters for an aircraft or a fluid.
+  of pitch, 100 readings at a scale, 100 fluids, 100 items in each list, and 100 characters for a name.
+- "Signed last" goes by the order in which signings are saved, whatever the clocks say. Among reports
+  that were signed before there were amendments it goes by their times of signing, and then by number.
+- A weighing becomes current when it's signed, even if it was opened before the report that it replaces.
+- Another mechanic who tries to edit, reopen or discard a signed report gets 404, though they can read it.
+- An empty `aircraft=` in a list is the same as leaving it out.
+- An edit of a finished or signed report gets `finished` or `signed`, and not `wrong_kind`. Clearing
+  a scale, a fluid or an item that a draft can't have gets `wrong_kind`, and not 404.
+- A base can have any number of unsigned amendments. One that's superseded can still be edited, still
+  shows its figures, and stays in the inspectors' list while it's finished.
+- Nothing checks that a removed item was ever installed. The inspector judges that.
+- An amendment's arm is compared with the three corrected arms after it's rounded, as a weighing's is.
+- An amendment's page lists what was removed and then what was installed, each in order of name.
 
 ### Decided by the owner
 
