@@ -10,14 +10,17 @@ import ./scenes {
 with scenarios
 with Keys, KeyChecks = scenes.database_keys()
 
-// A mechanic who has a draft, a finished report and a signed one.
-fn set_up_mechanic(name: Str) -> Customer {
+// A mechanic who has a draft, a finished report and perhaps a signed one.
+fn set_up_mechanic(name: Str, has_signed: Bool) -> Customer {
   (mechanic, inspector) = (joined(name), joined("inspector of {name}", "inspector"))
   paths = [1, 2, 3].map(n => complete_draft(mechanic, "{name} {n}"))
   for path in paths { _ = mechanic.put("{path}/fluids/oil", drained_oil) }
   _ = finished(mechanic, paths[1])
-  _ = try_sign(inspector, paths[2], finished(mechanic, paths[2]))
-  _ = mechanic.get("{paths[2]}/report")
+  if has_signed {
+    _ = try_sign(inspector, paths[2], finished(mechanic, paths[2]))
+    _ = mechanic.get("{paths[2]}/report")
+  }
+
   _ = mechanic.get("/weighings?after={mechanic.get("/weighings?limit=1").text_at("next")}")
   Customer {
     people: [mechanic],
@@ -26,12 +29,22 @@ fn set_up_mechanic(name: Str) -> Customer {
   }
 }
 
-// This finds each route by itself, including any that's added later, and fails if one mechanic can
-// see or change another's data.
-test "each route keeps mechanics apart" {
+// These two find each route by themselves, including any that's added later, and fail if one
+// mechanic can see or change another's data.
+test "each route keeps mechanics apart while nothing is signed" {
   set_time_limit(5m)
-  access_test.run(with_server, set_up_mechanic, [
-    :shared_input("POST /join", "code"),  // An invitation works for whoever has its code.
+  access_test.run(with_server, name => set_up_mechanic(name, has_signed: false), [
+    :shared_input("POST /join", "code"),     // An invitation works for whoever has its code.
+    :untested("GET /weighings/:id/report"),  // It needs a signed report.
+  ])
+}
+
+test "each route keeps mechanics apart, but for reading what's signed" {
+  set_time_limit(5m)
+  access_test.run(with_server, name => set_up_mechanic(name, has_signed: true), [
+    :shared_input("POST /join", "code"),
+    :shared("GET /weighings/:id"),
+    :shared("GET /weighings/:id/report"),
   ])
 }
 

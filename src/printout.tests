@@ -47,7 +47,7 @@ test "a signed report prints with its figures, and the same way later" {
     wait(day * 3)
     start([])
     expect ida.get("{path}/report").body == printed.body
-    expect joined("bo").get("{path}/report").status() == 404
+    expect joined("bo").get("{path}/report").body == printed.body
     expect anonymous().get("{path}/report").status() == 401
   })
 }

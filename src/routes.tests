@@ -450,6 +450,25 @@ test "inspectors see finished reports, and not drafts" {
   })
 }
 
+test "another mechanic reads a report once it's signed, and can neither change it nor list it as theirs" {
+  with_server(() => {
+    (max, ann) = (joined("max"), joined("ann"))
+    path = complete_draft(max)
+    _ = max.put("{path}/fluids/oil", drained_oil)
+    revision = finished(max, path)
+    expect ann.get(path).status() == 404 and ann.get("{path}/report").status() == 404
+
+    signed = try_sign(joined("ida", "inspector"), path, revision)
+    expect ann.get(path).body == signed.body and ann.get("{path}/report").status() == 200
+    for reply in try_edits(ann, path) + [ann.post("{path}/reopen", "")] {
+      expect reply.status() == 404
+    }
+
+    expect ann.get("/weighings").int_at("items.size") == 0
+    expect signed_in("admin").get(path).status() == 403 and anonymous().get(path).status() == 401
+  })
+}
+
 test "only an inspector signs, and an inspector only signs" {
   with_server(() => {
     (max, ida) = (joined("max"), joined("ida", "inspector"))

@@ -45,9 +45,14 @@ Fluids is tables.OfMember {
 // Inspectors see every mechanic's finished and signed reports, and nobody's drafts.
 fn reports() -> sql.Rows<Summary> { Sheets.whole().any_owner_read<Summary>("status <> 'draft'") }
 
-// For an inspector. Fails with 404 unless that's one of `reports`.
-fn owner_of_report(edit tx: Tx, id: WeighingId) -> auth.Owner {
-  _ = error.found(tx.find<Summary>(reports(), id))
+// Of other mechanics' work, a mechanic sees only these.
+fn signed_reports() -> sql.Rows<Summary> {
+  Sheets.whole().any_owner_read<Summary>("status = 'signed'")
+}
+
+// Fails with 404 unless that report is `among` those that the caller may reach.
+fn owner_of_report(edit tx: Tx, id: WeighingId, among: sql.Rows<Summary>) -> auth.Owner {
+  _ = error.found(tx.find<Summary>(among, id))
   error.found(owned.owner_by_row_in(edit tx, Sheets.whole(), "id", id))
 }
 
@@ -188,7 +193,7 @@ pub fn sign(edit tx: Tx, inspector: Inspector, id: WeighingId, revision: Int) ->
       }
   }
 
-  owner = owner_of_report(edit tx, id)
+  owner = owner_of_report(edit tx, id, among: reports())
   signature = Signature {
     inspector_id: inspector.id,
     inspector: access.name_of(edit tx, inspector.id),
@@ -203,10 +208,8 @@ pub fn sign(edit tx: Tx, inspector: Inspector, id: WeighingId, revision: Int) ->
 data NamedReaction is Row { scale: Text, row: ReactionRow }
 data NamedFluid is Row { name: Text, fluid: Fluid }
 
-// One that the reader may not see gets 404, as if it didn't exist.
-pub fn load(edit tx: Tx, reader: Reader, id: WeighingId) -> Weighing {
-  owner = reader.mechanic else owner_of_report(edit tx, id)
-  sheet = error.found(tx.one<Sheet>("select * from {Sheets.readable(owner)} where id = {id}"))
+fn load_owned(edit tx: Tx, owner: auth.Owner, id: WeighingId) -> Weighing? {
+  sheet = try tx.one<Sheet>("select * from {Sheets.readable(owner)} where id = {id}")
   reactions =
     tx.all<NamedReaction>("select * from {Reactions.readable(owner)} where weighing_id = {id}")
   fluids = tx.all<NamedFluid>("select * from {Fluids.readable(owner)} where weighing_id = {id}")
@@ -215,6 +218,21 @@ pub fn load(edit tx: Tx, reader: Reader, id: WeighingId) -> Weighing {
     reactions: Map.of(reactions, named => (named.scale, named.row)),
     fluids: Map.of(fluids, named => (named.name, named.fluid)),
   }
+}
+
+fn load_among(edit tx: Tx, among: sql.Rows<Summary>, id: WeighingId) -> Weighing {
+  owner = owner_of_report(edit tx, id, among)
+  error.found(load_owned(edit tx, owner, id))
+}
+
+fn load_as_mechanic(edit tx: Tx, mechanic: auth.Owner, id: WeighingId) -> Weighing {
+  load_owned(edit tx, mechanic, id) else load_among(edit tx, signed_reports(), id)
+}
+
+// One that the reader may not see gets 404, as if it didn't exist.
+pub fn load(edit tx: Tx, reader: Reader, id: WeighingId) -> Weighing {
+  mechanic = reader.mechanic else return load_among(edit tx, reports(), id)
+  load_as_mechanic(edit tx, mechanic, id)
 }
 
 pub data Summary is Json, Row {
