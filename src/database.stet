@@ -6,6 +6,7 @@ import server/idempotency_sql
 import server/jobs_sql
 import server/members_sql
 import server/session_sql
+import ./store
 
 pub type Migrations {}
 
@@ -24,6 +25,7 @@ const stays_in_unsigned: Literal = """
 // At startup the server runs any of these that it hasn't run before. To change a table, add a step
 // at the end, and never edit one that has run.
 pub Migrations is db.Schema {
+  plain = store.plain_tables
   steps = [
     // Another app has another id, so neither starts on the other's database.
     db.app_id("3d971b60b7f80cb5"),
@@ -103,5 +105,19 @@ pub Migrations is db.Schema {
     db_rules.on_insert("signed_fluid_not_added", "fluid", new_is_unsigned),
     db_rules.on_update("signed_fluid_not_updated", "fluid", stays_in_unsigned),
     db_rules.on_delete("signed_fluid_not_deleted", "fluid", old_is_unsigned),
+
+    // The server fills this in for earlier reports as it starts. An older build wouldn't keep it
+    // up.
+    db.step(
+      "create_aircraft_name",
+      """
+        create table aircraft_name (name text primary key, aircraft_key text not null);
+        create index aircraft_name_by_key on aircraft_name (aircraft_key)
+        """,
+    ).block_rollback(),
+    db.step(
+      "index_weighing_by_aircraft",
+      "create index concurrently if not exists weighing_by_aircraft on weighing (aircraft)",
+    ),
   ]
 }

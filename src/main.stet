@@ -16,14 +16,17 @@ import server/session
 import server/session_sql
 import ./access { Role }
 import ./accounts
+import ./aircraft
 import ./database
 import ./names
 import ./routes
 import ./store
 
 // Every write to a weighing goes through the store's rules. Whatever is listed here is let off with
-// all that it calls, so list only the library's functions, which run no statement of ours.
+// all that it calls. So list only the library's functions, which run no statement of ours, and
+// those of src/aircraft.stet, whose statements can't name a weighing's tables.
 claim never uses Db.write except [
+  aircraft.add_names,
   db_group.update,
   db_group.next_id,
   db.Database.migrate,
@@ -80,10 +83,11 @@ pub fn main() {
 
   // Transactions behave as if they ran one at a time, across all copies of the server. So what a
   // handler has checked is still true when it commits.
-  var opened = db.open_from_settings(db.all_serializable())
+  var opened = db.open_from_settings(db.all_serializable(), plain: db.plain_of<database.Migrations>)
   opened.migrate<database.Migrations>()
   with Db = opened, session.Sessions = session_sql.in_db() {
     members.add_admin_from_env("ADMIN_NAME", "ADMIN_PASSWORD", access.accounts, Int(Role.admin))
+    db.transaction(tx => store.index_earlier_reports(edit tx))
     cores.each(config.core_count(port), _ => {
       http.serve(host, port, http_config, access.sign_in, error_reply, add_routes)
     })

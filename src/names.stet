@@ -15,8 +15,10 @@ fn is_invisible(c: Char) -> Bool {
   not c.is_space() and (unicode.is_default_ignorable(c) or c.is_unsafe_to_print())
 }
 
-// Invisible characters go first, since one may be among spaces, or between a letter and its accent.
-fn likeness_key(name: Str) -> Text {
+// Aircraft's keys are saved, so a change to this needs a migration that has them made again.
+pub fn likeness_key(name: Str) -> Text {
+  // Invisible characters go first, since one may be among spaces, or between a letter and its
+  // accent.
   var shown = ""
   for c in name.chars {
     if not is_invisible(c) { shown.push_char(c) }

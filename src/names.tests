@@ -128,6 +128,9 @@ test "every kind of space, invisible character and case is alike to the plain on
   }
 }
 
+// A database has keys like these, so its reports wouldn't be found under any others.
+expect likeness_key(" G-O\u{308}L\u{a0} Stra\u{200b}ße ") == "g-öl strasse"
+
 // ## Mixed scripts
 
 test "any Latin letter mixes with any Cyrillic or Greek one, wherever each is" {

@@ -30,10 +30,10 @@ pub fn add_routes(edit router: http.Router<Text>) {
   router.query("GET /weighings/:id/report", print_report)
 }
 
-data Filter is http.Query { status: Status? = none }
+data Filter is http.Query { aircraft: Text? = none, status: Status? = none }
 
 fn list(reader: Reader, edit tx: Tx, filter: Filter, paging: owned.Wanted<100>) -> Page<Summary> {
-  store.list(edit tx, reader, filter.status, paging.page())
+  store.list(edit tx, reader, filter.aircraft, filter.status, paging.page())
 }
 
 fn open(mechanic: Mechanic, edit tx: Tx, details: Details) -> Created<View> {

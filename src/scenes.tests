@@ -108,3 +108,17 @@ pub fn try_sign(inspector: TestClient, path: Str, revision: Int) -> Reply {
 pub fn finished(mechanic: TestClient, path: Str) -> Int {
   mechanic.post("{path}/finish", "").int_at("revision")
 }
+
+// Finishes a draft, has it signed, and returns its path.
+pub fn signed(mechanic: TestClient, inspector: TestClient, path: Str) -> Text {
+  expect try_sign(inspector, path, finished(mechanic, path)).status() == 200
+  path
+}
+
+pub fn path_of(reply: Reply) -> Text { "/weighings/{reply.int_at("id")}" }
+
+// Returns the path of each report in a list.
+pub fn listed(client: TestClient, query: Str) -> List<Text> {
+  page = client.get("/weighings?{query}")
+  List.filled_by(page.int_at("items.size"), at => "/weighings/{page.int_at("items.{at}.id")}")
+}

@@ -10,6 +10,7 @@ import server/owned
 import server/row_ids { Id }
 import server/tables
 import ./access { Inspector, Mechanic, Reader }
+import ./aircraft
 import ./names
 import ./reduction { Fluid }
 import ./weighing { ReactionRow, Sheet, Signature, Status, Weighing }
@@ -41,6 +42,9 @@ Fluids is tables.OfMember {
   name = "fluid"
   member_column = "mechanic_id"
 }
+
+// These have no owner. Only src/aircraft.stet writes to them.
+pub const plain_tables = tables.plain(["aircraft_name"])
 
 // Inspectors see every mechanic's finished and signed reports, and nobody's drafts.
 fn reports() -> sql.Rows<Summary> { Sheets.whole().any_owner_read<Summary>("status <> 'draft'") }
@@ -154,14 +158,24 @@ fn update_owned(
 ) -> Weighing {
   claim if succeeds { keep_rules returned _ }
 
-  db_group.update(
+  (has_new_name, saved) = db_group.update(
     edit tx,
     group_key(owner, id),
     Weighing {},
     group_tables,
     Weighing.readings_agree,
-    group => keep_rules(edit group, change),
-  ).1
+    group => {
+      before = copy group.sheet?.details.aircraft
+      keep_rules(edit group, change)
+      group.sheet?.details.aircraft != before
+    },
+  )
+
+  if has_new_name and saved.sheet is some(sheet) {
+    aircraft.add_names(edit tx, [sheet.details.aircraft])
+  }
+
+  saved
 }
 
 fn edit_as_mechanic(edit group: Weighing, change: pure fn(edit Weighing) fails error.Error) {
@@ -201,6 +215,17 @@ pub fn sign(edit tx: Tx, inspector: Inspector, id: WeighingId, revision: Int) ->
   }
 
   update_owned(edit tx, owner, id, report => report.sign(revision, signature))
+}
+
+data Earlier is Row { aircraft: Text }
+
+// Lets reports be found by their aircraft if an earlier release saved them.
+pub fn index_earlier_reports(edit tx: Tx) {
+  unindexed = Sheets.whole().any_owner_read<Earlier>(
+    "not exists (select 1 from aircraft_name known where known.name = weighing.aircraft)"
+  )
+
+  aircraft.add_names(edit tx, tx.all<Text>("select distinct aircraft from {unindexed} earlier"))
 }
 
 // ## Reading
@@ -243,17 +268,27 @@ pub data Summary is Json, Row {
   status: Status,
 }
 
+// A mechanic lists their own, or among one aircraft's reports, all that they may read.
+fn listed_for(reader: Reader, is_of_one_aircraft: Bool) -> sql.Rows<Summary> {
+  owner = reader.mechanic else return reports()
+  if not is_of_one_aircraft { return "select * from {Sheets.readable(owner)}" }
+  Sheets.whole().any_owner_read<Summary>("status = 'signed' or mechanic_id = {owner.id}")
+}
+
 // The newest comes first.
 pub fn list(
   edit tx: Tx,
   reader: Reader,
+  aircraft_name: Str?,
   status: Status?,
   wanted: db.PageRequest,
 ) -> db.Page<Summary> {
-  var rows: sql.Rows<Summary> = if reader.mechanic is some(owner) {
-    "select * from {Sheets.readable(owner)}"
-  } else {
-    reports()
+  var rows = listed_for(reader, is_of_one_aircraft: aircraft_name is not none)
+  if aircraft_name is some(name) {
+    key = names.likeness_key(name)
+    rows = rows.where(
+      "aircraft in (select known.name from aircraft_name known where known.aircraft_key = {key})"
+    )
   }
 
   if status is some(only) { rows = rows.where("status = {only}") }
