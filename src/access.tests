@@ -19,6 +19,7 @@ fn set_up_mechanic(name: Str, has_signed: Bool) -> Customer {
   if has_signed {
     _ = try_sign(inspector, paths[2], finished(mechanic, paths[2]))
     _ = mechanic.get("{paths[2]}/report")
+    _ = mechanic.get("/current?aircraft={name}%203")
   }
 
   _ = mechanic.get("/weighings?after={mechanic.get("/weighings?limit=1").text_at("next")}")
@@ -34,8 +35,11 @@ fn set_up_mechanic(name: Str, has_signed: Bool) -> Customer {
 test "each route keeps mechanics apart while nothing is signed" {
   set_time_limit(5m)
   access_test.run(with_server, name => set_up_mechanic(name, has_signed: false), [
-    :shared_input("POST /join", "code"),     // An invitation works for whoever has its code.
-    :untested("GET /weighings/:id/report"),  // It needs a signed report.
+    :shared_input("POST /join", "code"),  // An invitation works for whoever has its code.
+
+    // These need a signed report.
+    :untested("GET /weighings/:id/report"),
+    :untested("GET /current"),
   ])
 }
 
@@ -45,6 +49,7 @@ test "each route keeps mechanics apart, but for reading what's signed" {
     :shared_input("POST /join", "code"),
     :shared("GET /weighings/:id"),
     :shared("GET /weighings/:id/report"),
+    :shared("GET /current"),
   ])
 }
 
@@ -78,6 +83,11 @@ test "nobody else can tell that a mechanic has a draft, even one that was finish
       _ = outsider.delete("{path}/scales/nose")
     }
 
-    worlds.also_get(["/weighings?limit=1", "/weighings?status=draft"])
+    worlds.also_get([
+      "/weighings?limit=1",
+      "/weighings?status=draft",
+      "/weighings?aircraft=N12345&limit=1",
+      "/current?aircraft=N12345",
+    ])
   })
 }

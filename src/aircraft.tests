@@ -1,8 +1,10 @@
 import keys
 import sql
-import server/scenarios { kill, start }
+import tasks
+import server/scenarios { anonymous, kill, move_clock, start }
 import ./scenes {
-  complete_draft, finished, joined, listed, open_draft, signed, with_earlier_rows, with_server,
+  complete_draft, current, finished, joined, listed, open_draft, path_of, signed, signed_in,
+  try_sign, with_earlier_rows, with_server,
 }
 
 with scenarios
@@ -60,5 +62,87 @@ test "a report that an earlier release saved is listed under its aircraft" {
     kill()
     start([])
     expect listed(ivo, "aircraft=n4821k") == ["/weighings/7001"]
+  })
+}
+
+// ## The current report
+
+test "the current report is the one that was signed last, under any alike name" {
+  with_server(() => {
+    (max, ann, ida) = (joined("max"), joined("ann"), joined("ida", "inspector"))
+    (older, newer) = (complete_draft(max, "N100"), complete_draft(max, "n100"))
+    revision = finished(max, older)
+    expect current(max, "N100").status() == 404
+
+    _ = signed(max, ida, newer)
+    _ = signed(max, ida, complete_draft(max, "N200"))
+    expect path_of(current(ann, "N100")) == newer
+
+    report = try_sign(ida, older, revision)
+    for client in [max, ann, ida] {
+      for name in ["N100", "n100", " N100{" ".repeat(100)}"] {
+        expect current(client, name).body == report.body
+      }
+    }
+
+    for name in ["N-100", "", "\u{0}"] { expect current(ann, name).status() == 404 }
+    expect ann.get("/current").status() == 400
+    expect current(signed_in("admin"), "N100").status() == 403
+    expect current(anonymous(), "N100").status() == 401
+  })
+}
+
+test "the report that was signed last is current even if the clock went back, and after a restart" {
+  with_server(() => {
+    (max, ida) = (joined("max"), joined("ida", "inspector"))
+    (first, second) = (complete_draft(max, "N100"), complete_draft(max, "n100"))
+    _ = signed(max, ida, second)
+    move_clock(-1h)
+    _ = signed(max, ida, first)
+    expect path_of(current(max, "N100")) == first
+
+    kill()
+    start([])
+    expect path_of(current(max, "N100")) == first
+  })
+}
+
+test "when an aircraft's first two weighings are signed at once, both are, and one is current" {
+  with_server(() => {
+    (max, inspectors) = (joined("max"), [joined("ida", "inspector"), joined("ivo", "inspector")])
+    paths = [complete_draft(max, "N100"), complete_draft(max, "n100")]
+    revisions = paths.map(path => finished(max, path))
+    statuses = simulate(
+      only: [],
+      () => tasks.map_index(2, i => try_sign(inspectors[i], paths[i], revisions[i]).status()),
+    )
+
+    expect statuses == [200, 200] and paths.has(path_of(current(max, "N100")))
+  })
+}
+
+// 7002 was signed last of N200's, though its time isn't last as text. 7005 and 7006 were signed
+// together, by a clock that was far ahead.
+const earlier_signings: Sql = """
+  insert into weighing
+    (id, mechanic_id, mechanic, opened_at, revision, aircraft, tolerance_lb, pitch_deg, status, figures, signature)
+  select number, mechanic_id, mechanic, opened_at, revision, name, tolerance_lb, pitch_deg, 'signed', figures,
+    jsonb_build_object('inspector_id', 'm-ida', 'inspector', 'ida', 'signed_at', at)
+  from weighing, (values
+    (7002, 'N200', '2027-01-04T00:15:17.5Z'),
+    (7003, 'n200', '2027-01-04T00:15:17Z'),
+    (7004, 'N200', '2027-01-04T00:15:17Z'),
+    (7005, 'N4821K', '2099-01-01T00:00:00Z'),
+    (7006, 'n4821k', '2099-01-01T00:00:00Z')) signings (number, name, at)
+  """
+
+test "of the reports that an earlier release signed, the latest is current until another is signed" {
+  with_earlier_rows([earlier_rows, earlier_signings], () => {
+    ivo = joined("ivo", "inspector")
+    for name in ["N200", "n200"] { expect current(ivo, name).int_at("id") == 7002 }
+    expect current(ivo, "N4821K").int_at("id") == 7006
+
+    expect try_sign(ivo, "/weighings/7001", 9).status() == 200
+    expect current(ivo, "N4821K").int_at("id") == 7001
   })
 }

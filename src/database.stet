@@ -106,8 +106,8 @@ pub Migrations is db.Schema {
     db_rules.on_update("signed_fluid_not_updated", "fluid", stays_in_unsigned),
     db_rules.on_delete("signed_fluid_not_deleted", "fluid", old_is_unsigned),
 
-    // The server fills this in for earlier reports as it starts. An older build wouldn't keep it
-    // up.
+    // As it starts, the server fills in these two tables for earlier reports. An older build
+    // wouldn't keep them up.
     db.step(
       "create_aircraft_name",
       """
@@ -118,6 +118,18 @@ pub Migrations is db.Schema {
     db.step(
       "index_weighing_by_aircraft",
       "create index concurrently if not exists weighing_by_aircraft on weighing (aircraft)",
+    ),
+    db.step(
+      "create_current_report",
+      "create table current_report (aircraft_key text primary key, weighing_id bigint not null unique)",
+    ).block_rollback(),
+
+    // This stops an older build that's still serving from signing a report that wouldn't be
+    // current.
+    db_rules.on_update(
+      "signed_weighing_is_current",
+      "weighing",
+      "new.status <> 'signed' or exists (select 1 from current_report where weighing_id = new.id)",
     ),
   ]
 }

@@ -52,6 +52,17 @@ test "the database refuses any other program's write to a signed report" {
   })
 }
 
+test "the database refuses a signing that doesn't make the report current, as an older build's" {
+  with_server(() => {
+    max = joined("max")
+    _ = finished(max, complete_draft(max))
+    signing: sql.Statement = "update weighing set status = 'signed', signature = 'null'"
+    expect not is_saved(signing)
+    expect is_saved("insert into current_report select 'n12345', id from weighing")
+    expect is_saved(signing)
+  })
+}
+
 fn is_run(statement: sql.Statement) -> Bool {
   with db.Pool = db.new_pool(), db.Db = test_db.of_scene() {
     db.transaction(tx => tx.execute(statement)) catch _ { return false }

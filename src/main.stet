@@ -27,6 +27,8 @@ import ./store
 // those of src/aircraft.stet, whose statements can't name a weighing's tables.
 claim never uses Db.write except [
   aircraft.add_names,
+  aircraft.make_current,
+  aircraft.add_earlier,
   db_group.update,
   db_group.next_id,
   db.Database.migrate,

@@ -28,6 +28,7 @@ pub fn add_routes(edit router: http.Router<Text>) {
   router.change("POST /weighings/:id/reopen", reopen)
   router.change("POST /weighings/:id/sign", sign)
   router.query("GET /weighings/:id/report", print_report)
+  router.query("GET /current", show_current)
 }
 
 data Filter is http.Query { aircraft: Text? = none, status: Status? = none }
@@ -43,6 +44,13 @@ fn open(mechanic: Mechanic, edit tx: Tx, details: Details) -> Created<View> {
 
 fn show(reader: Reader, edit tx: Tx, id: WeighingId) -> View {
   View(id, store.load(edit tx, reader, id))
+}
+
+data OfAircraft is http.Query { aircraft: Text }
+
+fn show_current(reader: Reader, edit tx: Tx, wanted: OfAircraft) -> View {
+  (id, report) = store.load_current(edit tx, reader, wanted.aircraft)
+  View(id, report)
 }
 
 fn change_details(

@@ -117,6 +117,10 @@ pub fn signed(mechanic: TestClient, inspector: TestClient, path: Str) -> Text {
 
 pub fn path_of(reply: Reply) -> Text { "/weighings/{reply.int_at("id")}" }
 
+pub fn current(client: TestClient, aircraft: Str) -> Reply {
+  client.get("/current?aircraft={aircraft.percent_encode()}")
+}
+
 // Returns the path of each report in a list.
 pub fn listed(client: TestClient, query: Str) -> List<Text> {
   page = client.get("/weighings?{query}")

@@ -44,7 +44,7 @@ Fluids is tables.OfMember {
 }
 
 // These have no owner. Only src/aircraft.stet writes to them.
-pub const plain_tables = tables.plain(["aircraft_name"])
+pub const plain_tables = tables.plain(["aircraft_name", "current_report"])
 
 // Inspectors see every mechanic's finished and signed reports, and nobody's drafts.
 fn reports() -> sql.Rows<Summary> { Sheets.whole().any_owner_read<Summary>("status <> 'draft'") }
@@ -214,18 +214,26 @@ pub fn sign(edit tx: Tx, inspector: Inspector, id: WeighingId, revision: Int) ->
     signed_at: Clock.now(),
   }
 
-  update_owned(edit tx, owner, id, report => report.sign(revision, signature))
+  signed = update_owned(edit tx, owner, id, report => report.sign(revision, signature))
+  sheet = signed.sheet else panic("a report that was signed exists")
+  aircraft.make_current(edit tx, sheet.details.aircraft, id.value)
+  signed
 }
 
-data Earlier is Row { aircraft: Text }
+data Unindexed is Row { id: Int, aircraft: Text, signature: json.AsText<Signature>? }
 
-// Lets reports be found by their aircraft if an earlier release saved them.
+// Lets reports be found by their aircraft if an earlier release saved them. It only needs the one
+// that was signed last under each name, or any one if none was.
 pub fn index_earlier_reports(edit tx: Tx) {
-  unindexed = Sheets.whole().any_owner_read<Earlier>(
+  unindexed = Sheets.whole().any_owner_read<Unindexed>(
     "not exists (select 1 from aircraft_name known where known.name = weighing.aircraft)"
   )
 
-  aircraft.add_names(edit tx, tx.all<Text>("select distinct aircraft from {unindexed} earlier"))
+  latest = tx.all<aircraft.Earlier>("""
+    select distinct on (aircraft) id, aircraft, (signature ->> 'signed_at')::timestamptz as signed_at
+    from {unindexed} earlier order by aircraft, signed_at desc nulls last, id desc
+    """)
+  aircraft.add_earlier(edit tx, latest)
 }
 
 // ## Reading
@@ -258,6 +266,12 @@ fn load_as_mechanic(edit tx: Tx, mechanic: auth.Owner, id: WeighingId) -> Weighi
 pub fn load(edit tx: Tx, reader: Reader, id: WeighingId) -> Weighing {
   mechanic = reader.mechanic else return load_among(edit tx, reports(), id)
   load_as_mechanic(edit tx, mechanic, id)
+}
+
+// Any reader may see it, since it's signed.
+pub fn load_current(edit tx: Tx, _reader: Reader, aircraft_name: Str) -> (WeighingId, Weighing) {
+  id = WeighingId(error.found(aircraft.current_report(edit tx, aircraft_name)))
+  (id, load_among(edit tx, signed_reports(), id))
 }
 
 pub data Summary is Json, Row {
