@@ -147,7 +147,7 @@ pub spec fn problem_in(
   none
 }
 
-proof fn only_one_rounding(rounded: Int, total: Int, count: Int) {
+pub proof fn only_one_rounding(rounded: Int, total: Int, count: Int) {
   require count > 0, is_half_even(rounded, total, count)
   claim every other: Int {
     if is_half_even(other, total, count) { other == rounded }

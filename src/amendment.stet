@@ -1,0 +1,99 @@
+// Works out an aircraft's weight and balance from a signed report, and the equipment that has been
+// installed and removed since.
+import json { Json }
+import sql
+import ./readings { is_half_even }
+import ./reduction { moment }
+import ./units { Arm, Inches, PoundInches, Pounds, Weight }
+
+pub data Item is Json, sql.Row { weight_lb: Weight, arm_in: Arm }
+
+// An amendment's figures.
+pub data Totals { empty_weight_lb: Pounds, moment_lb_in: PoundInches, arm_in: Inches }
+pub Totals is Json { is_saved = true }
+
+// What an amendment needs of the report that it amends. That never changes, so this copy can't get
+// out of date.
+pub data Base {
+  id: Int,
+  signed_at: Moment,
+  totals: Totals,
+
+  // The outermost corrected arms of the weighing that the chain of amendments began with.
+  foremost_in: Inches,
+  aftmost_in: Inches,
+}
+
+pub Base is Json { is_saved = true }
+
+pub type AmendmentProblem = needs_items | no_weight | too_heavy | arm_outside_reactions
+
+const max_empty_weight: Pounds = 1_000_000
+
+// In tenths of a pound.
+spec fn Base.weight_after(self, installed: [Item], removed: [Item]) -> Int {
+  @totals.empty_weight_lb.units
+    + installed.sum(item => item.weight_lb.units)
+    - removed.sum(item => item.weight_lb.units)
+}
+
+// In thousandths of a pound-inch.
+spec fn Base.moment_after(self, installed: [Item], removed: [Item]) -> Int {
+  @totals.moment_lb_in.units
+    + installed.sum(item => item.weight_lb.units * item.arm_in.units)
+    - removed.sum(item => item.weight_lb.units * item.arm_in.units)
+}
+
+// Whether these are exactly the base's, plus what's installed, less what's removed.
+pub spec fn Totals.are_of(self, base: Base, installed: [Item], removed: [Item]) -> Bool {
+  @empty_weight_lb.units == base.weight_after(installed, removed)
+    and @moment_lb_in.units == base.moment_after(installed, removed)
+    and is_half_even(@arm_in.units, @moment_lb_in.units, @empty_weight_lb.units)
+}
+
+// Whether they're of an aircraft that weighs something, and that balances between its wheels.
+pub spec fn Totals.are_balanced(self, base: Base) -> Bool {
+  @empty_weight_lb > 0 and base.foremost_in <= @arm_in <= base.aftmost_in
+}
+
+// The first reason that these items give no figures, or none if they do.
+pub spec fn problem_in(base: Base, installed: [Item], removed: [Item]) -> AmendmentProblem? {
+  if installed.size + removed.size == 0 { return :needs_items }
+  if base.weight_after([], removed) <= 0 { return :no_weight }
+  weight = base.weight_after(installed, removed)
+  if weight > 10_000_000 { return :too_heavy }
+  is_between = any arm in base.foremost_in.units..=base.aftmost_in.units {
+    is_half_even(arm, base.moment_after(installed, removed), weight)
+  }
+
+  if is_between { none } else { :arm_outside_reactions }
+}
+
+pub fn compute(base: Base, installed: [Item], removed: [Item]) -> Totals {
+  claim if succeeds {
+    result.are_of(base, installed, removed) and result.are_balanced(base)
+  }
+
+  claim if problem_in(base, installed, removed) is some(problem) { fails problem } else { succeeds }
+
+  if installed.is_empty() and removed.is_empty() { fail AmendmentProblem.needs_items }
+
+  // What's installed mustn't hide that the whole aircraft was removed.
+  remaining = base.totals.empty_weight_lb - removed.sum(item => Pounds(item.weight_lb))
+  if remaining <= 0 { fail AmendmentProblem.no_weight }
+
+  empty_weight_lb = remaining + installed.sum(item => Pounds(item.weight_lb))
+  if empty_weight_lb > max_empty_weight { fail AmendmentProblem.too_heavy }
+
+  moment_lb_in = base.totals.moment_lb_in
+    + installed.sum(item => moment(item.weight_lb, item.arm_in))
+    - removed.sum(item => moment(item.weight_lb, item.arm_in))
+  arm_in = Inches.units(moment_lb_in.div(empty_weight_lb.units, :half_even).units)
+
+  proof reduction.only_one_rounding(arm_in.units, moment_lb_in.units, empty_weight_lb.units)
+  if arm_in < base.foremost_in or arm_in > base.aftmost_in {
+    fail AmendmentProblem.arm_outside_reactions
+  }
+
+  Totals { empty_weight_lb, moment_lb_in, arm_in }
+}
