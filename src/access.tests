@@ -3,8 +3,8 @@ import server/access_test { Customer }
 import server/scenarios
 import server/two_worlds
 import ./scenes {
-  complete_draft, drained_oil, finished, fuel_aboard, joined, open_draft, signed_in, try_sign,
-  with_server,
+  amend, complete_draft, drained_oil, finished, fuel_aboard, joined, open_draft, signed_in,
+  try_sign, with_server,
 }
 
 with scenarios
@@ -19,6 +19,7 @@ fn set_up_mechanic(name: Str, has_signed: Bool) -> Customer {
   if has_signed {
     _ = try_sign(inspector, paths[2], finished(mechanic, paths[2]))
     _ = mechanic.get("{paths[2]}/report")
+    _ = amend(mechanic, paths[2])
     _ = mechanic.get("/current?aircraft={name}%203")
   }
 
@@ -40,16 +41,18 @@ test "each route keeps mechanics apart while nothing is signed" {
     // These need a signed report.
     :untested("GET /weighings/:id/report"),
     :untested("GET /current"),
+    :untested("POST /weighings/:id/amend"),
   ])
 }
 
-test "each route keeps mechanics apart, but for reading what's signed" {
+test "each route keeps mechanics apart, but for reading and amending what's signed" {
   set_time_limit(5m)
   access_test.run(with_server, name => set_up_mechanic(name, has_signed: true), [
     :shared_input("POST /join", "code"),
     :shared("GET /weighings/:id"),
     :shared("GET /weighings/:id/report"),
     :shared("GET /current"),
+    :shared("POST /weighings/:id/amend"),
   ])
 }
 

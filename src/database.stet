@@ -131,5 +131,14 @@ pub Migrations is db.Schema {
       "weighing",
       "new.status <> 'signed' or exists (select 1 from current_report where weighing_id = new.id)",
     ),
+    db.step(
+      "add_weighing_base",
+      """
+        alter table weighing
+          add column base jsonb,
+          alter column tolerance_lb drop not null,
+          add constraint tolerance_or_base check ((tolerance_lb is null) = (base is not null))
+        """,
+    ),
   ]
 }

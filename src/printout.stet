@@ -149,14 +149,15 @@ pub fn render(id: Int, report: Weighing) -> Html {
   signature = sheet.signature?.value
     else fail error.conflict("only a signed report can be printed", code: "not_signed")
   figures = sheet.figures?.value else panic("a signed report has figures")
-  pitch = sheet.details.pitch_deg else panic("a signed report has a pitch")
+  tolerance = sheet.tolerance_lb else panic("a weighing has a tolerance")
+  pitch = sheet.pitch_deg else panic("a signed report has a pitch")
   """
     <!doctype html>
     <html lang="en">
     <meta charset="utf-8">
-    <title>Weighing report {id}: {sheet.details.aircraft}</title>
+    <title>Weighing report {id}: {sheet.aircraft}</title>
     {style}
-    <h1>Weighing report {id}: {sheet.details.aircraft}</h1>
+    <h1>Weighing report {id}: {sheet.aircraft}</h1>
     <dl class="result">
       <dt>Empty weight</dt><dd>{figures.empty_weight_lb.text().with_commas()} lb</dd>
       <dt>Centre of gravity arm</dt><dd>{figures.arm_in.text().with_commas()} in</dd>
@@ -167,7 +168,7 @@ pub fn render(id: Int, report: Weighing) -> Html {
     </dl>
     <h2>Readings</h2>
     {readings_table(report)}
-    <p class="note">The net readings at each scale agree within the tolerance of {sheet.details.tolerance_lb} lb.</p>
+    <p class="note">The net readings at each scale agree within the tolerance of {tolerance} lb.</p>
     <h2>Attitude</h2>
     {attitude_table(report, figures)}
     <p class="note">Pitch {pitch}°, where nose up is positive. Corrected arm = arm − CG height × tan(pitch).</p>

@@ -1,6 +1,5 @@
 // The routes for weighings. Each `change` is one transaction, and one that's sent again with the
 // same idempotency-key header gets the first reply.
-import error
 import json { Json }
 import server/db { Page, Tx }
 import server/http { Created }
@@ -17,6 +16,7 @@ import ./weighing { Details, Name, Scale, Status }
 pub fn add_routes(edit router: http.Router<Text>) {
   router.query("GET /weighings", list)
   router.change("POST /weighings", open)
+  router.change("POST /weighings/:id/amend", amend)
   router.query("GET /weighings/:id", show)
   router.change("PATCH /weighings/:id", change_details)
   router.change("DELETE /weighings/:id", discard)
@@ -42,6 +42,11 @@ fn open(mechanic: Mechanic, edit tx: Tx, details: Details) -> Created<View> {
   Created(View(id, store.update(edit tx, mechanic, id, draft => draft.open(details, name, now))))
 }
 
+fn amend(mechanic: Mechanic, edit tx: Tx, id: WeighingId) -> Created<View> {
+  (new_id, draft) = store.amend(edit tx, mechanic, id)
+  Created(View(new_id, draft))
+}
+
 fn show(reader: Reader, edit tx: Tx, id: WeighingId) -> View {
   View(id, store.load(edit tx, reader, id))
 }
@@ -60,8 +65,7 @@ fn change_details(
   patch: http.Patch<Details>,
 ) -> View {
   View(id, store.update(edit tx, mechanic, id, draft => {
-    sheet = draft.sheet else fail error.not_found()
-    draft.set_details(patch.applied_to(sheet.details))
+    draft.set_details(patch.applied_to(draft.details_to_patch()))
   }))
 }
 

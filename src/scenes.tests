@@ -117,6 +117,16 @@ pub fn signed(mechanic: TestClient, inspector: TestClient, path: Str) -> Text {
 
 pub fn path_of(reply: Reply) -> Text { "/weighings/{reply.int_at("id")}" }
 
+// Opens a draft amendment, and returns its path.
+pub fn amend(mechanic: TestClient, base: Str) -> Text {
+  reply = mechanic.post("{base}/amend", "")
+  expect reply.status() == 201
+  path_of(reply)
+}
+
+// A refusal's status and code, as in "409 signed".
+pub fn refusal(reply: Reply) -> Text { "{reply.status()} {reply.text_at("code")}" }
+
 pub fn current(client: TestClient, aircraft: Str) -> Reply {
   client.get("/current?aircraft={aircraft.percent_encode()}")
 }

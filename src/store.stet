@@ -11,6 +11,7 @@ import server/row_ids { Id }
 import server/tables
 import ./access { Inspector, Mechanic, Reader }
 import ./aircraft
+import ./amendment { Base }
 import ./names
 import ./reduction { Fluid }
 import ./weighing { ReactionRow, Sheet, Signature, Status, Weighing }
@@ -46,17 +47,27 @@ Fluids is tables.OfMember {
 // These have no owner. Only src/aircraft.stet writes to them.
 pub const plain_tables = tables.plain(["aircraft_name", "current_report"])
 
+// The columns that a list is made from.
+data Listed is Row {
+  id: WeighingId,
+  aircraft: Text,
+  mechanic: Text,
+  opened_at: Moment,
+  status: Status,
+  base: json.AsText<Base>?,
+}
+
 // Inspectors see every mechanic's finished and signed reports, and nobody's drafts.
-fn reports() -> sql.Rows<Summary> { Sheets.whole().any_owner_read<Summary>("status <> 'draft'") }
+fn reports() -> sql.Rows<Listed> { Sheets.whole().any_owner_read<Listed>("status <> 'draft'") }
 
 // Of other mechanics' work, a mechanic sees only these.
-fn signed_reports() -> sql.Rows<Summary> {
-  Sheets.whole().any_owner_read<Summary>("status = 'signed'")
+fn signed_reports() -> sql.Rows<Listed> {
+  Sheets.whole().any_owner_read<Listed>("status = 'signed'")
 }
 
 // Fails with 404 unless that report is `among` those that the caller may reach.
-fn owner_of_report(edit tx: Tx, id: WeighingId, among: sql.Rows<Summary>) -> auth.Owner {
-  _ = error.found(tx.find<Summary>(among, id))
+fn owner_of_report(edit tx: Tx, id: WeighingId, among: sql.Rows<Listed>) -> auth.Owner {
+  _ = error.found(tx.find<Listed>(among, id))
   error.found(owned.owner_by_row_in(edit tx, Sheets.whole(), "id", id))
 }
 
@@ -87,7 +98,7 @@ fn keep_rules(edit group: Weighing, change: pure fn(edit Weighing) fails error.E
   // Only a draft is edited. So a report's figures stay beside what they were worked out from.
   claim if succeeds and (old group).sheet is some(before) and before.status != :draft {
     group.sheet is some(after)
-      and after.details == before.details
+      and after.details() == before.details()
       and (after.status == :draft or after.figures == before.figures)
       and identical(group.reactions, (old group).reactions)
       and identical(group.fluids, (old group).fluids)
@@ -119,10 +130,18 @@ fn keep_rules(edit group: Weighing, change: pure fn(edit Weighing) fails error.E
   // The page prints whatever has a signature, so nothing has one unless it's signed.
   claim if succeeds and (old group).signature_matches_status() { group.signature_matches_status() }
 
-  // No route enters a name that would print as something else. One that's already saved may stay.
+  // A report stays the kind that it was opened as, and an amendment keeps its base and its
+  // aircraft.
+  claim if succeeds and (old group).sheet is some(before) and group.sheet is some(after) {
+    after.base == before.base and (before.base is none or after.aircraft == before.aircraft)
+  }
+
+  // No route enters a name that would print as something else. One that's already saved may stay,
+  // and `amend` gives an amendment its base's.
   claim if succeeds and group.sheet is some(after) {
-    names.prints_as_written(after.details.aircraft)
-      or ((old group).sheet is some(before) and before.details.aircraft == after.details.aircraft)
+    names.prints_as_written(after.aircraft)
+      or ((old group).sheet is some(before) and before.aircraft == after.aircraft)
+      or after.kind() == :amendment
   }
 
   claim if succeeds {
@@ -165,15 +184,13 @@ fn update_owned(
     group_tables,
     Weighing.readings_agree,
     group => {
-      before = copy group.sheet?.details.aircraft
+      before = copy group.sheet?.aircraft
       keep_rules(edit group, change)
-      group.sheet?.details.aircraft != before
+      group.sheet?.aircraft != before
     },
   )
 
-  if has_new_name and saved.sheet is some(sheet) {
-    aircraft.add_names(edit tx, [sheet.details.aircraft])
-  }
+  if has_new_name and saved.sheet is some(sheet) { aircraft.add_names(edit tx, [sheet.aircraft]) }
 
   saved
 }
@@ -196,6 +213,31 @@ pub fn update(
   update_owned(edit tx, mechanic.owner, id, group => edit_as_mechanic(edit group, change))
 }
 
+// Fails with 409 unless that signed report is still its aircraft's current one.
+fn check_is_current(edit tx: Tx, aircraft_name: Str, id: Int) {
+  current = aircraft.current_report(edit tx, aircraft_name)
+    else panic("an aircraft that has a signed report has a current one")
+  if current == id { return }
+  fail error.conflict(
+    "the base has been superseded, and the current report is number {current}",
+    code: "superseded",
+  )
+}
+
+// Opens a draft amendment of a report that the mechanic may read.
+pub fn amend(edit tx: Tx, mechanic: Mechanic, base_id: WeighingId) -> (WeighingId, Weighing) {
+  report = load_as_mechanic(edit tx, mechanic.owner, base_id)
+  base = report.as_base(base_id.value)
+  sheet = report.sheet else panic("a report that was loaded exists")
+  check_is_current(edit tx, sheet.aircraft, base.id)
+
+  (id, name, now) = (new_id(edit tx), access.name_of(edit tx, mechanic.id), Clock.now())
+  (
+    id,
+    update(edit tx, mechanic, id, draft => draft.open_amendment(base, sheet.aircraft, name, now)),
+  )
+}
+
 // This is all that an inspector can change.
 pub fn sign(edit tx: Tx, inspector: Inspector, id: WeighingId, revision: Int) -> Weighing {
   // It's signed in the caller's own name, and only at the revision that they gave.
@@ -216,7 +258,7 @@ pub fn sign(edit tx: Tx, inspector: Inspector, id: WeighingId, revision: Int) ->
 
   signed = update_owned(edit tx, owner, id, report => report.sign(revision, signature))
   sheet = signed.sheet else panic("a report that was signed exists")
-  aircraft.make_current(edit tx, sheet.details.aircraft, id.value)
+  aircraft.make_current(edit tx, sheet.aircraft, id.value)
   signed
 }
 
@@ -253,7 +295,7 @@ fn load_owned(edit tx: Tx, owner: auth.Owner, id: WeighingId) -> Weighing? {
   }
 }
 
-fn load_among(edit tx: Tx, among: sql.Rows<Summary>, id: WeighingId) -> Weighing {
+fn load_among(edit tx: Tx, among: sql.Rows<Listed>, id: WeighingId) -> Weighing {
   owner = owner_of_report(edit tx, id, among)
   error.found(load_owned(edit tx, owner, id))
 }
@@ -280,13 +322,14 @@ pub data Summary is Json, Row {
   mechanic: Text,
   opened_at: Moment,
   status: Status,
+  amends: Int?,
 }
 
 // A mechanic lists their own, or among one aircraft's reports, all that they may read.
-fn listed_for(reader: Reader, is_of_one_aircraft: Bool) -> sql.Rows<Summary> {
+fn listed_for(reader: Reader, is_of_one_aircraft: Bool) -> sql.Rows<Listed> {
   owner = reader.mechanic else return reports()
   if not is_of_one_aircraft { return "select * from {Sheets.readable(owner)}" }
-  Sheets.whole().any_owner_read<Summary>("status = 'signed' or mechanic_id = {owner.id}")
+  Sheets.whole().any_owner_read<Listed>("status = 'signed' or mechanic_id = {owner.id}")
 }
 
 // The newest comes first.
@@ -306,5 +349,6 @@ pub fn list(
   }
 
   if status is some(only) { rows = rows.where("status = {only}") }
-  tx.page<Summary>(rows, "id desc", wanted)
+  summaries: sql.Rows<Summary> = "select *, (base ->> 'id')::bigint as amends from {rows} listed"
+  tx.page<Summary>(summaries, "id desc", wanted)
 }

@@ -1,4 +1,4 @@
-// A weighing as the API shows it.
+// A weighing or an amendment as the API shows it.
 import json { Json }
 import server/row_ids
 import ./reduction { Figures, Fluid, Reaction }
@@ -15,10 +15,15 @@ pub data View is Json {
   aircraft: Text,
   mechanic: Text,
   opened_at: Moment,
-  tolerance_lb: Weight,
+
+  // Only a weighing has these.
+  tolerance_lb: Weight?,
   pitch_deg: Pitch?,
-  scales: Scales,
-  fluids: Map<Text, Fluid>,
+  scales: Scales?,
+  fluids: Map<Text, Fluid>?,
+
+  // Only an amendment has these.
+  amends: Int?,
 
   // It has one of these two.
   figures: Figures?,
@@ -55,21 +60,25 @@ pub fn View.new(id: WeighingId, found: Weighing) -> View {
     { figures = found.reduce() } catch reason { obstacle = reason }
   }
 
+  is_weighing = sheet.kind() == :weighing
+  scales = Scales {
+    nose: found.reaction(:nose),
+    left_main: found.reaction(:left_main),
+    right_main: found.reaction(:right_main),
+  }
+
   View {
     id,
     status: sheet.status,
     revision: sheet.revision,
-    aircraft: sheet.details.aircraft,
+    aircraft: sheet.aircraft,
     mechanic: sheet.mechanic,
     opened_at: sheet.opened_at,
-    tolerance_lb: sheet.details.tolerance_lb,
-    pitch_deg: sheet.details.pitch_deg,
-    scales: Scales {
-      nose: found.reaction(:nose),
-      left_main: found.reaction(:left_main),
-      right_main: found.reaction(:right_main),
-    },
-    fluids: Map.of_pairs(found.fluids_by_name()),
+    tolerance_lb: sheet.tolerance_lb,
+    pitch_deg: sheet.pitch_deg,
+    scales: if is_weighing { scales } else { none },
+    fluids: if is_weighing { Map.of_pairs(found.fluids_by_name()) } else { none },
+    amends: sheet.base?.value.id,
     figures,
     obstacle,
     signature: sheet.signature?.value,

@@ -1,7 +1,9 @@
-// One weighing as a plain value, and each way that it can change.
+// One report as a plain value, and each way that it can change. An amendment is numbered, finished
+// and signed just as a weighing is, so `Weighing` stands for either.
 import error
 import json { Json }
 import sql { Row }
+import ./amendment { Base, Totals }
 import ./names
 import ./readings
 import ./reduction { Figures, Fluid, Reaction }
@@ -10,8 +12,8 @@ import ./units { Pitch, Weight }
 pub type Name = Text
   where 1 <= it.char_count() <= 100 and not it.is_blank(), "must have 1 to 100 characters"
 
-// The part that a mechanic edits directly.
-pub data Details is Json, Row { aircraft: Name, tolerance_lb: Weight, pitch_deg: Pitch? = none }
+// The part of a weighing that a mechanic edits directly.
+pub data Details is Json { aircraft: Name, tolerance_lb: Weight, pitch_deg: Pitch? = none }
 
 pub type Status = draft | finished | signed
 pub Status is Json
@@ -21,15 +23,30 @@ pub data Signature { inspector_id: Text, inspector: Text, signed_at: Moment }
 pub Signature is Json { is_saved = true }
 
 pub data Sheet is Row {
-  details: Details,
+  aircraft: Name,
   mechanic: Text,
   opened_at: Moment,
   revision: Int = 1,  // This goes up with each edit.
   status: Status = :draft,
 
+  // Only a weighing has the first two, and only an amendment has a base.
+  tolerance_lb: Weight? = none,
+  pitch_deg: Pitch? = none,
+  base: json.AsText<Base>? = none,
+
   // These are saved as it's finished, so no later change to the arithmetic can alter a report.
   figures: json.AsText<Figures>? = none,
   signature: json.AsText<Signature>? = none,
+} where (tolerance_lb is none) == (base is not none)
+
+pub type Kind = weighing | amendment
+
+pub fn Sheet.kind(self) -> Kind {
+  if @base is none { :weighing } else { :amendment }
+}
+
+pub fn Sheet.details(self) -> Details? {
+  Details { aircraft: @aircraft, tolerance_lb: try @tolerance_lb, pitch_deg: @pitch_deg }
 }
 
 pub type Scale = nose | left_main | right_main
@@ -50,6 +67,10 @@ pub spec fn Weighing.has_status(self, status: Status) -> Bool {
   @sheet is some(sheet) and sheet.status == status
 }
 
+pub spec fn Weighing.is_draft_of(self, kind: Kind) -> Bool {
+  @sheet is some(sheet) and sheet.status == :draft and sheet.kind() == kind
+}
+
 pub fn Weighing.reaction(self, scale: Scale) -> Reaction? {
   claim result == @reactions.get(scale.name)?.measured.value
 
@@ -64,15 +85,12 @@ pub fn Weighing.fluids_by_name(self) -> List<(Text, Fluid)> {
 
 pub fn Weighing.readings_agree(self) -> Bool {
   claim result == every _, row in @reactions {
-    @sheet is some(saved)
-      and readings.are_acceptable(row.measured.value.readings, saved.details.tolerance_lb)
+    @sheet?.tolerance_lb is some(allowed)
+      and readings.are_acceptable(row.measured.value.readings, allowed)
   }
 
-  sheet = @sheet else return @reactions.is_empty()
-  @reactions.all(
-    (_, row) => readings.problem_with(row.measured.value.readings, sheet.details.tolerance_lb)
-      is none
-  )
+  tolerance = @sheet?.tolerance_lb else return @reactions.is_empty()
+  @reactions.all((_, row) => readings.problem_with(row.measured.value.readings, tolerance) is none)
 }
 
 // Whether any figures that it has saved are of an aircraft that weighs something, and that balances
@@ -95,6 +113,7 @@ pub table Obstacle      | message: Literal {
   needs_pitch           | "the pitch hasn't been entered"
   needs_readings        | "each of the three scales needs readings"
   no_weight             | "nothing is left of the weight on the scales once fluids are taken out"
+  needs_items           | "nothing has been installed or removed"
   arm_outside_reactions | "the fluids put the balance point outside the three reactions"
 }
 
@@ -103,7 +122,7 @@ pub Obstacle is Json
 // Whether these are the figures of its pitch, its readings and its fluids.
 pub spec fn Weighing.comes_to(self, figures: Figures) -> Bool {
   @sheet is some(sheet)
-    and sheet.details.pitch_deg is some(pitch)
+    and sheet.pitch_deg is some(pitch)
     and (@reaction(:nose) is some(nose) and figures.nose.is_of(nose, pitch))
     and (@reaction(:left_main) is some(left) and figures.left_main.is_of(left, pitch))
     and (@reaction(:right_main) is some(right) and figures.right_main.is_of(right, pitch))
@@ -113,7 +132,8 @@ pub spec fn Weighing.comes_to(self, figures: Figures) -> Bool {
 // What's in the way of its figures, or none if nothing is.
 pub spec fn Weighing.obstacle(self) -> Obstacle? {
   sheet = @sheet else return :needs_pitch
-  pitch = sheet.details.pitch_deg else return :needs_pitch
+  if sheet.kind() == :amendment { return :needs_items }
+  pitch = sheet.pitch_deg else return :needs_pitch
   nose = @reaction(:nose) else return :needs_readings
   left_main = @reaction(:left_main) else return :needs_readings
   right_main = @reaction(:right_main) else return :needs_readings
@@ -137,7 +157,8 @@ pub fn Weighing.reduce(self) -> Figures {
 
   claim if @obstacle() is some(obstacle) { fails obstacle } else { succeeds }
 
-  pitch = @sheet?.details.pitch_deg else fail Obstacle.needs_pitch
+  if @sheet?.kind() == some(:amendment) { fail Obstacle.needs_items }
+  pitch = @sheet?.pitch_deg else fail Obstacle.needs_pitch
   nose = @reaction(:nose) else fail Obstacle.needs_readings
   left_main = @reaction(:left_main) else fail Obstacle.needs_readings
   right_main = @reaction(:right_main) else fail Obstacle.needs_readings
@@ -182,11 +203,48 @@ spec fn Weighing.is_next_revision_of(self, before: Weighing) -> Bool {
 
 pub fn Weighing.open(edit self, details: Details, mechanic: Str, now: Moment) {
   claim succeeds == ((old @sheet) is none and names.prints_as_written(details.aircraft))
-  claim if succeeds { @sheet == some(Sheet { details, mechanic, opened_at: now }) }
+  spec opened = Sheet {
+    aircraft: details.aircraft,
+    mechanic,
+    opened_at: now,
+    tolerance_lb: details.tolerance_lb,
+    pitch_deg: details.pitch_deg,
+  }
+
+  claim if succeeds { @sheet == some(opened) }
 
   if @sheet is not none { fail error.conflict("that weighing is already open") }
   check_name(details.aircraft, of: "aircraft")
-  @sheet = Sheet { details, mechanic, opened_at: now }
+  Details { aircraft, tolerance_lb, pitch_deg } = details
+  @sheet = Sheet { aircraft, mechanic, opened_at: now, tolerance_lb, pitch_deg }
+}
+
+// What an amendment of this report starts from. `id` is this one's number.
+pub fn Weighing.as_base(self, id: Int) -> Base {
+  sheet = @sheet else fail error.not_found()
+  signature = sheet.signature?.value
+    else fail error.conflict("only a signed report can be amended", code: "not_signed")
+  figures = sheet.figures?.value else panic("a signed report has figures")
+  Figures { nose, left_main, right_main, empty_weight_lb, moment_lb_in, arm_in, .. } = figures
+  Base {
+    id,
+    signed_at: signature.signed_at,
+    totals: Totals { empty_weight_lb, moment_lb_in, arm_in },
+    foremost_in: min(nose.arm_in, min(left_main.arm_in, right_main.arm_in)),
+    aftmost_in: max(nose.arm_in, max(left_main.arm_in, right_main.arm_in)),
+  }
+}
+
+// `aircraft` is the base's. It isn't checked, since a signed report can be amended whatever it's
+// named.
+pub fn Weighing.open_amendment(edit self, base: Base, aircraft: Name, mechanic: Str, now: Moment) {
+  claim succeeds == ((old @sheet) is none)
+  claim if succeeds {
+    @sheet == some(Sheet { aircraft, mechanic, opened_at: now, base: json.AsText(base) })
+  }
+
+  if @sheet is not none { fail error.conflict("that amendment is already open") }
+  @sheet = Sheet { aircraft, mechanic, opened_at: now, base: json.AsText(base) }
 }
 
 fn check_status(status: Status, needed: Status) {
@@ -205,28 +263,55 @@ fn Weighing.begin_edit(edit self) {
   sheet.revision += 1
 }
 
+fn wrong_kind(needed: Kind) -> error.Error {
+  message: error.Sentence = match needed {
+    :weighing => "it's an amendment, which has only installed and removed items"
+    :amendment => "it's a weighing, and only an amendment has items"
+  }
+
+  error.conflict(message, code: "wrong_kind")
+}
+
+// For an edit that only one kind of draft can have.
+fn Weighing.begin_edit_of(edit self, needed: Kind) {
+  @begin_edit()
+  if @sheet?.kind() != some(needed) { fail wrong_kind(needed) }
+}
+
+// What a PATCH is applied to. An amendment is refused as it would be for any other edit.
+pub fn Weighing.details_to_patch(self) -> Details {
+  sheet = @sheet else fail error.not_found()
+  if sheet.details() is some(details) { return details }
+  check_status(sheet.status, needed: :draft)
+  fail wrong_kind(needed: :weighing)
+}
+
 pub fn Weighing.set_details(edit self, details: Details) {
   claim succeeds
-    == ((old self).has_status(:draft)
+    == ((old self).is_draft_of(:weighing)
       and names.prints_as_written(details.aircraft)
       and every _, row in old @reactions {
         readings.are_acceptable(row.measured.value.readings, details.tolerance_lb)
       })
 
-  claim if succeeds { @sheet?.details == some(details) and @has_status(:draft) }
+  claim if succeeds { @sheet?.details() == some(details) and @has_status(:draft) }
   claim @reactions == old @reactions and @fluids == old @fluids
 
-  @begin_edit()
+  @begin_edit_of(:weighing)
   edit sheet = @sheet else fail error.not_found()
   check_name(details.aircraft, of: "aircraft")
   for _, row in @reactions { check_readings(row.measured.value, details.tolerance_lb) }
-  sheet.details = details
+  sheet.aircraft = details.aircraft
+  sheet.tolerance_lb = details.tolerance_lb
+  sheet.pitch_deg = details.pitch_deg
 }
 
 // Replaces whatever that scale had.
 pub fn Weighing.set_reaction(edit self, scale: Scale, reaction: Reaction) {
   claim if (old @sheet) is some(before) and before.status == :draft {
-    succeeds == readings.are_acceptable(reaction.readings, before.details.tolerance_lb)
+    succeeds
+      == (before.tolerance_lb is some(allowed)
+        and readings.are_acceptable(reaction.readings, allowed))
   }
 
   claim if succeeds {
@@ -239,14 +324,13 @@ pub fn Weighing.set_reaction(edit self, scale: Scale, reaction: Reaction) {
 
   claim @fluids == old @fluids
 
-  @begin_edit()
-  sheet = @sheet else fail error.not_found()
-  check_readings(reaction, sheet.details.tolerance_lb)
+  @begin_edit_of(:weighing)
+  check_readings(reaction, @sheet?.tolerance_lb else panic("a weighing has a tolerance"))
   @reactions[scale.name] = ReactionRow { measured: json.AsText(reaction) }
 }
 
 pub fn Weighing.clear_reaction(edit self, scale: Scale) {
-  claim succeeds == ((old self).has_status(:draft) and (old self).reaction(scale) is not none)
+  claim succeeds == ((old self).is_draft_of(:weighing) and (old self).reaction(scale) is not none)
   claim if succeeds { @reaction(scale) is none and @is_next_revision_of(old self) }
   claim every other: Scale {
     other == scale or @reaction(other) == (old self).reaction(other)
@@ -254,7 +338,7 @@ pub fn Weighing.clear_reaction(edit self, scale: Scale) {
 
   claim @fluids == old @fluids
 
-  @begin_edit()
+  @begin_edit_of(:weighing)
   _ = error.found(@reactions.swap_remove(scale.name))
 }
 
@@ -276,7 +360,7 @@ fn Weighing.check_new_fluid(self, name: Str) {
 // one's, so that entering one twice doesn't count it twice.
 pub fn Weighing.set_fluid(edit self, name: Name, fluid: Fluid) {
   claim succeeds
-    == ((old self).has_status(:draft)
+    == ((old self).is_draft_of(:weighing)
       and names.prints_as_written(name)
       and ((old @fluids).has(name)
         or ((old @fluids).size < 100
@@ -291,14 +375,14 @@ pub fn Weighing.set_fluid(edit self, name: Name, fluid: Fluid) {
 
   claim @reactions == old @reactions
 
-  @begin_edit()
+  @begin_edit_of(:weighing)
   check_name(name, of: "fluid")
   if not @fluids.has(name) { @check_new_fluid(name) }
   @fluids[name] = fluid
 }
 
 pub fn Weighing.remove_fluid(edit self, name: Str) {
-  claim succeeds == ((old self).has_status(:draft) and (old @fluids).has(name))
+  claim succeeds == ((old self).is_draft_of(:weighing) and (old @fluids).has(name))
   claim if succeeds { not @fluids.has(name) and @is_next_revision_of(old self) }
   claim every other: Text {
     other == name or @fluids.get(other) == (old @fluids).get(other)
@@ -306,7 +390,7 @@ pub fn Weighing.remove_fluid(edit self, name: Str) {
 
   claim @reactions == old @reactions
 
-  @begin_edit()
+  @begin_edit_of(:weighing)
   _ = error.found(@fluids.swap_remove(name))
 }
 
@@ -326,7 +410,7 @@ pub fn Weighing.finish(edit self) {
 
   claim succeeds == ((old self).has_status(:draft) and (old self).obstacle() is none)
   claim if succeeds { @has_status(:finished) and @figures_match_entries() }
-  claim @sheet?.details == (old @sheet)?.details
+  claim @sheet?.details() == (old @sheet)?.details()
     and @reactions == old @reactions
     and @fluids == old @fluids
 
