@@ -3,8 +3,8 @@ import server/access_test { Customer }
 import server/scenarios
 import server/two_worlds
 import ./scenes {
-  amend, complete_draft, drained_oil, finished, fuel_aboard, joined, open_draft, signed_in,
-  try_sign, with_server,
+  amend, complete_draft, drained_oil, finished, fuel_aboard, install, joined, open_draft, remove,
+  signed_in, try_sign, with_server,
 }
 
 with scenarios
@@ -19,7 +19,9 @@ fn set_up_mechanic(name: Str, has_signed: Bool) -> Customer {
   if has_signed {
     _ = try_sign(inspector, paths[2], finished(mechanic, paths[2]))
     _ = mechanic.get("{paths[2]}/report")
-    _ = amend(mechanic, paths[2])
+    amendment = amend(mechanic, paths[2])
+    _ = install(mechanic, amendment, "ELT")
+    _ = remove(mechanic, amendment, "ELT")
     _ = mechanic.get("/current?aircraft={name}%203")
   }
 
@@ -42,6 +44,8 @@ test "each route keeps mechanics apart while nothing is signed" {
     :untested("GET /weighings/:id/report"),
     :untested("GET /current"),
     :untested("POST /weighings/:id/amend"),
+    :untested("/weighings/:id/installed/*"),
+    :untested("/weighings/:id/removed/*"),
   ])
 }
 

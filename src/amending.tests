@@ -1,10 +1,12 @@
 // Amendments, through the API.
 import keys
 import sql
+import tasks
 import server/scenarios { Reply, TestClient }
 import ./scenes {
-  amend, complete_draft, current, drained_oil, finished, joined, listed, open_draft, path_of,
-  refusal, signed, signed_in, weigh, with_earlier_rows, with_server,
+  amend, complete_draft, current, drained_oil, finished, install, joined, listed, open_draft,
+  path_of, refusal, remove, signed, signed_in, weigh, weight_and_arm, with_earlier_rows,
+  with_server,
 }
 
 with scenarios
@@ -36,7 +38,7 @@ test "an amendment is its mechanic's own draft, with its base's aircraft and num
     opened = ann.post("{a}/amend", "")
     expect opened.status() == 201
     expect opened.body == """
-      \{"id":2,"status":"draft","revision":1,"aircraft":"N100","mechanic":"ann","opened_at":{opened.json_at("opened_at")},"amends":1,"obstacle":"needs_items"}
+      \{"id":2,"status":"draft","revision":1,"aircraft":"N100","mechanic":"ann","opened_at":{opened.json_at("opened_at")},"amends":1,"installed":\{},"removed":\{},"obstacle":"needs_items"}
       """
 
     hers = path_of(opened)
@@ -130,5 +132,130 @@ test "of two earlier reports, the one that was signed later is amended, whatever
     for name in ["N4821K", "n4821k"] { expect current(ann, name).int_at("id") == 7001 }
     expect ann.get(amend(ann, "/weighings/7001")).text_at("aircraft") == "N4821K\u{200e}"
     expect is_superseded(ann.post("/weighings/7002/amend", ""), by: "/weighings/7001")
+  })
+}
+
+// ## Items and figures
+
+// Swaps the battery and adds a GPS, and returns the last reply.
+fn refit(mechanic: TestClient, path: Str) -> Reply {
+  _ = remove(mechanic, path, "battery", "27.0", "-5")
+  _ = install(mechanic, path, "battery", "23.0", "-5")
+  install(mechanic, path, "GPS", "6.5", "14.25")
+}
+
+test "an amendment's figures follow its items, and one name may be in both lists" {
+  in_shop((Shop { ann, a, .. }) => {
+    hers = amend(ann, a)
+    draft = refit(ann, hers)
+    expect draft.json_at("figures")
+      == `{"empty_weight_lb":1502.5,"moment_lb_in":63112.625,"arm_in":42.01}`
+    expect draft.json_at("installed")
+      == `{"battery":{"weight_lb":23.0,"arm_in":-5.00},"GPS":{"weight_lb":6.5,"arm_in":14.25}}`
+    expect draft.json_at("removed") == `{"battery":{"weight_lb":27.0,"arm_in":-5.00}}`
+    expect not draft.contains("obstacle") and signed_in("ann").get(hers).body == draft.body
+
+    expect weight_and_arm(ann.delete("{hers}/removed/battery")) == "1529.5 at 41.18"
+    expect ann.delete("{hers}/removed/battery").status() == 404
+    expect weight_and_arm(ann.delete("{hers}/installed/battery")) == "1506.5 at 41.88"
+    expect ann.delete("{hers}/installed/GPS").text_at("obstacle") == "needs_items"
+  })
+}
+
+test "an amendment without figures says what's in the way, and can't be finished" {
+  in_shop((Shop { ann, a, .. }) => {
+    hers = amend(ann, a)
+    expect refusal(ann.post("{hers}/finish", "")) == "422 needs_items"
+    for (pounds, inches, figures) in [
+      ("100.0", "42.08", "1600.0 at 42.00"),
+      ("100.0", "42.24", "1600.0 at 42.02"),
+      ("500.0", "94.00", "2000.0 at 55.00"),
+      ("998500.0", "42", "1000000.0 at 42.00"),
+    ] {
+      expect weight_and_arm(install(ann, hers, "ballast", pounds, inches)) == figures
+    }
+
+    for (pounds, inches, obstacle) in [
+      ("500.0", "94.04", "arm_outside_reactions"),
+      ("998500.1", "42", "too_heavy"),
+    ] {
+      draft = install(ann, hers, "ballast", pounds, inches)
+      expect draft.text_at("obstacle") == obstacle and not draft.contains("figures")
+      expect refusal(ann.post("{hers}/finish", "")) == "422 {obstacle}"
+    }
+
+    _ = install(ann, hers, "ballast", "100.0", "42")
+    expect remove(ann, hers, "airframe", "1500.0", "42").text_at("obstacle") == "no_weight"
+    expect refusal(ann.post("{hers}/finish", "")) == "422 no_weight"
+  })
+}
+
+test "an item isn't counted again under an alike name in the same list" {
+  in_shop((Shop { ann, a, .. }) => {
+    hers = amend(ann, a)
+    before = install(ann, hers, "GPS")
+    refused = install(ann, hers, "gps ")
+    expect refusal(refused) == "422 similar_item" and refused.text_at("error").contains(`"GPS"`)
+    expect ann.delete("{hers}/installed/gps").status() == 404 and ann.get(hers).body == before.body
+
+    expect remove(ann, hers, "gps ").status() == 200
+    expect remove(ann, hers, "GPS").text_at("error").contains(`"gps "`)
+  })
+}
+
+test "each list has the fluids' limits, and its other refusals come before that a name is alike" {
+  (list, other) = each(("installed", "removed"), ("removed", "installed"))
+  in_shop((Shop { ann, a, .. }) => {
+    (hers, item) = (amend(ann, a), `{"weight_lb": 1, "arm_in": 2}`)
+    for (good, bad) in [("1", "-0.1"), ("1", "1000000.1"), ("1", "0.05"), ("2", "-10000.01")] {
+      expect ann.put("{hers}/{list}/x", item.replace(good, bad)).status() == 400
+    }
+
+    expect ann.put("{hers}/{list}/{"x".repeat(101)}", item).status() == 404
+    expect ann.put("{hers}/{list}/a%2Fb", item).status() == 400
+    for n in 0..100 {
+      expect ann.put("{hers}/{list}/item{n}", item).status() == 200
+    }
+
+    expect refusal(ann.put("{hers}/{list}/item0%E2%80%AE", item)) == "422 unprintable_name"
+    expect refusal(ann.put("{hers}/{list}/ITEM0", item)) == "422 too_many_items"
+    for path in ["{list}/item0", "{other}/item100"] {
+      expect ann.put("{hers}/{path}", item).status() == 200
+    }
+
+    expect ann.delete(hers).status() == 204
+  })
+}
+
+// Sends every request that only an amendment takes.
+fn try_item_edits(mechanic: TestClient, path: Str) -> List<Reply> {
+  [
+    install(mechanic, path, "ELT"),
+    remove(mechanic, path, "ELT"),
+    mechanic.delete("{path}/installed/battery"),
+    mechanic.delete("{path}/removed/battery"),
+  ]
+}
+
+test "a weighing has no items, and only its own mechanic changes an amendment's" {
+  in_shop((Shop { max, ann, ida, a }) => {
+    for reply in try_item_edits(ann, open_draft(ann)) { expect refusal(reply) == "409 wrong_kind" }
+    for reply in try_item_edits(max, a) { expect refusal(reply) == "409 signed" }
+
+    hers = amend(ann, a)
+    draft = refit(ann, hers)
+    for reply in try_item_edits(max, hers) { expect reply.status() == 404 }
+    for reply in try_item_edits(ida, hers) { expect reply.status() == 403 }
+    expect ann.get(hers).body == draft.body
+  })
+}
+
+test "when three devices enter alike items at once, only one is saved" {
+  in_shop((Shop { ann, a, .. }) => {
+    (hers, spellings) = (amend(ann, a), ["ELT", "elt", "ELT "])
+    statuses =
+      simulate(only: [], () => tasks.map_index(3, i => install(ann, hers, spellings[i]).status()))
+    expect statuses.sorted() == [200, 422, 422]
+    expect weight_and_arm(ann.get(hers)) == "1503.0 at 42.18"
   })
 }

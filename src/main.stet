@@ -61,7 +61,7 @@ fn add_routes(edit router: http.Router<Text>) {
 // An error's own message may be logged, so it can't have a name that someone typed. A refusal that
 // gives one has a sentence, which is filled in here.
 fn error_reply(request: http.Request, failure: error.Error) -> http.Response {
-  if failure.client_code() == "similar_fluid"
+  if failure.client_code() is "similar_fluid" | "similar_item"
       and failure.sentence() is some((sentence, [(_, name)])) {
     body = json.object()
       .put("error", sentence.replace(`{name}`, name))

@@ -7,6 +7,7 @@ import server/owned
 import server/page
 import server/verbs { Verbs }
 import ./access { Inspector, Mechanic, Reader }
+import ./amendment { Item }
 import ./printout
 import ./reduction { Fluid, Reaction }
 import ./store { Summary, WeighingId }
@@ -24,6 +25,10 @@ pub fn add_routes(edit router: http.Router<Text>) {
   router.change("DELETE /weighings/:id/scales/:scale", clear_reaction)
   router.change("PUT /weighings/:id/fluids/:name", set_fluid)
   router.change("DELETE /weighings/:id/fluids/:name", remove_fluid)
+  router.change("PUT /weighings/:id/installed/:name", set_installed)
+  router.change("DELETE /weighings/:id/installed/:name", clear_installed)
+  router.change("PUT /weighings/:id/removed/:name", set_removed)
+  router.change("DELETE /weighings/:id/removed/:name", clear_removed)
   router.change("POST /weighings/:id/finish", finish)
   router.change("POST /weighings/:id/reopen", reopen)
   router.change("POST /weighings/:id/sign", sign)
@@ -93,6 +98,22 @@ fn set_fluid(mechanic: Mechanic, edit tx: Tx, id: WeighingId, name: Name, fluid:
 
 fn remove_fluid(mechanic: Mechanic, edit tx: Tx, id: WeighingId, name: Name) -> View {
   View(id, store.update(edit tx, mechanic, id, draft => draft.remove_fluid(name)))
+}
+
+fn set_installed(mechanic: Mechanic, edit tx: Tx, id: WeighingId, name: Name, item: Item) -> View {
+  View(id, store.update(edit tx, mechanic, id, draft => draft.set_item(:installed, name, item)))
+}
+
+fn clear_installed(mechanic: Mechanic, edit tx: Tx, id: WeighingId, name: Name) -> View {
+  View(id, store.update(edit tx, mechanic, id, draft => draft.clear_item(:installed, name)))
+}
+
+fn set_removed(mechanic: Mechanic, edit tx: Tx, id: WeighingId, name: Name, item: Item) -> View {
+  View(id, store.update(edit tx, mechanic, id, draft => draft.set_item(:removed, name, item)))
+}
+
+fn clear_removed(mechanic: Mechanic, edit tx: Tx, id: WeighingId, name: Name) -> View {
+  View(id, store.update(edit tx, mechanic, id, draft => draft.clear_item(:removed, name)))
 }
 
 fn finish(mechanic: Mechanic, edit tx: Tx, id: WeighingId) -> View {

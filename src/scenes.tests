@@ -124,6 +124,30 @@ pub fn amend(mechanic: TestClient, base: Str) -> Text {
   path_of(reply)
 }
 
+fn set_item(mechanic: TestClient, list: Str, name: Str, pounds: Str, inches: Str) -> Reply {
+  mechanic.put("{list}/{name.percent_encode()}", "\{\"weight_lb\": {pounds}, \"arm_in\": {inches}}")
+}
+
+pub fn install(
+  mechanic: TestClient,
+  path: Str,
+  name: Str,
+  pounds: Str = "3",
+  inches: Str = "130",
+) -> Reply {
+  set_item(mechanic, "{path}/installed", name, pounds, inches)
+}
+
+pub fn remove(
+  mechanic: TestClient,
+  path: Str,
+  name: Str,
+  pounds: Str = "3",
+  inches: Str = "130",
+) -> Reply {
+  set_item(mechanic, "{path}/removed", name, pounds, inches)
+}
+
 // A refusal's status and code, as in "409 signed".
 pub fn refusal(reply: Reply) -> Text { "{reply.status()} {reply.text_at("code")}" }
 

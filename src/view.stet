@@ -1,10 +1,11 @@
 // A weighing or an amendment as the API shows it.
 import json { Json }
 import server/row_ids
-import ./reduction { Figures, Fluid, Reaction }
+import ./amendment { Item }
+import ./reduction { Fluid, Reaction }
 import ./store { WeighingId }
 import ./units { Pitch, Weight }
-import ./weighing { Obstacle, Signature, Status, Weighing }
+import ./weighing { Obstacle, Outcome, Signature, Status, Weighing }
 
 pub data Scales is Json { nose: Reaction?, left_main: Reaction?, right_main: Reaction? }
 
@@ -24,17 +25,22 @@ pub data View is Json {
 
   // Only an amendment has these.
   amends: Int?,
+  installed: Map<Text, Item>?,
+  removed: Map<Text, Item>?,
 
   // It has one of these two.
-  figures: Figures?,
+  figures: Outcome?,
   obstacle: Obstacle?,
 
   signature: Signature?,
 }
 
-// The fluids and the signature are part of the weighing, and have no ids of their own.
+// These are part of the weighing, and have no ids of their own.
 pub View is row_ids.Searchable {
   skip fluids
+  skip installed
+  skip removed
+  skip figures
   skip signature
 }
 
@@ -43,7 +49,7 @@ pub fn View.new(id: WeighingId, found: Weighing) -> View {
   claim if found.has_status(:draft) and found.figures_match_entries() {
     result.obstacle == found.obstacle()
       and if result.figures is some(shown) {
-        found.comes_to(shown) and result.obstacle is none
+        found.has_outcome(shown) and result.obstacle is none
       } else {
         result.obstacle is not none
       }
@@ -51,13 +57,13 @@ pub fn View.new(id: WeighingId, found: Weighing) -> View {
 
   // A report shows the figures that were saved, and they're never worked out again.
   claim if found.sheet is some(saved) and saved.status != :draft {
-    result.figures == saved.figures?.value and result.obstacle is none
+    result.figures == saved.outcome() and result.obstacle is none
   }
 
   sheet = found.sheet else panic("a weighing that's shown exists")
-  var figures = sheet.figures?.value, obstacle: Obstacle? = none
+  var figures = sheet.outcome(), obstacle: Obstacle? = none
   if sheet.status == :draft {
-    { figures = found.reduce() } catch reason { obstacle = reason }
+    { figures = found.work_out() } catch reason { obstacle = reason }
   }
 
   is_weighing = sheet.kind() == :weighing
@@ -79,6 +85,8 @@ pub fn View.new(id: WeighingId, found: Weighing) -> View {
     scales: if is_weighing { scales } else { none },
     fluids: if is_weighing { Map.of_pairs(found.fluids_by_name()) } else { none },
     amends: sheet.base?.value.id,
+    installed: if is_weighing { none } else { Map.of_pairs(found.items_by_name(:installed)) },
+    removed: if is_weighing { none } else { Map.of_pairs(found.items_by_name(:removed)) },
     figures,
     obstacle,
     signature: sheet.signature?.value,

@@ -3,7 +3,7 @@
 import error
 import json { Json }
 import sql { Row }
-import ./amendment { Base, Totals }
+import ./amendment { Base, Item, Totals }
 import ./names
 import ./readings
 import ./reduction { Figures, Fluid, Reaction }
@@ -55,12 +55,17 @@ pub Scale is Json
 // A scale's readings are accepted or rejected together, so they're stored together.
 pub data ReactionRow is Row { measured: json.AsText<Reaction> }
 
+pub type ItemList = installed | removed
+
 const max_fluids = 100
+const max_items = max_fluids  // In each list.
 
 pub data Weighing {
   sheet: Sheet? = none,                       // A weighing that doesn't exist has none.
   reactions: Map<Text, ReactionRow> = Map(),  // By the name of their Scale.
-  fluids: Map<Text, Fluid> = Map(),           // By name.
+  fluids: Map<Text, Fluid> = Map(),           // By name, as the items are.
+  installed: Map<Text, Item> = Map(),
+  removed: Map<Text, Item> = Map(),
 }
 
 pub spec fn Weighing.has_status(self, status: Status) -> Bool {
@@ -81,6 +86,22 @@ pub fn Weighing.fluids_by_name(self) -> List<(Text, Fluid)> {
   claim is_permutation(result.map(named => named.1), @fluids.values())
 
   @fluids.map((name, fluid) => (copy name, fluid)).sorted_by(named => named.0[..])
+}
+
+pub fn Weighing.items(self, list: ItemList) -> edit Map<Text, Item> {
+  match list {
+    :installed => @installed
+    :removed => @removed
+  }
+}
+
+// A signed page has its rows in this order, so it mustn't depend on Unicode's version.
+pub fn Weighing.items_by_name(self, list: ItemList) -> List<(Text, Item)> {
+  claim is_permutation(result.map(named => named.1), @items(list).values())
+
+  @items(list)
+    .map((name, item) => (copy name, item))
+    .sorted_by(named => (named.0.lower_ascii(), named.0[..]))
 }
 
 pub fn Weighing.readings_agree(self) -> Bool {
@@ -109,15 +130,33 @@ pub spec fn Weighing.signature_matches_status(self) -> Bool {
 }
 
 // Why a draft doesn't come to an empty weight and an arm yet.
-pub table Obstacle      | message: Literal {
-  needs_pitch           | "the pitch hasn't been entered"
-  needs_readings        | "each of the three scales needs readings"
-  no_weight             | "nothing is left of the weight on the scales once fluids are taken out"
-  needs_items           | "nothing has been installed or removed"
-  arm_outside_reactions | "the fluids put the balance point outside the three reactions"
-}
+pub type Obstacle =
+  | needs_pitch
+  | needs_readings
+  | needs_items
+  | no_weight
+  | too_heavy
+  | arm_outside_reactions
 
 pub Obstacle is Json
+
+table explanation(obstacle: Obstacle, kind: Kind) -> Literal {
+  :needs_pitch           | _          => "the pitch hasn't been entered"
+  :needs_readings        | _          => "each of the three scales needs readings"
+  :needs_items           | _          => "nothing has been installed or removed"
+  :no_weight             | :weighing  => "nothing is left of the weight on the scales once fluids are taken out"
+  :no_weight             | :amendment => "nothing is left of the base's empty weight once items are removed"
+  :too_heavy             | _          => "the empty weight is over 1,000,000 lb"
+  :arm_outside_reactions | :weighing  => "the fluids put the balance point outside the three reactions"
+  :arm_outside_reactions | :amendment => "the items put the balance point outside the three reactions"
+}
+
+table obstacle_of(problem: amendment.AmendmentProblem) -> Obstacle {
+  :needs_items           => :needs_items
+  :no_weight             => :no_weight
+  :too_heavy             => :too_heavy
+  :arm_outside_reactions => :arm_outside_reactions
+}
 
 // Whether these are the figures of its pitch, its readings and its fluids.
 pub spec fn Weighing.comes_to(self, figures: Figures) -> Bool {
@@ -132,7 +171,10 @@ pub spec fn Weighing.comes_to(self, figures: Figures) -> Bool {
 // What's in the way of its figures, or none if nothing is.
 pub spec fn Weighing.obstacle(self) -> Obstacle? {
   sheet = @sheet else return :needs_pitch
-  if sheet.kind() == :amendment { return :needs_items }
+  if sheet.base is some(base) {
+    return obstacle_of(try amendment.problem_in(base.value, @installed.values(), @removed.values()))
+  }
+
   pitch = sheet.pitch_deg else return :needs_pitch
   nose = @reaction(:nose) else return :needs_readings
   left_main = @reaction(:left_main) else return :needs_readings
@@ -149,7 +191,8 @@ pub spec fn Weighing.figures_match_entries(self) -> Bool {
   sheet.status != :draft and @comes_to(saved.value)
 }
 
-pub fn Weighing.reduce(self) -> Figures {
+fn Weighing.reduce(self) -> Figures {
+  require @sheet?.base is none
   claim if succeeds { @comes_to(result) }
   claim if succeeds {
     result.empty_weight_lb > 0 and result.balances_between_reactions()
@@ -157,7 +200,6 @@ pub fn Weighing.reduce(self) -> Figures {
 
   claim if @obstacle() is some(obstacle) { fails obstacle } else { succeeds }
 
-  if @sheet?.kind() == some(:amendment) { fail Obstacle.needs_items }
   pitch = @sheet?.pitch_deg else fail Obstacle.needs_pitch
   nose = @reaction(:nose) else fail Obstacle.needs_readings
   left_main = @reaction(:left_main) else fail Obstacle.needs_readings
@@ -168,6 +210,52 @@ pub fn Weighing.reduce(self) -> Figures {
       :arm_outside_reactions => Obstacle.arm_outside_reactions
     }
   }
+}
+
+// Whether these are the figures of its base and its items.
+pub spec fn Weighing.adds_up_to(self, totals: Totals) -> Bool {
+  @sheet?.base is some(base) and totals.are_of(base.value, @installed.values(), @removed.values())
+}
+
+fn Weighing.compute(self, base: Base) -> Totals {
+  amendment.compute(base, @installed.values(), @removed.values()) catch problem {
+    fail obstacle_of(problem)
+  }
+}
+
+// The figures of either kind of report.
+pub type Outcome = weighed(Figures) | computed(Totals)
+
+// Its JSON is just that of the figures, with nothing to say which kind they are.
+pub Outcome is StandIn {
+  fn stand_in(self) -> json.RawJson {
+    match self {
+      :weighed(figures) => json.encode_raw(figures)
+      :computed(totals) => json.encode_raw(totals)
+    }
+  }
+
+  fn from_stand_in(take raw: json.RawJson) -> Outcome? {
+    if json.try_decode<Figures>(raw.text()) is some(figures) { return :weighed(figures) }
+    :computed(try json.try_decode<Totals>(raw.text()))
+  }
+}
+
+// The figures that were saved as it was finished.
+pub fn Sheet.outcome(self) -> Outcome? { :weighed((try @figures).value) }
+
+pub spec fn Weighing.has_outcome(self, outcome: Outcome) -> Bool {
+  match outcome {
+    :weighed(figures) => @sheet?.base is none and @comes_to(figures)
+    :computed(totals) => @adds_up_to(totals)
+  }
+}
+
+pub fn Weighing.work_out(self) -> Outcome {
+  claim if succeeds { @has_outcome(result) }
+  claim if @obstacle() is some(obstacle) { fails obstacle } else { succeeds }
+
+  if @sheet?.base is some(base) { :computed(@compute(base.value)) } else { :weighed(@reduce()) }
 }
 
 fn check_readings(reaction: Reaction, tolerance: Weight) {
@@ -343,12 +431,16 @@ pub fn Weighing.clear_reaction(edit self, scale: Scale) {
 }
 
 // An older weighing may have several alike fluids, and then the error names the first that's shown.
+fn first_alike(saved_names: [Text], name: Str) -> Text? {
+  saved_names.filter(saved => names.are_alike(saved, name)).min()
+}
+
 fn Weighing.check_new_fluid(self, name: Str) {
   if @fluids.size >= max_fluids {
     fail error.new(422, "a weighing can have {max_fluids} fluids", code: "too_many_fluids")
   }
 
-  alike = @fluids.keys().filter(saved => names.are_alike(saved, name)).min() else return
+  alike = first_alike(@fluids.keys(), name) else return
   fail error.with_sentence(
     error.new(422, code: "similar_fluid"),
     `the draft already has a fluid named "{name}", so set or remove it by that name`,
@@ -394,6 +486,58 @@ pub fn Weighing.remove_fluid(edit self, name: Str) {
   _ = error.found(@fluids.swap_remove(name))
 }
 
+fn check_new_item(items: Map<Text, Item>, name: Str) {
+  if items.size >= max_items {
+    fail error.new(422, "a list can have {max_items} items", code: "too_many_items")
+  }
+
+  alike = first_alike(items.keys(), name) else return
+  fail error.with_sentence(
+    error.new(422, code: "similar_item"),
+    `that list already has an item named "{name}", so set or clear it by that name`,
+    [("name", alike)],
+  )
+}
+
+// Each list follows the rules of `set_fluid`, whatever the other one has.
+pub fn Weighing.set_item(edit self, list: ItemList, name: Name, item: Item) {
+  spec before = (old self).items(list)
+  claim succeeds
+    == ((old self).is_draft_of(:amendment)
+      and names.prints_as_written(name)
+      and (before.has(name)
+        or (before.size < 100 and every saved, _ in before { not names.are_alike(saved, name) })))
+  claim if succeeds {
+    @items(list).get(name) == some(item) and @is_next_revision_of(old self)
+  }
+
+  claim every any_list: ItemList, other: Text {
+    (any_list == list and other == name)
+      or @items(any_list).get(other) == (old self).items(any_list).get(other)
+  }
+
+  @begin_edit_of(:amendment)
+  check_name(name, of: "item")
+  edit items = @items(list)
+  if not items.has(name) { check_new_item(items, name) }
+  items[name] = item
+}
+
+pub fn Weighing.clear_item(edit self, list: ItemList, name: Str) {
+  claim succeeds == ((old self).is_draft_of(:amendment) and (old self).items(list).has(name))
+  claim if succeeds {
+    not @items(list).has(name) and @is_next_revision_of(old self)
+  }
+
+  claim every any_list: ItemList, other: Text {
+    (any_list == list and other == name)
+      or @items(any_list).get(other) == (old self).items(any_list).get(other)
+  }
+
+  @begin_edit_of(:amendment)
+  _ = error.found(@items(list).swap_remove(name))
+}
+
 pub fn Weighing.discard(edit self) {
   claim succeeds == (old self).has_status(:draft)
   claim if succeeds { self == Weighing {} }
@@ -415,10 +559,12 @@ pub fn Weighing.finish(edit self) {
     and @fluids == old @fluids
 
   @begin_edit()
-  figures = @reduce() catch obstacle {
-    fail error.new(422, "{obstacle.message}", code: "{obstacle}")
+  kind = @sheet?.kind() else fail error.not_found()
+  outcome = @work_out() catch obstacle {
+    fail error.new(422, "{explanation(obstacle, kind)}", code: "{obstacle}")
   }
 
+  :weighed(figures) = outcome else fail error.new(501, "an amendment can't be finished yet")
   edit sheet = @sheet else fail error.not_found()
   sheet.status = :finished
   sheet.figures = json.AsText(figures)
