@@ -4,7 +4,7 @@ import server/scenarios
 import server/two_worlds
 import ./scenes {
   amend, complete_draft, drained_oil, finished, fuel_aboard, install, joined, open_draft, remove,
-  signed_in, try_sign, with_server,
+  signed, signed_in, try_sign, with_server,
 }
 
 with scenarios
@@ -60,14 +60,18 @@ test "each route keeps mechanics apart, but for reading and amending what's sign
   ])
 }
 
-// This plays one scene where the draft exists and one where it was discarded while still empty, and
-// fails if any reply to an outsider differs, even by a count, an order or the words of a refusal.
-// Both use up a number, since a gap in the numbers does show (see NOTES.md).
+// This plays one scene where a draft of each kind exists and one where they were discarded while
+// still empty, and fails if any reply to an outsider differs, even by a count, an order or the
+// words of a refusal. Both use up numbers, since a gap in the numbers does show (see NOTES.md).
 test "nobody else can tell that a mechanic has a draft, even one that was finished and reopened" {
   set_time_limit(5m)
   two_worlds.run(with_server, worlds => {
     (max, bo, ida) = (joined("max"), joined("bo"), joined("ida", "inspector"))
     _ = finished(bo, complete_draft(bo))
+    base = signed(bo, ida, complete_draft(bo))
+    own = amend(bo, base)
+    _ = install(bo, own, "ELT")
+    _ = remove(bo, own, "ELT")
 
     // Admins and strangers are refused before any weighing is read.
     outsiders = [bo, ida]
@@ -75,17 +79,32 @@ test "nobody else can tell that a mechanic has a draft, even one that was finish
       owner: max,
       outsiders: outsiders,
       () => {
+        amendment = amend(max, base)
+        _ = install(max, amendment, "ELT")
+        _ = remove(max, amendment, "ELT")
+        _ = finished(max, amendment)
+        _ = max.post("{amendment}/reopen", "")
+
         reopened = complete_draft(max)
         _ = max.put("{reopened}/fluids/fuel", fuel_aboard)
         _ = finished(max, reopened)
         max.post("{reopened}/reopen", "")
       },
-      () => max.delete(open_draft(max)),
+      () => {
+        _ = max.delete(amend(max, base))
+        max.delete(open_draft(max))
+      },
     )
 
     // The library makes up every other request by itself.
     path = "/weighings/{draft.int_at("id")}"
+    amendment_path = "/weighings/{draft.int_at("id") - 1}"
     for outsider in outsiders {
+      _ = try_sign(outsider, amendment_path, 4)
+      _ = outsider.post("{amendment_path}/amend", "")
+      _ = outsider.get(amendment_path)
+      _ = outsider.delete("{amendment_path}/installed/ELT")
+      _ = remove(outsider, amendment_path, "elt")
       _ = try_sign(outsider, path, draft.int_at("revision"))
       _ = outsider.delete("{path}/scales/nose")
     }

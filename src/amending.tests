@@ -5,7 +5,7 @@ import tasks
 import server/scenarios { Reply, TestClient }
 import ./scenes {
   amend, complete_draft, current, drained_oil, finished, install, joined, listed, open_draft,
-  path_of, refusal, remove, signed, signed_in, weigh, weight_and_arm, with_earlier_rows,
+  path_of, refusal, remove, signed, signed_in, try_sign, weigh, weight_and_arm, with_earlier_rows,
   with_server,
 }
 
@@ -257,5 +257,157 @@ test "when three devices enter alike items at once, only one is saved" {
       simulate(only: [], () => tasks.map_index(3, i => install(ann, hers, spellings[i]).status()))
     expect statuses.sorted() == [200, 422, 422]
     expect weight_and_arm(ann.get(hers)) == "1503.0 at 42.18"
+  })
+}
+
+// ## Finishing and signing
+
+// Opens an amendment that installs one item, and returns its path.
+fn amend_with(
+  mechanic: TestClient,
+  base: Str,
+  name: Str = "ELT",
+  pounds: Str = "3",
+  inches: Str = "130",
+) -> Text {
+  path = amend(mechanic, base)
+  expect install(mechanic, path, name, pounds, inches).status() == 200
+  path
+}
+
+test "an amendment is current once it's signed, and is amended in turn from its exact moment" {
+  in_shop((Shop { max, ann, ida, a }) => {
+    (shown, printed) = (max.get(a).body, max.get("{a}/report").body)
+    hers = amend(ann, path_of(current(ann, "n100")))
+    draft = refit(ann, hers)
+    revision = finished(ann, hers)
+    expect current(ann, "N100").body == shown and max.get(hers).status() == 404
+    expect ida.get("/weighings?status=finished").int_at("items.0.amends") == 1
+
+    report = try_sign(ida, hers, revision)
+    expect report.json_at("figures") == draft.json_at("figures")
+    expect current(max, "N100").body == report.body and max.get(hers).body == report.body
+    expect max.get(a).body == shown and max.get("{a}/report").body == printed
+
+    next = max.get(amend_with(max, hers))
+    expect next.json_at("amends") == number_of(hers) and next.json_at("removed") == "\{}"
+    expect next.json_at("figures")
+      == `{"empty_weight_lb":1505.5,"moment_lb_in":63502.625,"arm_in":42.18}`
+    expect is_superseded(max.post("{a}/amend", ""), by: hers)
+  })
+}
+
+test "an amendment is locked, reopened and signed just as a weighing is" {
+  in_shop((Shop { ann, ida, a, .. }) => {
+    hers = amend(ann, a)
+    _ = refit(ann, hers)
+    seen = finished(ann, hers)
+    for reply in try_item_edits(ann, hers) + try_weighing_edits(ann, hers) + [ann.delete(hers)] {
+      expect refusal(reply) == "409 finished"
+    }
+
+    expect ann.post("{hers}/reopen", "").text_at("status") == "draft"
+      and ida.get(hers).status() == 404
+    _ = ann.delete("{hers}/installed/GPS")
+    revision = finished(ann, hers)
+    expect refusal(try_sign(ida, hers, seen)) == "409 stale_revision"
+    expect try_sign(ann, hers, revision).status() == 403
+
+    report = try_sign(ida, hers, revision)
+    expect weight_and_arm(report) == "1496.0 at 42.13"
+    for reply in try_item_edits(ann, hers)
+        + try_weighing_edits(ann, hers)
+        + [ann.delete(hers), ann.post("{hers}/reopen", ""), try_sign(ida, hers, revision)] {
+      expect refusal(reply) == "409 signed"
+    }
+
+    expect ann.get(hers).body == report.body
+  })
+}
+
+// Pitched up by 2°, the wheels are at −11.40 in and 53.60 in, and the aircraft is at 40.60 in.
+test "a chain of amendments keeps to the corrected arms of the weighing that it began with" {
+  in_shop((Shop { max, ann, ida, .. }) => {
+    tilted = complete_draft(max, "N100")
+    _ = max.patch(tilted, `{"pitch_deg": 2}`)
+    var base = signed(max, ida, tilted)
+    for _ in 0..2 {
+      base = signed(ann, ida, amend_with(ann, base, "seat", "250", "40.60"))
+    }
+
+    last = amend(max, base)
+    expect weight_and_arm(install(max, last, "ballast", "2000", "66.60")) == "4000.0 at 53.60"
+    expect weight_and_arm(install(max, last, "ballast", "2000", "-63.40")) == "4000.0 at -11.40"
+    for inches in ["66.62", "-63.42"] {
+      expect install(max, last, "ballast", "2000", inches).text_at("obstacle")
+        == "arm_outside_reactions"
+    }
+  })
+}
+
+test "a new weighing supersedes the amendments that aren't signed, and nothing else changes" {
+  in_shop((Shop { max, ann, ida, a }) => {
+    (hers, his, empty) = (amend_with(ann, a), amend_with(max, a), amend(ann, a))
+    revision = finished(max, his)
+    (draft, report) = (ann.get(hers).body, max.get(his).body)
+
+    fresh = complete_draft(max, "n100")
+    _ = weigh(max, fresh, "nose", "-10", ["330"])
+    _ = signed(max, ida, fresh)
+    expect is_superseded(ann.post("{hers}/finish", ""), by: fresh)
+    expect is_superseded(try_sign(ida, his, revision), by: fresh)
+    expect ann.get(hers).body == draft and max.get(his).body == report
+    expect weight_and_arm(current(ann, "N100")) == "1520.0 at 41.32"
+    expect current(ann, "N-100").status() == 404
+
+    // Any other refusal comes first.
+    expect refusal(ann.post("{empty}/finish", "")) == "422 needs_items"
+    expect refusal(max.post("{his}/finish", "")) == "409 finished"
+    expect refusal(try_sign(ida, his, revision - 1)) == "409 stale_revision"
+    expect try_sign(ida, hers, 2).status() == 404
+
+    expect install(ann, hers, "GPS").status() == 200
+    expect max.post("{his}/reopen", "").status() == 200
+    expect max.delete(his).status() == 204 and ann.delete(hers).status() == 204
+  })
+}
+
+test "when two amendments of one report are signed at once, one is, and the other is done again" {
+  in_shop((Shop { max, ann, ida, a }) => {
+    (mechanics, inspectors) = ([max, ann], [ida, joined("ivo", "inspector")])
+    items = [("ELT", "3.0", "130"), ("GPS", "6.5", "14.25")]
+    paths = List.filled_by(2, i => amend_with(mechanics[i], a, items[i].0, items[i].1, items[i].2))
+    revisions = List.filled_by(2, i => finished(mechanics[i], paths[i]))
+    replies = simulate(
+      only: [],
+      () => tasks.map_index(2, i => try_sign(inspectors[i], paths[i], revisions[i])),
+    )
+
+    (won, lost) = if replies[0].status() == 200 { (0, 1) } else { (1, 0) }
+    expect weight_and_arm(replies[won]) == ["1503.0 at 42.18", "1506.5 at 41.88"][won]
+    expect current(ida, "N100").body == replies[won].body
+    expect is_superseded(replies[lost], by: paths[won])
+    expect ida.get(paths[lost]).text_at("status") == "finished"
+
+    (mechanic, (name, pounds, inches)) = (mechanics[lost], items[lost])
+    expect mechanic.post("{paths[lost]}/reopen", "").status() == 200
+    expect mechanic.delete(paths[lost]).status() == 204
+    again = amend_with(mechanic, paths[won], name, pounds, inches)
+    expect weight_and_arm(mechanic.get(again)) == "1509.5 at 42.06"
+  })
+}
+
+test "when an amendment and a new weighing are signed at once, the weighing ends up current" {
+  in_shop((Shop { max, ida, a, .. }) => {
+    inspectors = [ida, joined("ivo", "inspector")]
+    paths = [amend_with(max, a), complete_draft(max, "n100")]
+    revisions = paths.map(path => finished(max, path))
+    replies = simulate(
+      only: [],
+      () => tasks.map_index(2, i => try_sign(inspectors[i], paths[i], revisions[i])),
+    )
+
+    expect replies[1].status() == 200 and current(max, "N100").body == replies[1].body
+    expect replies[0].status() == 200 or is_superseded(replies[0], by: paths[1])
   })
 }

@@ -172,5 +172,16 @@ pub Migrations is db.Schema {
     db_rules.on_insert("signed_removed_item_not_added", "removed_item", new_is_unsigned),
     db_rules.on_update("signed_removed_item_not_updated", "removed_item", stays_in_unsigned),
     db_rules.on_delete("signed_removed_item_not_deleted", "removed_item", old_is_unsigned),
+    db.step(
+      "add_weighing_totals",
+      """
+        alter table weighing
+          add column totals jsonb,
+          drop constraint figures_unless_draft,
+          add constraint figures_unless_draft check (
+            (figures is not null) = (status <> 'draft' and base is null)
+            and (totals is not null) = (status <> 'draft' and base is not null))
+        """,
+    ),
   ]
 }

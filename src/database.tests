@@ -3,8 +3,8 @@ import sql
 import server/scenarios { as_user }
 import server/test_db
 import ./scenes {
-  complete_draft, drained_oil, finished, joined, set_drained, signed_in, try_invite, try_join,
-  try_login, try_sign, weight_and_arm, with_server,
+  amend, complete_draft, drained_oil, finished, install, joined, remove, set_drained, signed_in,
+  try_invite, try_join, try_login, try_sign, weight_and_arm, with_server,
 }
 
 with scenarios
@@ -49,6 +49,34 @@ test "the database refuses any other program's write to a signed report" {
 
     // That each works on an unsigned one shows that it's the signature which stops it.
     expect tamper() == List.filled(8, not is_signed)
+  })
+}
+
+test "the database refuses any other program's write to a signed amendment" {
+  is_signed = each(true, false)
+  with_server(() => {
+    (max, ida) = (joined("max"), joined("ida", "inspector"))
+    path = amend(max, scenes.signed(max, ida, complete_draft(max)))
+    _ = install(max, path, "ELT")
+    _ = remove(max, path, "ELT")
+    revision = finished(max, path)
+    if is_signed { expect try_sign(ida, path, revision).status() == 200 }
+
+    saved = [
+      is_saved("update weighing set base = '[]', totals = '[]' where base is not null"),
+      is_saved(
+        "insert into installed_item select mechanic_id, weighing_id, 'GPS', 1, 1 from installed_item"
+      ),
+      is_saved(
+        "insert into removed_item select mechanic_id, weighing_id, 'GPS', 1, 1 from removed_item"
+      ),
+      is_saved("update installed_item set weight_lb = 1"),
+      is_saved("update removed_item set weight_lb = 1"),
+      is_saved("delete from installed_item"),
+      is_saved("delete from removed_item"),
+    ]
+
+    expect saved == List.filled(7, not is_signed)
   })
 }
 

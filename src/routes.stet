@@ -117,7 +117,7 @@ fn clear_removed(mechanic: Mechanic, edit tx: Tx, id: WeighingId, name: Name) ->
 }
 
 fn finish(mechanic: Mechanic, edit tx: Tx, id: WeighingId) -> View {
-  View(id, store.update(edit tx, mechanic, id, draft => draft.finish()))
+  View(id, store.finish(edit tx, mechanic, id))
 }
 
 fn reopen(mechanic: Mechanic, edit tx: Tx, id: WeighingId) -> View {

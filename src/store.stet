@@ -269,6 +269,18 @@ pub fn amend(edit tx: Tx, mechanic: Mechanic, base_id: WeighingId) -> (WeighingI
   )
 }
 
+// A refusal here undoes the edit that came before it, along with the rest of the transaction.
+// That's how it comes after any of the edit's own.
+fn check_base_is_current(edit tx: Tx, sheet: Sheet) {
+  if sheet.base is some(base) { check_is_current(edit tx, sheet.aircraft, base.value.id) }
+}
+
+pub fn finish(edit tx: Tx, mechanic: Mechanic, id: WeighingId) -> Weighing {
+  finished = update(edit tx, mechanic, id, draft => draft.finish())
+  check_base_is_current(edit tx, finished.sheet else panic("a report that was finished exists"))
+  finished
+}
+
 // This is all that an inspector can change.
 pub fn sign(edit tx: Tx, inspector: Inspector, id: WeighingId, revision: Int) -> Weighing {
   // It's signed in the caller's own name, and only at the revision that they gave.
@@ -289,6 +301,7 @@ pub fn sign(edit tx: Tx, inspector: Inspector, id: WeighingId, revision: Int) ->
 
   signed = update_owned(edit tx, owner, id, report => report.sign(revision, signature))
   sheet = signed.sheet else panic("a report that was signed exists")
+  check_base_is_current(edit tx, sheet)
   aircraft.make_current(edit tx, sheet.aircraft, id.value)
   signed
 }

@@ -34,8 +34,11 @@ pub data Sheet is Row {
   pitch_deg: Pitch? = none,
   base: json.AsText<Base>? = none,
 
-  // These are saved as it's finished, so no later change to the arithmetic can alter a report.
+  // A weighing's figures or an amendment's totals are saved as it's finished, so no later change to
+  // the arithmetic can alter a report.
   figures: json.AsText<Figures>? = none,
+  totals: json.AsText<Totals>? = none,
+
   signature: json.AsText<Signature>? = none,
 } where (tolerance_lb is none) == (base is not none)
 
@@ -242,7 +245,9 @@ pub Outcome is StandIn {
 }
 
 // The figures that were saved as it was finished.
-pub fn Sheet.outcome(self) -> Outcome? { :weighed((try @figures).value) }
+pub fn Sheet.outcome(self) -> Outcome? {
+  if @figures is some(saved) { :weighed(saved.value) } else { :computed((try @totals).value) }
+}
 
 pub spec fn Weighing.has_outcome(self, outcome: Outcome) -> Bool {
   match outcome {
@@ -312,11 +317,17 @@ pub fn Weighing.as_base(self, id: Int) -> Base {
   sheet = @sheet else fail error.not_found()
   signature = sheet.signature?.value
     else fail error.conflict("only a signed report can be amended", code: "not_signed")
-  figures = sheet.figures?.value else panic("a signed report has figures")
+  signed_at = signature.signed_at
+  if sheet.base is some(earlier) {
+    totals = sheet.totals?.value else panic("a signed amendment has totals")
+    return Base { ..earlier.value, id, signed_at, totals }
+  }
+
+  figures = sheet.figures?.value else panic("a signed weighing has figures")
   Figures { nose, left_main, right_main, empty_weight_lb, moment_lb_in, arm_in, .. } = figures
   Base {
     id,
-    signed_at: signature.signed_at,
+    signed_at,
     totals: Totals { empty_weight_lb, moment_lb_in, arm_in },
     foremost_in: min(nose.arm_in, min(left_main.arm_in, right_main.arm_in)),
     aftmost_in: max(nose.arm_in, max(left_main.arm_in, right_main.arm_in)),
@@ -564,10 +575,12 @@ pub fn Weighing.finish(edit self) {
     fail error.new(422, "{explanation(obstacle, kind)}", code: "{obstacle}")
   }
 
-  :weighed(figures) = outcome else fail error.new(501, "an amendment can't be finished yet")
   edit sheet = @sheet else fail error.not_found()
   sheet.status = :finished
-  sheet.figures = json.AsText(figures)
+  match outcome {
+    :weighed(figures) => sheet.figures = json.AsText(figures)
+    :computed(totals) => sheet.totals = json.AsText(totals)
+  }
 }
 
 pub fn Weighing.reopen(edit self) {
@@ -578,6 +591,7 @@ pub fn Weighing.reopen(edit self) {
   check_status(sheet.status, needed: :finished)
   sheet.status = :draft
   sheet.figures = none
+  sheet.totals = none
 }
 
 // `revision` is the one that the inspector looked at.
