@@ -3,7 +3,7 @@
 import json { Json }
 import sql
 import ./readings { is_half_even }
-import ./reduction { moment }
+import ./reduction { Figures, moment }
 import ./units { Arm, Inches, PoundInches, Pounds, Weight }
 
 pub data Item is Json, sql.Row { weight_lb: Weight, arm_in: Arm }
@@ -11,6 +11,11 @@ pub data Item is Json, sql.Row { weight_lb: Weight, arm_in: Arm }
 // An amendment's figures.
 pub data Totals { empty_weight_lb: Pounds, moment_lb_in: PoundInches, arm_in: Inches }
 pub Totals is Json { is_saved = true }
+
+pub fn totals_of(figures: Figures) -> Totals {
+  Figures { empty_weight_lb, moment_lb_in, arm_in, .. } = figures
+  Totals { empty_weight_lb, moment_lb_in, arm_in }
+}
 
 // What an amendment needs of the report that it amends. That never changes, so this copy can't get
 // out of date.

@@ -2,8 +2,10 @@
 import error
 import markup
 import time
+import ./amendment { Base, Totals }
 import ./reduction { Figures, Fluid, Load, Reaction, missing_from_scales }
-import ./weighing { Scale, Weighing }
+import ./units { Pounds }
+import ./weighing { ItemList, Scale, Sheet, Signature, Weighing }
 
 const style: Html = embed "printout_style.html"
 
@@ -131,16 +133,61 @@ fn balance_items(report: Weighing, figures: Figures) -> List<Item> {
   scales + fluids
 }
 
-fn balance_table(report: Weighing, figures: Figures) -> Html {
-  var rows = balance_items(report, figures).map(item => balance_row(item.title, item.load))
-  empty = Load {
-    weight_lb: figures.empty_weight_lb,
-    arm_in: figures.arm_in,
-    moment_lb_in: figures.moment_lb_in,
+fn load_of(totals: Totals) -> Load {
+  Load {
+    weight_lb: totals.empty_weight_lb,
+    arm_in: totals.arm_in,
+    moment_lb_in: totals.moment_lb_in,
+  }
+}
+
+fn equipment_item(list: ItemList, name: Str, item: amendment.Item) -> Item {
+  weight_lb = match list {
+    :installed => Pounds(item.weight_lb)
+    :removed => -Pounds(item.weight_lb)
   }
 
-  rows.push(balance_row("Empty aircraft", empty, class: "total"))
+  arm_in = item.arm_in
+  Item {
+    title: "{name} ({list.name})",
+    load: Load { weight_lb, arm_in, moment_lb_in: reduction.moment(weight_lb, arm_in) },
+  }
+}
+
+fn equipment_items(report: Weighing, list: ItemList) -> List<Item> {
+  report.items_by_name(list).map(((name, item)) => equipment_item(list, name, item))
+}
+
+// The rows above an amendment's total.
+fn amendment_items(report: Weighing, base: Base) -> List<Item> {
+  first: List<Item> = [Item { title: "Base (report {base.id})", load: load_of(base.totals) }]
+  first + equipment_items(report, :removed) + equipment_items(report, :installed)
+}
+
+fn balance_table(items: [Item], totals: Totals) -> Html {
+  var rows = items.map(item => balance_row(item.title, item.load))
+  rows.push(balance_row("Empty aircraft", load_of(totals), class: "total"))
   "<table>{heading("Item", ["Weight (lb)", "Arm (in)", "Moment (lb·in)"])}{rows}</table>"
+}
+
+// The top of either kind of page.
+fn summary(title: Str, sheet: Sheet, signature: Signature, totals: Totals) -> Html {
+  """
+    <!doctype html>
+    <html lang="en">
+    <meta charset="utf-8">
+    <title>{title}: {sheet.aircraft}</title>
+    {style}
+    <h1>{title}: {sheet.aircraft}</h1>
+    <dl class="result">
+      <dt>Empty weight</dt><dd>{totals.empty_weight_lb.text().with_commas()} lb</dd>
+      <dt>Centre of gravity arm</dt><dd>{totals.arm_in.text().with_commas()} in</dd>
+    </dl>
+    <dl>
+      <dt>Mechanic</dt><dd>{sheet.mechanic}, opened {time.date(sheet.opened_at)} (UTC)</dd>
+      <dt>Signed by inspector</dt><dd>{signature.inspector}, {time.date(signature.signed_at)} (UTC)</dd>
+    </dl>
+    """
 }
 
 // Fails with 409 unless it's signed, so that no printout can be taken for a signed one.
@@ -148,24 +195,24 @@ pub fn render(id: Int, report: Weighing) -> Html {
   sheet = report.sheet else panic("a weighing that's shown exists")
   signature = sheet.signature?.value
     else fail error.conflict("only a signed report can be printed", code: "not_signed")
-  figures = sheet.figures?.value else panic("a signed report has figures")
+  match sheet.outcome() else panic("a signed report has figures") {
+    :weighed(figures) => weighing_page(id, report, sheet, signature, figures)
+    :computed(totals) => amendment_page(id, report, sheet, signature, totals)
+  }
+}
+
+fn weighing_page(
+  id: Int,
+  report: Weighing,
+  sheet: Sheet,
+  signature: Signature,
+  figures: Figures,
+) -> Html {
   tolerance = sheet.tolerance_lb else panic("a weighing has a tolerance")
-  pitch = sheet.pitch_deg else panic("a signed report has a pitch")
+  pitch = sheet.pitch_deg else panic("a signed weighing has a pitch")
+  totals = amendment.totals_of(figures)
   """
-    <!doctype html>
-    <html lang="en">
-    <meta charset="utf-8">
-    <title>Weighing report {id}: {sheet.aircraft}</title>
-    {style}
-    <h1>Weighing report {id}: {sheet.aircraft}</h1>
-    <dl class="result">
-      <dt>Empty weight</dt><dd>{figures.empty_weight_lb.text().with_commas()} lb</dd>
-      <dt>Centre of gravity arm</dt><dd>{figures.arm_in.text().with_commas()} in</dd>
-    </dl>
-    <dl>
-      <dt>Mechanic</dt><dd>{sheet.mechanic}, opened {time.date(sheet.opened_at)} (UTC)</dd>
-      <dt>Signed by inspector</dt><dd>{signature.inspector}, {time.date(signature.signed_at)} (UTC)</dd>
-    </dl>
+    {summary("Weighing report {id}", sheet, signature, totals)}
     <h2>Readings</h2>
     {readings_table(report)}
     <p class="note">The net readings at each scale agree within the tolerance of {tolerance} lb.</p>
@@ -173,8 +220,27 @@ pub fn render(id: Int, report: Weighing) -> Html {
     {attitude_table(report, figures)}
     <p class="note">Pitch {pitch}°, where nose up is positive. Corrected arm = arm − CG height × tan(pitch).</p>
     <h2>Weight and balance</h2>
-    {balance_table(report, figures)}
+    {balance_table(balance_items(report, figures), totals)}
     <p class="note">Arms are aft of the datum. Averages and arms are rounded half to even.</p>
+    </html>
+    """
+}
+
+fn amendment_page(
+  id: Int,
+  report: Weighing,
+  sheet: Sheet,
+  signature: Signature,
+  totals: Totals,
+) -> Html {
+  base = sheet.base?.value else panic("an amendment has a base")
+  """
+    {summary("Computed amendment {id}", sheet, signature, totals)}
+    <p>This is a computed amendment of report {base.id}, signed {time.date(base.signed_at)} (UTC). The aircraft wasn't weighed again.</p>
+    <h2>Weight and balance</h2>
+    {balance_table(amendment_items(report, base), totals)}
+    <p class="note">Arms are aft of the datum. The base's moment is its exact one, and not its weight × its rounded arm.
+    The new arm is the total moment ÷ the total weight, rounded half to even.</p>
     </html>
     """
 }

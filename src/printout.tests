@@ -1,10 +1,10 @@
 import json
 import keys
 import sql
-import server/scenarios { anonymous, day, kill, start, wait }
+import server/scenarios { anonymous, day, kill, move_clock, start, wait }
 import ./scenes {
-  complete_draft, drained_oil, finished, fuel_aboard, joined, try_sign, with_earlier_rows,
-  with_server,
+  amend, complete_draft, drained_oil, finished, fuel_aboard, install, joined, remove, signed,
+  try_sign, with_earlier_rows, with_server,
 }
 
 with scenarios
@@ -144,5 +144,53 @@ test "markup in a name is printed as text" {
     expect html.contains("&lt;script&gt;N1")
       and not html.contains("<script")
       and not html.contains("<img")
+  })
+}
+
+// ## Amendments
+
+test "a signed amendment prints with all that's needed to check it by hand" {
+  with_server(() => {
+    (max, ann, ida, ivo) =
+      (joined("max"), joined("ann"), joined("ida", "inspector"), joined("ivo", "inspector"))
+    base = complete_draft(max, "N100")
+    move_clock(day)
+    _ = signed(max, ida, base)
+    move_clock(day * 2)
+    path = amend(ann, base)
+    _ = install(ann, path, "GPS", "6.5", "14.25")
+    _ = install(ann, path, "battery", "23.0", "-5")
+    _ = remove(ann, path, "battery", "27.0", "-5")
+    revision = finished(ann, path)
+    expect ann.get("{path}/report").text_at("code") == "not_signed"
+    move_clock(day * 4)
+    _ = try_sign(ivo, path, revision)
+
+    printed = max.get("{path}/report").body
+    rows = [
+      "Base (report 1)|1,500.0|42.00|63,000.000",
+      "battery (removed)|-27.0|-5.00|135.000",
+      "battery (installed)|23.0|-5.00|-115.000",
+      "GPS (installed)|6.5|14.25|92.625",
+      "Empty aircraft|1,502.5|42.01|63,112.625",
+    ]
+
+    for line in [
+      "Computed amendment 2: N100|Empty weight|1,502.5 lb|Centre of gravity arm|42.01 in",
+      "Mechanic|ann, opened 2027-03-04 (UTC)|Signed by inspector|ivo, 2027-03-08 (UTC)",
+      "computed amendment of report 1, signed 2027-03-02 (UTC)",
+      "Moment (lb·in)|{rows.join("|")}|Arms",
+    ] {
+      expect words_of(printed).contains(line)
+    }
+
+    // The next one's base is this amendment, whose page stays as it was.
+    next = amend(max, path)
+    _ = install(max, next, "<img>")
+    html = ann.get("{signed(max, ida, next)}/report").body
+    expect html.contains("amendment of report 2, signed 2027-03-08 (UTC)")
+    expect words_of(html)
+      .contains("Base (report 2)|1,502.5|42.01|63,112.625|&lt;img&gt; (installed)")
+    expect max.get("{path}/report").body == printed
   })
 }

@@ -324,11 +324,11 @@ pub fn Weighing.as_base(self, id: Int) -> Base {
   }
 
   figures = sheet.figures?.value else panic("a signed weighing has figures")
-  Figures { nose, left_main, right_main, empty_weight_lb, moment_lb_in, arm_in, .. } = figures
+  Figures { nose, left_main, right_main, .. } = figures
   Base {
     id,
     signed_at,
-    totals: Totals { empty_weight_lb, moment_lb_in, arm_in },
+    totals: amendment.totals_of(figures),
     foremost_in: min(nose.arm_in, min(left_main.arm_in, right_main.arm_in)),
     aftmost_in: max(nose.arm_in, max(left_main.arm_in, right_main.arm_in)),
   }
