@@ -14,6 +14,7 @@ import subprocess
 import time
 from concurrent.futures import ThreadPoolExecutor
 from fractions import Fraction
+from threading import Barrier
 from urllib.parse import quote
 
 PORTS = [int(os.environ["PORT"]), int(os.environ["PORT"]) + 1]
@@ -56,7 +57,7 @@ def call(token, method, path, body=None, status=200, copy=0):
     response = connection.getresponse()
     text = response.read().decode()
     connection.close()
-    assert response.status == status, (method, path, response.status, text)
+    assert response.status in (status if isinstance(status, list) else [status]), (method, path, response.status, text)
     return json.loads(text, parse_float=Fraction) if text.startswith("{") else text
 
 
@@ -169,6 +170,113 @@ def largest_weighing():
     return "🛩" * 100, -45, scales, {f"{n:02}" + "🛢" * 98: fluid for n in range(100)}
 
 
+def expected_amendment(base, arms, installed, removed):
+    """Returns its figures, or else its obstacle. `arms` are those of the weighing that its chain began with."""
+    def total(items, part):
+        return sum(load(item["weight_lb"], item["arm_in"])[part] for item in items.values())
+
+    weight = base["empty_weight_lb"] + total(installed, "weight_lb") - total(removed, "weight_lb")
+    moment = base["moment_lb_in"] + total(installed, "moment_lb_in") - total(removed, "moment_lb_in")
+    if not installed and not removed:
+        return "needs_items"
+    if total(removed, "weight_lb") >= base["empty_weight_lb"]:
+        return "no_weight"
+    if weight > 1_000_000:
+        return "too_heavy"
+    if not min(arms) <= round(moment / weight, 2) <= max(arms):
+        return "arm_outside_reactions"
+    return {"empty_weight_lb": weight, "moment_lb_in": moment, "arm_in": round(moment / weight, 2)}
+
+
+def expected_amendment_rows(base, installed, removed, figures):
+    def row(title, of):
+        return [title, of["empty_weight_lb"], of["arm_in"], of["moment_lb_in"]]
+
+    items = [[f"{name} ({done})", *load(sign * item["weight_lb"], item["arm_in"]).values()]
+             for done, sign, items in [("removed", -1, removed), ("installed", 1, installed)]
+             for name, item in sorted(items.items())]
+    return [row(f"Base (report {base['id']})", base["figures"]), *items, row("Empty aircraft", figures)]
+
+
+def current(aircraft):
+    return call(mechanic, "GET", f"/current?aircraft={quote(aircraft)}")
+
+
+def draft_amendment(base, installed, removed):
+    """Enters the items through both copies at once, and returns its path."""
+    amendment = call(mechanic, "POST", f"/weighings/{base['id']}/amend", status=201)
+    path = f"/weighings/{amendment['id']}"
+    entries = [(f"{path}/installed/{quote(name)}", item) for name, item in installed.items()]
+    entries += [(f"{path}/removed/{quote(name)}", item) for name, item in removed.items()]
+    with ThreadPoolExecutor(4) as pool:
+        list(pool.map(lambda i: call(mechanic, "PUT", *entries[i], copy=i % 2), range(len(entries))))
+    return path
+
+
+def amend_and_sign(weighing, installed, removed):
+    """Amends that aircraft's current report, checks its JSON and its page, and returns its status or its obstacle."""
+    base = current(weighing["aircraft"])
+    arms = [weighing["figures"][scale]["arm_in"] for scale in SCALES]
+    expected = expected_amendment(base["figures"], arms, installed, removed)
+    path = draft_amendment(base, installed, removed)
+    draft = call(mechanic, "GET", path)
+    assert (draft.get("figures") or draft["obstacle"]) == expected, (draft, expected)
+    if "obstacle" in draft:
+        assert call(mechanic, "POST", f"{path}/finish", status=422)["code"] == expected
+        return expected
+
+    revision = call(mechanic, "POST", f"{path}/finish")["revision"]
+    report = call(inspector, "POST", f"{path}/sign", {"revision": revision}, copy=1)
+    entered = {"aircraft": base["aircraft"], "amends": base["id"], "installed": installed, "removed": removed}
+    assert {name: report[name] for name in entered} == entered and report["figures"] == expected, report
+    assert current(weighing["aircraft"]) == report
+
+    page = call(mechanic, "GET", f"{path}/report")
+    assert printed_rows(page) == expected_amendment_rows(base, installed, removed, expected), page
+    paths.append(path)
+    return report["status"]
+
+
+def random_items(rng):
+    def item():
+        heaviest = rng.choice([30] * 12 + [3_000, 1_000_000, 1_000_000])
+        return {"weight_lb": Fraction(rng.randint(0, heaviest * 10), 10), "arm_in": Fraction(rng.randint(-9_000, 15_000), 100)}
+
+    return {f"item {n}": item() for n in range(rng.randint(0, 3))}
+
+
+def check_largest_amendment():
+    """No amendment can take enough off the largest weighing, so one with three fewer fluids is amended too."""
+    def items(weight, arm):
+        return {f"{n:02}" + "📻" * 98: {"weight_lb": weight, "arm_in": arm} for n in range(100)}
+
+    assert amend_and_sign(current("🛩" * 100), items(1_000_000, -10_000), items(1_000_000, 10_000)) == "too_heavy"
+    aircraft, pitch, scales, fluids = largest_weighing()
+    weigh_and_sign(aircraft, pitch, scales, dict(list(fluids.items())[:97]))
+    assert amend_and_sign(current(aircraft), items(1_000, -10_000), items(995_000, 9_850)) == "signed"
+
+
+def race_to_sign(aircraft, inspectors):
+    """Has each inspector sign an amendment of the current report at the same moment, on both copies."""
+    base = current(aircraft)
+    rivals = [draft_amendment(base, {"ELT": {"weight_lb": 3, "arm_in": 40}}, {}) for _ in inspectors]
+    seen = [{"revision": call(mechanic, "POST", f"{path}/finish")["revision"]} for path in rivals]
+    together = Barrier(len(inspectors))
+
+    def sign(i):
+        together.wait()
+        return call(inspectors[i], "POST", f"{rivals[i]}/sign", seen[i], [200, 409], copy=i % 2)
+
+    with ThreadPoolExecutor(len(inspectors)) as pool:
+        replies = list(pool.map(sign, range(len(inspectors))))
+    winner = current(aircraft)
+    assert replies.count(winner) == 1, replies
+    for path, reply in zip(rivals, replies):
+        if reply != winner:
+            assert reply["code"] == "superseded" and reply["error"].endswith(f" {winner['id']}"), reply
+            assert call(mechanic, "GET", path)["status"] == "finished"
+
+
 try:
     for port in PORTS:
         start(port)
@@ -177,6 +285,20 @@ try:
 
     rng = random.Random(1)
     paths = [weigh_and_sign(*random_weighing(rng)) for _ in range(40)] + [weigh_and_sign(*largest_weighing())]
+
+    outcomes = set()
+    for chain in range(10):
+        aircraft = f'N{chain}, "NULL" {{\\}}'  # These mean something in an array of Postgres's.
+        weigh_and_sign(aircraft, *random_weighing(rng)[1:])
+        weighing = current(aircraft.lower())
+        outcomes |= {amend_and_sign(weighing, random_items(rng), random_items(rng)) for _ in range(12)}
+    assert outcomes == {"signed", "needs_items", "no_weight", "too_heavy", "arm_outside_reactions"}, outcomes
+    check_largest_amendment()
+
+    inspectors = [inspector, joined(admin, "ivo", "inspector")]
+    for rivals in [2, 6] * 10:
+        race_to_sign("N12345", inspectors * (rivals // 2))
+
     pages = [call(inspector, "GET", f"{path}/report") for path in paths]
 
     # The sessions and the reports outlast both copies.
