@@ -1,12 +1,33 @@
 // Works out an aircraft's weight and balance from a signed report, and the equipment that has been
 // installed and removed since.
 import json { Json }
-import sql
 import ./readings { is_half_even }
 import ./reduction { Figures, moment }
 import ./units { Arm, Inches, PoundInches, Pounds, Weight }
 
-pub data Item is Json, sql.Row { weight_lb: Weight, arm_in: Arm }
+pub data Item is Json { weight_lb: Weight, arm_in: Arm }
+
+// Each list is by name.
+pub data Equipment { installed: Map<Text, Item> = Map(), removed: Map<Text, Item> = Map() }
+pub Equipment is Json { is_saved = true }
+
+pub type ItemList = installed | removed
+
+pub fn Equipment.items(self, list: ItemList) -> edit Map<Text, Item> {
+  match list {
+    :installed => @installed
+    :removed => @removed
+  }
+}
+
+// A signed page has its rows in this order, so it mustn't depend on Unicode's version.
+pub fn Equipment.by_name(self, list: ItemList) -> List<(Text, Item)> {
+  claim is_permutation(result.map(named => named.1), @items(list).values())
+
+  @items(list)
+    .map((name, item) => (copy name, item))
+    .sorted_by(named => (named.0.lower_ascii(), named.0[..]))
+}
 
 // An amendment's figures.
 pub data Totals { empty_weight_lb: Pounds, moment_lb_in: PoundInches, arm_in: Inches }

@@ -141,37 +141,9 @@ pub Migrations is db.Schema {
         """,
     ),
     db.step(
-      "create_installed_item",
-      """
-        create table installed_item (
-          mechanic_id text not null,
-          weighing_id bigint not null,
-          name text not null,
-          weight_lb numeric(8, 1) not null check (weight_lb >= 0),
-          arm_in numeric(7, 2) not null,
-          primary key (mechanic_id, weighing_id, name),
-          foreign key (mechanic_id, weighing_id) references weighing (mechanic_id, id))
-        """,
+      "add_weighing_equipment",
+      "alter table weighing add column equipment jsonb not null default '\{}'",
     ),
-    db_rules.on_insert("signed_installed_item_not_added", "installed_item", new_is_unsigned),
-    db_rules.on_update("signed_installed_item_not_updated", "installed_item", stays_in_unsigned),
-    db_rules.on_delete("signed_installed_item_not_deleted", "installed_item", old_is_unsigned),
-    db.step(
-      "create_removed_item",
-      """
-        create table removed_item (
-          mechanic_id text not null,
-          weighing_id bigint not null,
-          name text not null,
-          weight_lb numeric(8, 1) not null check (weight_lb >= 0),
-          arm_in numeric(7, 2) not null,
-          primary key (mechanic_id, weighing_id, name),
-          foreign key (mechanic_id, weighing_id) references weighing (mechanic_id, id))
-        """,
-    ),
-    db_rules.on_insert("signed_removed_item_not_added", "removed_item", new_is_unsigned),
-    db_rules.on_update("signed_removed_item_not_updated", "removed_item", stays_in_unsigned),
-    db_rules.on_delete("signed_removed_item_not_deleted", "removed_item", old_is_unsigned),
     db.step(
       "add_weighing_totals",
       """

@@ -63,20 +63,13 @@ test "the database refuses any other program's write to a signed amendment" {
     if is_signed { expect try_sign(ida, path, revision).status() == 200 }
 
     saved = [
-      is_saved("update weighing set base = '[]', totals = '[]' where base is not null"),
-      is_saved(
-        "insert into installed_item select mechanic_id, weighing_id, 'GPS', 1, 1 from installed_item"
-      ),
-      is_saved(
-        "insert into removed_item select mechanic_id, weighing_id, 'GPS', 1, 1 from removed_item"
-      ),
-      is_saved("update installed_item set weight_lb = 1"),
-      is_saved("update removed_item set weight_lb = 1"),
-      is_saved("delete from installed_item"),
-      is_saved("delete from removed_item"),
+      is_saved("update weighing set base = '[]' where base is not null"),
+      is_saved("update weighing set equipment = '[]' where base is not null"),
+      is_saved("update weighing set totals = '[]' where base is not null"),
+      is_saved("delete from weighing where base is not null"),
     ]
 
-    expect saved == List.filled(7, not is_signed)
+    expect saved == List.filled(4, not is_signed)
   })
 }
 

@@ -2,10 +2,10 @@
 import error
 import markup
 import time
-import ./amendment { Base, Totals }
+import ./amendment { Base, Equipment, ItemList, Totals }
 import ./reduction { Figures, Fluid, Load, Reaction, missing_from_scales }
 import ./units { Pounds }
-import ./weighing { ItemList, Scale, Sheet, Signature, Weighing }
+import ./weighing { Scale, Sheet, Signature, Weighing }
 
 const style: Html = embed "printout_style.html"
 
@@ -154,14 +154,14 @@ fn equipment_item(list: ItemList, name: Str, item: amendment.Item) -> Item {
   }
 }
 
-fn equipment_items(report: Weighing, list: ItemList) -> List<Item> {
-  report.items_by_name(list).map(((name, item)) => equipment_item(list, name, item))
+fn equipment_items(equipment: Equipment, list: ItemList) -> List<Item> {
+  equipment.by_name(list).map(((name, item)) => equipment_item(list, name, item))
 }
 
 // The rows above an amendment's total.
-fn amendment_items(report: Weighing, base: Base) -> List<Item> {
+fn amendment_items(base: Base, equipment: Equipment) -> List<Item> {
   first: List<Item> = [Item { title: "Base (report {base.id})", load: load_of(base.totals) }]
-  first + equipment_items(report, :removed) + equipment_items(report, :installed)
+  first + equipment_items(equipment, :removed) + equipment_items(equipment, :installed)
 }
 
 fn balance_table(items: [Item], totals: Totals) -> Html {
@@ -197,7 +197,7 @@ pub fn render(id: Int, report: Weighing) -> Html {
     else fail error.conflict("only a signed report can be printed", code: "not_signed")
   match sheet.outcome() else panic("a signed report has figures") {
     :weighed(figures) => weighing_page(id, report, sheet, signature, figures)
-    :computed(totals) => amendment_page(id, report, sheet, signature, totals)
+    :computed(totals) => amendment_page(id, sheet, signature, totals)
   }
 }
 
@@ -226,19 +226,13 @@ fn weighing_page(
     """
 }
 
-fn amendment_page(
-  id: Int,
-  report: Weighing,
-  sheet: Sheet,
-  signature: Signature,
-  totals: Totals,
-) -> Html {
+fn amendment_page(id: Int, sheet: Sheet, signature: Signature, totals: Totals) -> Html {
   base = sheet.base?.value else panic("an amendment has a base")
   """
     {summary("Computed amendment {id}", sheet, signature, totals)}
     <p>This is a computed amendment of report {base.id}, signed {time.date(base.signed_at)} (UTC). The aircraft wasn't weighed again.</p>
     <h2>Weight and balance</h2>
-    {balance_table(amendment_items(report, base), totals)}
+    {balance_table(amendment_items(base, sheet.equipment.value), totals)}
     <p class="note">Arms are aft of the datum. The base's moment is its exact one, and not its weight × its rounded arm.
     The new arm is the total moment ÷ the total weight, rounded half to even.</p>
     </html>

@@ -11,10 +11,10 @@ import server/row_ids { Id }
 import server/tables
 import ./access { Inspector, Mechanic, Reader }
 import ./aircraft
-import ./amendment { Base, Item }
+import ./amendment { Base, ItemList }
 import ./names
 import ./reduction { Fluid }
-import ./weighing { ItemList, ReactionRow, Sheet, Signature, Status, Weighing }
+import ./weighing { ReactionRow, Sheet, Signature, Status, Weighing }
 
 pub type Sheets {}
 
@@ -41,20 +41,6 @@ type Fluids {}
 
 Fluids is tables.OfMember {
   name = "fluid"
-  member_column = "mechanic_id"
-}
-
-type Installed {}
-
-Installed is tables.OfMember {
-  name = "installed_item"
-  member_column = "mechanic_id"
-}
-
-type Removed {}
-
-Removed is tables.OfMember {
-  name = "removed_item"
   member_column = "mechanic_id"
 }
 
@@ -91,16 +77,12 @@ fn group_tables(edit group: Weighing, edit stored: db_group.Tables) {
   stored.row("weighing (mechanic_id, id)", edit group.sheet)
   stored.rows_by_text("reaction (mechanic_id, weighing_id, scale)", edit group.reactions)
   stored.rows_by_text("fluid (mechanic_id, weighing_id, name)", edit group.fluids)
-  stored.rows_by_text("installed_item (mechanic_id, weighing_id, name)", edit group.installed)
-  stored.rows_by_text("removed_item (mechanic_id, weighing_id, name)", edit group.removed)
 }
 
 fn group_key(owner: auth.Owner, id: WeighingId) -> db_group.Key {
   db_group.owned_tables(Sheets.writable(owner))
     .with_table(Reactions.writable(owner))
     .with_table(Fluids.writable(owner))
-    .with_table(Installed.writable(owner))
-    .with_table(Removed.writable(owner))
     .key(["{id.value}"])
 }
 
@@ -120,8 +102,7 @@ fn keep_rules(edit group: Weighing, change: pure fn(edit Weighing) fails error.E
       and (after.status == :draft or after.figures == before.figures)
       and identical(group.reactions, (old group).reactions)
       and identical(group.fluids, (old group).fluids)
-      and identical(group.installed, (old group).installed)
-      and identical(group.removed, (old group).removed)
+      and identical(after.equipment, before.equipment)
   }
 
   // A revision always stands for the same readings, so an inspector signs what they looked at.
@@ -193,7 +174,7 @@ fn keep_rules(edit group: Weighing, change: pure fn(edit Weighing) fails error.E
   }
 
   // A new table won't compile until it's listed here. Decide what its rules are then.
-  Weighing { sheet: _, reactions: _, fluids: _, installed: _, removed: _ } = group
+  Weighing { sheet: _, reactions: _, fluids: _ } = group
   change(edit group)
 }
 
@@ -326,21 +307,9 @@ pub fn index_earlier_reports(edit tx: Tx) {
 
 data NamedReaction is Row { scale: Text, row: ReactionRow }
 data NamedFluid is Row { name: Text, fluid: Fluid }
-data NamedItem is Row { name: Text, item: Item }
 
 fn load_owned(edit tx: Tx, owner: auth.Owner, id: WeighingId) -> Weighing? {
   sheet = try tx.one<Sheet>("select * from {Sheets.readable(owner)} where id = {id}")
-  if sheet.kind() == :amendment {
-    installed =
-      tx.all<NamedItem>("select * from {Installed.readable(owner)} where weighing_id = {id}")
-    removed = tx.all<NamedItem>("select * from {Removed.readable(owner)} where weighing_id = {id}")
-    return Weighing {
-      sheet,
-      installed: Map.of(installed, named => (named.name, named.item)),
-      removed: Map.of(removed, named => (named.name, named.item)),
-    }
-  }
-
   reactions =
     tx.all<NamedReaction>("select * from {Reactions.readable(owner)} where weighing_id = {id}")
   fluids = tx.all<NamedFluid>("select * from {Fluids.readable(owner)} where weighing_id = {id}")

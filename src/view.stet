@@ -66,7 +66,7 @@ pub fn View.new(id: WeighingId, found: Weighing) -> View {
     { figures = found.work_out() } catch reason { obstacle = reason }
   }
 
-  is_weighing = sheet.kind() == :weighing
+  (is_weighing, equipment) = (sheet.kind() == :weighing, sheet.equipment.value)
   scales = Scales {
     nose: found.reaction(:nose),
     left_main: found.reaction(:left_main),
@@ -85,8 +85,8 @@ pub fn View.new(id: WeighingId, found: Weighing) -> View {
     scales: if is_weighing { scales } else { none },
     fluids: if is_weighing { Map.of_pairs(found.fluids_by_name()) } else { none },
     amends: sheet.base?.value.id,
-    installed: if is_weighing { none } else { Map.of_pairs(found.items_by_name(:installed)) },
-    removed: if is_weighing { none } else { Map.of_pairs(found.items_by_name(:removed)) },
+    installed: if is_weighing { none } else { Map.of_pairs(equipment.by_name(:installed)) },
+    removed: if is_weighing { none } else { Map.of_pairs(equipment.by_name(:removed)) },
     figures,
     obstacle,
     signature: sheet.signature?.value,

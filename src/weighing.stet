@@ -3,7 +3,7 @@
 import error
 import json { Json }
 import sql { Row }
-import ./amendment { Base, Item, Totals }
+import ./amendment { Base, Equipment, Item, ItemList, Totals }
 import ./names
 import ./readings
 import ./reduction { Figures, Fluid, Reaction }
@@ -34,6 +34,9 @@ pub data Sheet is Row {
   pitch_deg: Pitch? = none,
   base: json.AsText<Base>? = none,
 
+  // An amendment's items. Tables of their own would slow each edit of a weighing too.
+  equipment: json.AsText<Equipment> = json.AsText(Equipment {}),
+
   // A weighing's figures or an amendment's totals are saved as it's finished, so no later change to
   // the arithmetic can alter a report.
   figures: json.AsText<Figures>? = none,
@@ -58,17 +61,13 @@ pub Scale is Json
 // A scale's readings are accepted or rejected together, so they're stored together.
 pub data ReactionRow is Row { measured: json.AsText<Reaction> }
 
-pub type ItemList = installed | removed
-
 const max_fluids = 100
 const max_items = max_fluids  // In each list.
 
 pub data Weighing {
   sheet: Sheet? = none,                       // A weighing that doesn't exist has none.
   reactions: Map<Text, ReactionRow> = Map(),  // By the name of their Scale.
-  fluids: Map<Text, Fluid> = Map(),           // By name, as the items are.
-  installed: Map<Text, Item> = Map(),
-  removed: Map<Text, Item> = Map(),
+  fluids: Map<Text, Fluid> = Map(),           // By name.
 }
 
 pub spec fn Weighing.has_status(self, status: Status) -> Bool {
@@ -91,20 +90,9 @@ pub fn Weighing.fluids_by_name(self) -> List<(Text, Fluid)> {
   @fluids.map((name, fluid) => (copy name, fluid)).sorted_by(named => named.0[..])
 }
 
-pub fn Weighing.items(self, list: ItemList) -> edit Map<Text, Item> {
-  match list {
-    :installed => @installed
-    :removed => @removed
-  }
-}
-
-// A signed page has its rows in this order, so it mustn't depend on Unicode's version.
-pub fn Weighing.items_by_name(self, list: ItemList) -> List<(Text, Item)> {
-  claim is_permutation(result.map(named => named.1), @items(list).values())
-
-  @items(list)
-    .map((name, item) => (copy name, item))
-    .sorted_by(named => (named.0.lower_ascii(), named.0[..]))
+pub spec fn Weighing.items(self, list: ItemList) -> Map<Text, Item> {
+  sheet = @sheet else return Map()
+  sheet.equipment.value.items(list)
 }
 
 pub fn Weighing.readings_agree(self) -> Bool {
@@ -175,7 +163,9 @@ pub spec fn Weighing.comes_to(self, figures: Figures) -> Bool {
 pub spec fn Weighing.obstacle(self) -> Obstacle? {
   sheet = @sheet else return :needs_pitch
   if sheet.base is some(base) {
-    return obstacle_of(try amendment.problem_in(base.value, @installed.values(), @removed.values()))
+    return obstacle_of(
+      try amendment.problem_in(base.value, @items(:installed).values(), @items(:removed).values())
+    )
   }
 
   pitch = sheet.pitch_deg else return :needs_pitch
@@ -217,11 +207,12 @@ fn Weighing.reduce(self) -> Figures {
 
 // Whether these are the figures of its base and its items.
 pub spec fn Weighing.adds_up_to(self, totals: Totals) -> Bool {
-  @sheet?.base is some(base) and totals.are_of(base.value, @installed.values(), @removed.values())
+  @sheet?.base is some(base)
+    and totals.are_of(base.value, @items(:installed).values(), @items(:removed).values())
 }
 
-fn Weighing.compute(self, base: Base) -> Totals {
-  amendment.compute(base, @installed.values(), @removed.values()) catch problem {
+fn compute(base: Base, equipment: Equipment) -> Totals {
+  amendment.compute(base, equipment.installed.values(), equipment.removed.values()) catch problem {
     fail obstacle_of(problem)
   }
 }
@@ -260,7 +251,11 @@ pub fn Weighing.work_out(self) -> Outcome {
   claim if succeeds { @has_outcome(result) }
   claim if @obstacle() is some(obstacle) { fails obstacle } else { succeeds }
 
-  if @sheet?.base is some(base) { :computed(@compute(base.value)) } else { :weighed(@reduce()) }
+  if @sheet is some(sheet) and sheet.base is some(base) {
+    return :computed(compute(base.value, sheet.equipment.value))
+  }
+
+  :weighed(@reduce())
 }
 
 fn check_readings(reaction: Reaction, tolerance: Weight) {
@@ -518,9 +513,7 @@ pub fn Weighing.set_item(edit self, list: ItemList, name: Name, item: Item) {
       and names.prints_as_written(name)
       and (before.has(name)
         or (before.size < 100 and every saved, _ in before { not names.are_alike(saved, name) })))
-  claim if succeeds {
-    @items(list).get(name) == some(item) and @is_next_revision_of(old self)
-  }
+  claim if succeeds { @items(list).get(name) == some(item) and @has_status(:draft) }
 
   claim every any_list: ItemList, other: Text {
     (any_list == list and other == name)
@@ -529,16 +522,15 @@ pub fn Weighing.set_item(edit self, list: ItemList, name: Name, item: Item) {
 
   @begin_edit_of(:amendment)
   check_name(name, of: "item")
-  edit items = @items(list)
+  edit sheet = @sheet else fail error.not_found()
+  edit items = sheet.equipment.value.items(list)
   if not items.has(name) { check_new_item(items, name) }
   items[name] = item
 }
 
 pub fn Weighing.clear_item(edit self, list: ItemList, name: Str) {
   claim succeeds == ((old self).is_draft_of(:amendment) and (old self).items(list).has(name))
-  claim if succeeds {
-    not @items(list).has(name) and @is_next_revision_of(old self)
-  }
+  claim if succeeds { not @items(list).has(name) and @has_status(:draft) }
 
   claim every any_list: ItemList, other: Text {
     (any_list == list and other == name)
@@ -546,7 +538,8 @@ pub fn Weighing.clear_item(edit self, list: ItemList, name: Str) {
   }
 
   @begin_edit_of(:amendment)
-  _ = error.found(@items(list).swap_remove(name))
+  edit sheet = @sheet else fail error.not_found()
+  _ = error.found(sheet.equipment.value.items(list).swap_remove(name))
 }
 
 pub fn Weighing.discard(edit self) {
