@@ -34,6 +34,10 @@ pub data Totals { empty_weight_lb: Pounds, moment_lb_in: PoundInches, arm_in: In
 pub Totals is Json { is_saved = true }
 
 pub fn totals_of(figures: Figures) -> Totals {
+  claim result.empty_weight_lb == figures.empty_weight_lb
+    and result.moment_lb_in == figures.moment_lb_in
+    and result.arm_in == figures.arm_in
+
   Figures { empty_weight_lb, moment_lb_in, arm_in, .. } = figures
   Totals { empty_weight_lb, moment_lb_in, arm_in }
 }

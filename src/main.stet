@@ -48,6 +48,9 @@ claim never uses db_group.update except [store.update_owned]
 // A mechanic's edit and an inspector's signing are the only ways to reach that.
 claim never uses store.update_owned except [store.update, store.sign]
 
+// Only signing makes a report current.
+claim never uses aircraft.make_current except [store.sign]
+
 // No route invites a name that mixes Latin letters with ones that may pass for them. Of the writes
 // that are listed above, only this one lets a route add an account or choose its name.
 claim before password_reset.invite_by_hand(_, name, _, _, _, _) { not names.mixes_scripts(name) }

@@ -142,6 +142,9 @@ fn load_of(totals: Totals) -> Load {
 }
 
 fn equipment_item(list: ItemList, name: Str, item: amendment.Item) -> Item {
+  claim result.load.weight_lb.units == added_by(item, list)
+  claim result.load.moment_lb_in.units == added_by(item, list) * item.arm_in.units
+
   weight_lb = match list {
     :installed => Pounds(item.weight_lb)
     :removed => -Pounds(item.weight_lb)
@@ -154,12 +157,49 @@ fn equipment_item(list: ItemList, name: Str, item: amendment.Item) -> Item {
   }
 }
 
+// What an item in that list adds to the aircraft, in tenths of a pound.
+spec fn added_by(item: amendment.Item, list: ItemList) -> Int {
+  if list == :installed { item.weight_lb.units } else { -item.weight_lb.units }
+}
+
 fn equipment_items(equipment: Equipment, list: ItemList) -> List<Item> {
-  equipment.by_name(list).map(((name, item)) => equipment_item(list, name, item))
+  spec items = equipment.items(list).values()
+  claim result.size == items.size
+  claim result.sum(row => row.load.weight_lb.units) == items.sum(item => added_by(item, list))
+  claim result.sum(row => row.load.moment_lb_in.units)
+    == items.sum(item => added_by(item, list) * item.arm_in.units)
+
+  named = equipment.by_name(list)
+  rows = named.map(((name, item)) => equipment_item(list, name, item))
+
+  spec sorted = named.map(pair => pair.1)
+  proof permutation_sum(sorted, items, item => added_by(item, list))
+  proof permutation_sum(sorted, items, item => added_by(item, list) * item.arm_in.units)
+  prove rows.sum(row => row.load.weight_lb.units) == sorted.sum(item => added_by(item, list))
+  prove rows.sum(row => row.load.moment_lb_in.units)
+    == sorted.sum(item => added_by(item, list) * item.arm_in.units)
+  rows
 }
 
 // The rows above an amendment's total.
 fn amendment_items(base: Base, equipment: Equipment) -> List<Item> {
+  // Someone who checks the page by hand gets its total.
+  claim every totals: Totals {
+    if totals.are_of(base, equipment.installed.values(), equipment.removed.values()) {
+      result.sum(item => item.load.weight_lb.units) == totals.empty_weight_lb.units
+        and result.sum(item => item.load.moment_lb_in.units) == totals.moment_lb_in.units
+    }
+  }
+
+  claim result.size == 1 + equipment.installed.size + equipment.removed.size
+
+  spec installed = equipment.installed.values()
+  spec removed = equipment.removed.values()
+  prove installed.sum(item => added_by(item, :installed) * item.arm_in.units)
+    == installed.sum(item => item.weight_lb.units * item.arm_in.units)
+  prove removed.sum(item => added_by(item, :removed) * item.arm_in.units)
+    == -removed.sum(item => item.weight_lb.units * item.arm_in.units)
+
   first: List<Item> = [Item { title: "Base (report {base.id})", load: load_of(base.totals) }]
   first + equipment_items(equipment, :removed) + equipment_items(equipment, :installed)
 }

@@ -98,8 +98,11 @@ fn keep_rules(edit group: Weighing, change: pure fn(edit Weighing) fails error.E
   // Only a draft is edited. So a report's figures stay beside what they were worked out from.
   claim if succeeds and (old group).sheet is some(before) and before.status != :draft {
     group.sheet is some(after)
-      and after.details() == before.details()
-      and (after.status == :draft or after.figures == before.figures)
+      and after.aircraft == before.aircraft
+      and after.tolerance_lb == before.tolerance_lb
+      and after.pitch_deg == before.pitch_deg
+      and (after.status == :draft
+        or (after.figures == before.figures and after.totals == before.totals))
       and identical(group.reactions, (old group).reactions)
       and identical(group.fluids, (old group).fluids)
       and identical(after.equipment, before.equipment)
@@ -113,7 +116,8 @@ fn keep_rules(edit group: Weighing, change: pure fn(edit Weighing) fails error.E
 
   claim if succeeds and (old group).is_balanced() { group.is_balanced() }
 
-  // A report's figures are those of the readings, pitch and fluids that are saved with them.
+  // A report's figures are those of the readings, pitch and fluids that are saved with them, or of
+  // an amendment's base and items.
   claim if succeeds and (old group).figures_match_entries() { group.figures_match_entries() }
 
   // It always names the mechanic who opened it, and the time that they did.
@@ -238,6 +242,20 @@ fn check_is_current(edit tx: Tx, aircraft_name: Str, id: Int) {
 
 // Opens a draft amendment of a report that the mechanic may read.
 pub fn amend(edit tx: Tx, mechanic: Mechanic, base_id: WeighingId) -> (WeighingId, Weighing) {
+  // It starts from the report that was asked for, exactly as that was signed, and only if it's
+  // current.
+  claim before Weighing.open_amendment(_, base, aircraft_name, _, _) {
+    base.id == base_id.value
+      and (any load_as_mechanic(_, _, loaded_id) returned loaded {
+        loaded_id == base_id
+          and loaded.is_copied_in(base)
+          and loaded.sheet?.aircraft == some(aircraft_name)
+      })
+      and any aircraft.current_report(_, asked) returned current {
+        asked == aircraft_name and current == some(base.id)
+      }
+  }
+
   report = load_as_mechanic(edit tx, mechanic.owner, base_id)
   base = report.as_base(base_id.value)
   sheet = report.sheet else panic("a report that was loaded exists")
@@ -257,6 +275,12 @@ fn check_base_is_current(edit tx: Tx, sheet: Sheet) {
 }
 
 pub fn finish(edit tx: Tx, mechanic: Mechanic, id: WeighingId) -> Weighing {
+  claim if succeeds and result.sheet is some(sheet) and sheet.base is some(base) {
+    any aircraft.current_report(_, asked) returned current {
+      asked == sheet.aircraft and current == some(base.value.id)
+    }
+  }
+
   finished = update(edit tx, mechanic, id, draft => draft.finish())
   check_base_is_current(edit tx, finished.sheet else panic("a report that was finished exists"))
   finished
@@ -271,6 +295,20 @@ pub fn sign(edit tx: Tx, inspector: Inspector, id: WeighingId, revision: Int) ->
       and any access.name_of(_, member_id) returned name {
         member_id == inspector.id and name == signature.inspector
       }
+  }
+
+  // An amendment is signed only if its base was found to be current, in this same transaction.
+  claim if succeeds and result.sheet is some(saved) and saved.base is some(base) {
+    any aircraft.current_report(_, asked) returned current {
+      asked == saved.aircraft and current == some(base.value.id)
+    }
+  }
+
+  // Whatever is signed becomes its aircraft's current report.
+  claim if succeeds {
+    any aircraft.make_current(_, name, made) returned _ {
+      made == id.value and result.sheet is some(saved) and name == saved.aircraft
+    }
   }
 
   owner = owner_of_report(edit tx, id, among: reports())

@@ -52,6 +52,13 @@ pub fn Sheet.kind(self) -> Kind {
 }
 
 pub fn Sheet.details(self) -> Details? {
+  claim (result is none) == (@kind() == :amendment)
+  claim if result is some(details) {
+    details.aircraft == @aircraft
+      and some(details.tolerance_lb) == @tolerance_lb
+      and details.pitch_deg == @pitch_deg
+  }
+
   Details { aircraft: @aircraft, tolerance_lb: try @tolerance_lb, pitch_deg: @pitch_deg }
 }
 
@@ -108,10 +115,11 @@ pub fn Weighing.readings_agree(self) -> Bool {
 // Whether any figures that it has saved are of an aircraft that weighs something, and that balances
 // between its wheels.
 pub spec fn Weighing.is_balanced(self) -> Bool {
-  if @sheet is some(sheet) and sheet.figures is some(figures) {
-    figures.value.empty_weight_lb > 0 and figures.value.balances_between_reactions()
-  } else {
-    true
+  sheet = @sheet else return true
+  saved = sheet.outcome() else return true
+  match saved {
+    :weighed(figures) => figures.empty_weight_lb > 0 and figures.balances_between_reactions()
+    :computed(totals) => sheet.base is some(base) and totals.are_balanced(base.value)
   }
 }
 
@@ -180,8 +188,8 @@ pub spec fn Weighing.obstacle(self) -> Obstacle? {
 // Whether it has saved figures just when it's past being a draft, and they're those of its entries.
 pub spec fn Weighing.figures_match_entries(self) -> Bool {
   sheet = @sheet else return true
-  saved = sheet.figures else return sheet.status == :draft
-  sheet.status != :draft and @comes_to(saved.value)
+  saved = sheet.outcome() else return sheet.status == :draft
+  sheet.status != :draft and @has_outcome(saved)
 }
 
 fn Weighing.reduce(self) -> Figures {
@@ -237,6 +245,10 @@ pub Outcome is StandIn {
 
 // The figures that were saved as it was finished.
 pub fn Sheet.outcome(self) -> Outcome? {
+  claim (result is none) == (@figures is none and @totals is none)
+  claim if result is some(:weighed(figures)) { @figures?.value == some(figures) }
+  claim if result is some(:computed(totals)) { @totals?.value == some(totals) and @figures is none }
+
   if @figures is some(saved) { :weighed(saved.value) } else { :computed((try @totals).value) }
 }
 
@@ -249,6 +261,13 @@ pub spec fn Weighing.has_outcome(self, outcome: Outcome) -> Bool {
 
 pub fn Weighing.work_out(self) -> Outcome {
   claim if succeeds { @has_outcome(result) }
+  claim if succeeds {
+    match result {
+      :weighed(figures) => figures.empty_weight_lb > 0 and figures.balances_between_reactions()
+      :computed(totals) => @sheet?.base is some(base) and totals.are_balanced(base.value)
+    }
+  }
+
   claim if @obstacle() is some(obstacle) { fails obstacle } else { succeeds }
 
   if @sheet is some(sheet) and sheet.base is some(base) {
@@ -307,25 +326,52 @@ pub fn Weighing.open(edit self, details: Details, mechanic: Str, now: Moment) {
   @sheet = Sheet { aircraft, mechanic, opened_at: now, tolerance_lb, pitch_deg }
 }
 
+// Whether `base` has this report's own date and saved figures, and its chain's outermost arms.
+pub spec fn Weighing.is_copied_in(self, base: Base) -> Bool {
+  sheet = @sheet else return false
+  if sheet.signature?.value.signed_at != some(base.signed_at) { return false }
+  saved = sheet.outcome() else return false
+  match saved {
+    :weighed(figures) => {
+      arms = [figures.nose.arm_in, figures.left_main.arm_in, figures.right_main.arm_in]
+      base.totals.empty_weight_lb == figures.empty_weight_lb
+        and base.totals.moment_lb_in == figures.moment_lb_in
+        and base.totals.arm_in == figures.arm_in
+        and arms.has(base.foremost_in)
+        and arms.has(base.aftmost_in)
+        and every arm in arms { base.foremost_in <= arm <= base.aftmost_in }
+    }
+    :computed(totals) => base.totals == totals
+      and sheet.base is some(earlier)
+      and base.foremost_in == earlier.value.foremost_in
+      and base.aftmost_in == earlier.value.aftmost_in
+  }
+}
+
 // What an amendment of this report starts from. `id` is this one's number.
 pub fn Weighing.as_base(self, id: Int) -> Base {
+  claim succeeds == (@sheet?.signature is not none)
+  claim if succeeds { result.id == id and @is_copied_in(result) }
+
   sheet = @sheet else fail error.not_found()
   signature = sheet.signature?.value
     else fail error.conflict("only a signed report can be amended", code: "not_signed")
   signed_at = signature.signed_at
-  if sheet.base is some(earlier) {
-    totals = sheet.totals?.value else panic("a signed amendment has totals")
-    return Base { ..earlier.value, id, signed_at, totals }
-  }
-
-  figures = sheet.figures?.value else panic("a signed weighing has figures")
-  Figures { nose, left_main, right_main, .. } = figures
-  Base {
-    id,
-    signed_at,
-    totals: amendment.totals_of(figures),
-    foremost_in: min(nose.arm_in, min(left_main.arm_in, right_main.arm_in)),
-    aftmost_in: max(nose.arm_in, max(left_main.arm_in, right_main.arm_in)),
+  match sheet.outcome() else panic("a signed report has figures") {
+    :weighed(figures) => {
+      Figures { nose, left_main, right_main, .. } = figures
+      Base {
+        id,
+        signed_at,
+        totals: amendment.totals_of(figures),
+        foremost_in: min(nose.arm_in, min(left_main.arm_in, right_main.arm_in)),
+        aftmost_in: max(nose.arm_in, max(left_main.arm_in, right_main.arm_in)),
+      }
+    }
+    :computed(totals) => {
+      earlier = sheet.base?.value else panic("an amendment has a base")
+      Base { ..earlier, id, signed_at, totals }
+    }
   }
 }
 
@@ -553,12 +599,13 @@ pub fn Weighing.discard(edit self) {
 // The mechanic's word that everything has been entered.
 pub fn Weighing.finish(edit self) {
   claim if succeeds {
-    @sheet is some(after) and after.figures is some(saved) and saved.value == (old self).reduce()
+    @sheet is some(after) and after.outcome() == some((old self).work_out())
   }
 
   claim succeeds == ((old self).has_status(:draft) and (old self).obstacle() is none)
   claim if succeeds { @has_status(:finished) and @figures_match_entries() }
   claim @sheet?.details() == (old @sheet)?.details()
+    and @sheet?.equipment == (old @sheet)?.equipment
     and @reactions == old @reactions
     and @fluids == old @fluids
 
@@ -570,10 +617,8 @@ pub fn Weighing.finish(edit self) {
 
   edit sheet = @sheet else fail error.not_found()
   sheet.status = :finished
-  match outcome {
-    :weighed(figures) => sheet.figures = json.AsText(figures)
-    :computed(totals) => sheet.totals = json.AsText(totals)
-  }
+  sheet.figures = if outcome is :weighed(figures) { json.AsText(figures) } else { none }
+  sheet.totals = if outcome is :computed(totals) { json.AsText(totals) } else { none }
 }
 
 pub fn Weighing.reopen(edit self) {
