@@ -173,8 +173,6 @@ fn equipment_items(equipment: Equipment, list: ItemList) -> List<Item> {
   rows = named.map(((name, item)) => equipment_item(list, name, item))
 
   spec sorted = named.map(pair => pair.1)
-  proof permutation_sum(sorted, items, item => added_by(item, list))
-  proof permutation_sum(sorted, items, item => added_by(item, list) * item.arm_in.units)
   prove rows.sum(row => row.load.weight_lb.units) == sorted.sum(item => added_by(item, list))
   prove rows.sum(row => row.load.moment_lb_in.units)
     == sorted.sum(item => added_by(item, list) * item.arm_in.units)
