@@ -194,3 +194,16 @@ test "a signed amendment prints with all that's needed to check it by hand" {
     expect max.get("{path}/report").body == printed
   })
 }
+
+const earlier_amendment: Sql = embed "golden/signed_amendment.sql"
+const earlier_amendment_page: Str = embed "golden/signed_amendment.html"
+const earlier_amendment_json: Str = embed "golden/signed_amendment.json"
+
+test "an amendment that's already signed is shown and printed just as it was then" {
+  with_earlier_rows([earlier_amendment], steps: scenes.steps_with_first_amendments, () => {
+    max = joined("max")
+    expect max.get("/weighings/7002/report").body == earlier_amendment_page
+    expect json.decode<json.Tree>(max.get("/weighings/7002").body)
+      == json.decode<json.Tree>(earlier_amendment_json)
+  })
+}

@@ -19,12 +19,13 @@ pub fn with_server(scene: fn()) {
 }
 
 const steps_in_first_release = 20
+pub const steps_with_first_amendments = 27
 
-// Starts on a database that the first release left, so any later migration runs on its rows.
-pub fn with_earlier_rows(rows: [Sql], scene: fn()) {
+// Starts on a database that an earlier release left, so any later migration runs on its rows.
+pub fn with_earlier_rows(rows: [Sql], steps: Int = steps_in_first_release, scene: fn()) {
   test_db.run(
     main.main,
-    database.Migrations.steps[..steps_in_first_release],
+    database.Migrations.steps[..steps],
     settings: settings,
     inserts: rows,
     scene,
