@@ -3,6 +3,7 @@
 An HTTP service, on Postgres, for three-point aircraft weighings. A mechanic enters scale readings,
 pitch and fluids in a draft, which the service reduces to an empty weight and the arm of its centre
 of gravity. An inspector signs the finished report, which can then be printed and never changes.
+When equipment changes, a mechanic amends the aircraft's current report without weighing it again.
 
 ## Running it
 
@@ -39,7 +40,14 @@ api $max POST $w/finish
 revision=$(api $ida GET $w | field revision)
 api $ida POST $w/sign "{\"revision\": $revision}"
 api $ida GET $w/report > report.html  # 1,515.0 lb at 40.06 in
+
+base=/weighings/$(api $max GET '/current?aircraft=n12345' | field id)
+a=/weighings/$(api $max POST $base/amend | field id)
+api $max PUT $a/installed/ELT '{"weight_lb": 3, "arm_in": 130}'  # 1,518.0 lb at 40.24 in
 ```
+
+To upgrade from a build without amendments, stop every copy first. The new build finds each
+aircraft's current report as it starts, and the old one then can't start or sign.
 
 ## The API
 
@@ -59,22 +67,26 @@ of gravity is above that wheel's contact point, and a corrected arm is
 | `PATCH`, `DELETE /weighings/:id` | its mechanic | Changes any of those three, or discards the draft |
 | `PUT`, `DELETE /weighings/:id/scales/:scale` | its mechanic | Sets or clears `nose`, `left_main` or `right_main`, with all of its readings |
 | `PUT`, `DELETE /weighings/:id/fluids/:name` | its mechanic | Sets or removes a fluid, whose `state` is `drained` or `aboard` |
+| `POST /weighings/:id/amend` | mechanic | Opens their own draft amendment of that signed report, if it's current |
+| `PUT`, `DELETE /weighings/:id/installed/:name`, `…/removed/:name` | its mechanic | Sets or clears an amendment's item, with `weight_lb` and `arm_in` |
 | `POST /weighings/:id/finish`, `…/reopen` | its mechanic | Hands it to the inspectors, or takes it back if it's unsigned |
 | `POST /weighings/:id/sign` | inspector | Signs it, if `revision` is still its current one |
-| `GET /weighings` | mechanic, inspector | Lists them, newest first. Takes `status`, `limit`, and a page's `next` as `after` |
-| `GET /weighings/:id` | its mechanic, inspector | Shows it, with its `figures` or else the `obstacle` to them |
-| `GET /weighings/:id/report` | its mechanic, inspector | The signed report, as a page to print |
+| `GET /weighings` | mechanic, inspector | Lists them, newest first. Takes `aircraft`, `status`, `limit`, and a page's `next` as `after` |
+| `GET /weighings/:id` | mechanic, inspector | Shows it, with its `figures` or else the `obstacle` to them |
+| `GET /weighings/:id/report` | mechanic, inspector | The signed report, as a page to print |
+| `GET /current?aircraft=NAME` | mechanic, inspector | Shows that aircraft's current report, or gets 404 |
 | `GET /healthz` | anyone | Says whether this copy takes requests. It doesn't check the database |
 
-A weighing's `status` is `draft`, `finished` or `signed`, and inspectors don't see drafts. A refusal
-has an `error`, and these have a `code` too:
+A report is a weighing or an amendment, and its `status` is `draft`, `finished` or `signed`.
+Inspectors don't see drafts. A mechanic reads their own reports and anyone's signed ones, but lists
+only their own unless they give an `aircraft`. A refusal has an `error`, and these have a `code` too:
 
 - 400 for an invitation: `bad_name`, as when a name has both a Latin letter and a Cyrillic or Greek one.
 - 422 for an entry: `negative_net`, `readings_disagree`, `too_many_fluids`, `unprintable_name`,
-  `similar_fluid`.
-- 422 for finishing, and as a draft's `obstacle`: `needs_pitch`, `needs_readings`, `no_weight`,
-  `arm_outside_reactions`.
-- 409: `finished`, `signed`, `not_finished`, `not_signed`, `stale_revision`.
+  `similar_fluid`, `too_many_items`, `similar_item`.
+- 422 for finishing, and as a draft's `obstacle`: `needs_pitch`, `needs_readings`, `needs_items`,
+  `no_weight`, `too_heavy`, `arm_outside_reactions`.
+- 409: `finished`, `signed`, `not_finished`, `not_signed`, `stale_revision`, `wrong_kind`, `superseded`.
 
 A fluid's name is saved as it was typed, and it's set again or removed by exactly that name. A new
 name that's alike to a saved one gets `similar_fluid`, after any other refusal, and the `error` gives
@@ -83,6 +95,29 @@ kind or amount of it between words, in invisible characters, or in whether an ac
 character or two. A weighing that already has two alike names keeps and counts both.
 
 A write to a weighing that's sent again with the same `idempotency-key` header isn't done twice.
+
+## Amendments and the current report
+
+Reports are of the same aircraft if their aircraft's names are alike, and its current report is the
+one that was signed last. So a new weighing replaces everything before it, once it's signed.
+
+An amendment has its base's aircraft, and shows its base's number as `amends`. In place of a
+tolerance, a pitch, scales and fluids it has two lists, `installed` and `removed`, and an entry of the
+other kind gets `wrong_kind`. Each list follows the fluids' rules and limits, and a name may be in both.
+
+Its `empty_weight_lb` and `moment_lb_in` are the base's, plus what's installed, less what's removed.
+Its `arm_in` is that moment over that weight, rounded half to even. Or else its `obstacle` is the
+first of these:
+
+1. `needs_items`: both lists are empty.
+2. `no_weight`: the removed items weigh at least the base's empty weight.
+3. `too_heavy`: the empty weight is over 1,000,000 lb.
+4. `arm_outside_reactions`: the arm is outside the corrected arms of the weighing that its chain of
+   amendments began with.
+
+Opening, finishing or signing an amendment whose base is no longer current gets `superseded`, after
+any other refusal, and the `error` ends with the current report's number. Its mechanic can reopen and
+discard it, and amend that report instead.
 
 ## Accounts and trust
 
@@ -97,7 +132,7 @@ still see its finished and signed reports.
 
 ## What's proved, and what's only tested
 
-The proofs are about calls that return, and about a weighing as a value, between loading and saving
+The proofs are about calls that return, and about a report as a value, between loading and saving
 it. Those that say "no route" cover any route that's added later too, but not a migration or another
 program's writes.
 
@@ -109,29 +144,39 @@ Proved about the figures, for every input:
 - The empty weight is the three scales' weights, plus drained fluids that count, less fluids aboard
   that don't. Its arm is the total moment over that weight, rounded half to even. The fluids' own
   weight and moment are their parts of those totals. This takes each corrected arm as given.
-- A draft shows the figures of its own entries, and can be finished, exactly when it has a pitch and
+- A draft weighing shows the figures of its own entries, and can be finished, exactly when it has a pitch and
   three scales, they bear more than is taken out, and the arm is between the three corrected arms.
   Otherwise it shows an obstacle that's true of it.
 - Without fluids, scales that bear any weight always give an arm between the three corrected arms.
   With fluids that's checked on every reduction, and no route can save figures that break it.
+- An amendment's weight and moment are exactly those of its copy of the base, plus what's installed,
+  less what's removed, and its arm is rounded half to even. A draft shows those figures, or else the
+  first obstacle that applies. No route can save an arm outside that copy's outermost arms.
+- `amend` makes that copy from the report that it loaded, with its saved figures, its date of signing,
+  its aircraft, and the outermost corrected arms of its weighing or of its own base. No route changes
+  the copy afterwards.
 - No route can leave a report with figures other than those of its saved entries. Its JSON is made
   from the saved figures, which aren't worked out again.
-- The rows for the printed weight and balance table add up to those figures' totals. This stops at
-  the rows' numbers, before they're written as HTML.
+- The rows for the printed weight and balance table add up to those figures' totals, for either kind
+  of report. This stops at the rows' numbers, before they're written as HTML.
 
 Proved about changes:
 
-- A valid change to a draft's details, scales or fluids is accepted, takes effect, and leaves the
-  other entries alone. A draft can always be discarded, and a finished report reopened.
+- A valid change to a draft weighing's details, scales or fluids is accepted, takes effect, and leaves
+  the other entries alone. So is one to a draft amendment's items, which leaves its other items alone.
+  An entry of the other kind is refused. A draft can always be discarded, and a finished report reopened.
 - No route changes a signed report, or edits a finished one's entries or figures without reopening
   it. None changes a weighing's mechanic or the time that it was opened.
-- No route enters a name for an aircraft or a fluid that fails the check for printing. Which
-  characters that check refuses is only tested.
-- No route gives a weighing a new fluid whose name is alike to another of its fluids. Which names
-  are alike, and that the error gives the saved one, are only tested.
-- Every edit makes a new revision, and a report can be signed exactly when it's finished and the
-  revision given is its current one. Signing changes only its status and its signature, which has the
-  caller's id and the name that was looked up for it.
+- No route enters a name for a weighing's aircraft, a fluid or an item that fails the check for
+  printing. Which characters that check refuses is only tested.
+- No route gives a weighing a new fluid whose name is alike to another of its fluids, or a list such
+  an item. Which names are alike, and that the error gives the saved one, are only tested.
+- Every edit makes a new revision, and a weighing can be signed exactly when it's finished and the
+  revision given is its current one. An amendment needs those too. Signing changes only a report's
+  status and its signature, which has the caller's id and the name that was looked up for it.
+- An amendment is opened, finished or signed only if a lookup in the same transaction gave its base as
+  the current report. Each signing asks for its report to be recorded as current, and no other route
+  does. What that lookup and that record do is SQL, and is only tested.
 - Nothing that a mechanic does signs a report, or gives it a signature.
 - No route invites a name that fails the check for mixed scripts. Which letters that check counts,
   and that other names are accepted, are only tested.
@@ -143,7 +188,8 @@ Checked at run time, and tested:
 - Each save tests again that the weighing's readings agree.
 - The database refuses another program's `insert`, `update`, `delete` or `truncate` that would change
   a signed report. These rules are triggers, so they don't stop a superuser or the tables' owner from
-  turning them off, or from altering or dropping a table. They don't protect an unsigned report.
+  turning them off, or from altering or dropping a table. They don't protect an unsigned report, or
+  the tables of aircraft's names and current reports.
 
 Only tested:
 
@@ -151,12 +197,15 @@ Only tested:
   a tilted body.
 - That each route passes on what it was sent, and that each entry and figure reaches its place in the
   JSON and the printed page. test/service.py compares the built server's entries, figures and printed
-  rows with exact fractions, up to the largest weighing allowed.
+  rows with exact fractions, up to the largest weighing and amendment allowed.
+- Which report is current and which are an aircraft's, including those that an earlier release saved.
+  That an amendment of the current report isn't refused as superseded, and that only one of several
+  that are signed at once succeeds. test/service.py races those on two copies of the server.
 - That a signed report goes on printing as it did. The page is made afresh each time, so src/golden/
-  holds a report as the first release saved it, with its whole page and its JSON.
+  holds a weighing and an amendment as they were first saved, each with its whole page and its JSON.
 - That drafts are private, since that rests on SQL, which a proof can't see into. Another mechanic and
   an inspector call every route with a draft there and with it discarded, and get the same replies.
-  How long a reply takes isn't compared.
+  How long a reply takes isn't compared. Who may read a finished or a signed report is tested too.
 - Signing in, invitations, how long each lasts, and that a role is for good.
 - Loading, saving and locking, with races, retries and restarts. That includes that what's saved is
   the weighing just as the proved code left it.

@@ -1,5 +1,5 @@
-// A service for three-point aircraft weighings, on Postgres. Any number of copies can share the
-// database. NOTES.md lists the rules that must always hold.
+// A service for three-point aircraft weighings and their amendments, on Postgres. Any number of
+// copies can share the database. NOTES.md lists the rules that must always hold.
 
 import cores
 import error

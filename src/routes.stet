@@ -1,5 +1,5 @@
-// The routes for weighings. Each `change` is one transaction, and one that's sent again with the
-// same idempotency-key header gets the first reply.
+// The routes for weighings and amendments. Each `change` is one transaction, and one that's sent
+// again with the same idempotency-key header gets the first reply.
 import json { Json }
 import server/db { Page, Tx }
 import server/http { Created }
