@@ -174,7 +174,7 @@ Proved about changes:
 - Every edit makes a new revision, and a weighing can be signed exactly when it's finished and the
   revision given is its current one. An amendment needs those too. Signing changes only a report's
   status and its signature, which has the caller's id and the name that was looked up for it.
-- An amendment is opened, finished or signed only if a lookup in the same transaction gave its base as
+- `amend`, `finish` and `sign` accept an amendment only if a lookup in the same call gave its base as
   the current report. Each signing asks for its report to be recorded as current, and no other route
   does. What that lookup and that record do is SQL, and is only tested.
 - Nothing that a mechanic does signs a report, or gives it a signature.

@@ -157,6 +157,9 @@ table obstacle_of(problem: amendment.AmendmentProblem) -> Obstacle {
   :arm_outside_reactions => :arm_outside_reactions
 }
 
+// The code and its claims share that table, so this pins it down.
+claim every problem: amendment.AmendmentProblem { obstacle_of(problem).name == problem.name }
+
 // Whether these are the figures of its pitch, its readings and its fluids.
 pub spec fn Weighing.comes_to(self, figures: Figures) -> Bool {
   @sheet is some(sheet)
