@@ -2,7 +2,10 @@
 
 ## Open questions about the spec
 
-There are none.
+- What should a move do to a finished amendment whose items come to no figures on the current report,
+  as when they'd put its balance point outside a new weighing's wheels? It can't stay finished on that
+  base without breaking rule 4 or 10. For now the move is refused with 422 and that obstacle's code,
+  after any 409. Its mechanic can reopen it and move it as a draft, which then shows the obstacle.
 
 ## Rules that must always hold
 
@@ -21,6 +24,8 @@ There are none.
    inspectors sign at once.
 10. An amendment's weight and moment are exactly its base's, plus what was installed, less what was
     removed.
+11. A move never loses, adds or alters an item.
+12. A move changes no other report, and one that's refused changes nothing.
 
 ## Other rules that a user would notice
 
@@ -57,12 +62,17 @@ There are none.
 - "Signed last" goes by the order in which signings are saved, whatever the clocks say. Among reports
   that were signed before there were amendments it goes by their times of signing, and then by number.
 - A weighing becomes current when it's signed, even if it was opened before the report that it replaces.
-- Another mechanic who tries to edit, reopen or discard a signed report gets 404, though they can read it.
+- Another mechanic who tries to edit, reopen, move or discard a signed report gets 404, though they can
+  read it.
 - An empty `aircraft=` in a list is the same as leaving it out.
 - An edit of a finished or signed report gets `finished` or `signed`, and not `wrong_kind`. Clearing
   a scale, a fluid or an item that a draft can't have gets `wrong_kind`, and not 404.
 - A base can have any number of unsigned amendments. One that's superseded can still be edited, still
   shows its figures, and stays in the inspectors' list while it's finished.
+- Only its mechanic moves a superseded amendment, and only onto the current report. Its chain is then
+  that report's, so a new weighing's arms replace the earlier one's.
+- A move makes a new revision, even of a finished amendment, so an inspector who read it before has to
+  read it again.
 - Nothing checks that a removed item was ever installed. The inspector judges that.
 - An amendment's arm is compared with the three corrected arms after it's rounded, as a weighing's is.
 - An amendment's page lists what was removed and then what was installed, each in order of name.
