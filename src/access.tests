@@ -4,7 +4,7 @@ import server/scenarios
 import server/two_worlds
 import ./scenes {
   amend, complete_draft, drained_oil, finished, fuel_aboard, install, joined, open_draft, remove,
-  signed, signed_in, try_sign, with_server,
+  signed, signed_in, try_move, try_sign, with_server,
 }
 
 with scenarios
@@ -22,6 +22,7 @@ fn set_up_mechanic(name: Str, has_signed: Bool) -> Customer {
     amendment = amend(mechanic, paths[2])
     _ = install(mechanic, amendment, "ELT")
     _ = remove(mechanic, amendment, "ELT")
+    _ = signed(mechanic, inspector, complete_draft(mechanic, "{name} 3"))  // This supersedes it.
     _ = mechanic.get("/current?aircraft={name}%203")
   }
 
@@ -44,6 +45,7 @@ test "each route keeps mechanics apart while nothing is signed" {
     :untested("GET /weighings/:id/report"),
     :untested("GET /current"),
     :untested("POST /weighings/:id/amend"),
+    :untested("POST /weighings/:id/rebase"),
     :untested("/weighings/:id/installed/*"),
     :untested("/weighings/:id/removed/*"),
   ])
@@ -102,6 +104,7 @@ test "nobody else can tell that a mechanic has a draft, even one that was finish
     for outsider in outsiders {
       _ = try_sign(outsider, amendment_path, 4)
       _ = outsider.post("{amendment_path}/amend", "")
+      _ = try_move(outsider, amendment_path)
       _ = outsider.get(amendment_path)
       _ = outsider.delete("{amendment_path}/installed/ELT")
       _ = remove(outsider, amendment_path, "elt")

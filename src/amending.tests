@@ -2,11 +2,11 @@
 import keys
 import sql
 import tasks
-import server/scenarios { Reply, TestClient }
+import server/scenarios { Reply, TestClient, move_clock }
 import ./scenes {
   amend, complete_draft, current, drained_oil, finished, install, joined, listed, open_draft,
-  path_of, refusal, remove, signed, signed_in, try_sign, weigh, weight_and_arm, with_earlier_rows,
-  with_server,
+  path_of, refusal, remove, signed, signed_in, try_move, try_sign, weigh, weight_and_arm,
+  with_earlier_rows, with_server,
 }
 
 with scenarios
@@ -409,5 +409,106 @@ test "when an amendment and a new weighing are signed at once, the weighing ends
 
     expect replies[1].status() == 200 and current(max, "N100").body == replies[1].body
     expect replies[0].status() == 200 or is_superseded(replies[0], by: paths[1])
+  })
+}
+
+// ## Moving
+
+// Opens an amendment that installs a GPS, and returns its path. On A it's 1,506.5 lb at 41.88 in.
+fn amend_with_gps(mechanic: TestClient, base: Str) -> Text {
+  amend_with(mechanic, base, "GPS", "6.5", "14.25")
+}
+
+test "a superseded draft is moved onto the current report, and is signed from there" {
+  in_shop((Shop { max, ann, ida, a }) => {
+    g = amend_with_gps(ann, a)
+    before = ann.get(g)
+    b = signed(max, ida, amend_with(max, a))
+    move_clock(1h)
+
+    moved = try_move(ann, g)
+    expect moved.status() == 200 and moved.body == ann.get(g).body
+    for field in ["id", "status", "mechanic", "opened_at", "installed", "removed"] {
+      expect moved.json_at(field) == before.json_at(field)
+    }
+
+    expect moved.json_at("amends") == number_of(b)
+    expect moved.int_at("revision") == before.int_at("revision") + 1
+    expect moved.json_at("figures")
+      == `{"empty_weight_lb":1509.5,"moment_lb_in":63482.625,"arm_in":42.06}`
+    expect path_of(current(ann, "N100")) == b and ida.get(g).status() == 404
+
+    _ = signed(ann, ida, g)
+    expect path_of(current(ann, "N100")) == g
+  })
+}
+
+test "nothing moves by itself, and one move passes over every report that was signed in between" {
+  in_shop((Shop { max, ann, ida, a }) => {
+    g = amend_with_gps(ann, a)
+    c = amend(max, signed(max, ida, amend_with(max, a)))
+    _ = remove(max, c, "battery", "27.0", "-5")
+    _ = signed(max, ida, c)
+    expect ann.get(g).json_at("amends") == number_of(a)
+    expect weight_and_arm(ann.get(g)) == "1506.5 at 41.88"
+
+    moved = try_move(ann, g)
+    expect moved.json_at("amends") == number_of(c) and moved.json_at("removed") == "\{}"
+    expect moved.json_at("figures")
+      == `{"empty_weight_lb":1482.5,"moment_lb_in":63617.625,"arm_in":42.91}`
+    expect ann.get("/weighings").json_at("items.0.amends") == number_of(c)
+  })
+}
+
+test "an amendment is moved again onto a new weighing, and takes its aircraft as that's spelled" {
+  in_shop((Shop { max, ann, ida, a }) => {
+    g = amend_with_gps(ann, a)
+    b = signed(max, ida, amend_with(max, a))
+    expect try_move(ann, g).status() == 200
+
+    fresh = complete_draft(max, "n100")
+    _ = weigh(max, fresh, "nose", "-10", ["330"])
+    _ = signed(max, ida, fresh)
+    expect is_superseded(ann.post("{g}/finish", ""), by: fresh)
+
+    moved = try_move(ann, g)
+    expect moved.text_at("aircraft") == "n100" and moved.json_at("amends") == number_of(fresh)
+    expect moved.json_at("figures")
+      == `{"empty_weight_lb":1526.5,"moment_lb_in":62892.625,"arm_in":41.20}`
+    expect listed(ann, "aircraft=N100") == [fresh, b, g, a]
+  })
+}
+
+test "an amendment whose base is current isn't moved" {
+  in_shop((Shop { max, ann, ida, a }) => {
+    g = amend_with_gps(ann, a)
+    before = ann.get(g).body
+    expect refusal(try_move(ann, g)) == "409 not_superseded" and ann.get(g).body == before
+
+    _ = signed(max, ida, amend_with(max, a))
+    moved = try_move(ann, g)
+    expect moved.status() == 200
+    expect refusal(try_move(ann, g)) == "409 not_superseded" and ann.get(g).body == moved.body
+  })
+}
+
+test "only its own mechanic moves an amendment, and never a weighing or a signed report" {
+  in_shop((Shop { max, ann, ida, a }) => {
+    g = amend_with_gps(ann, a)
+    b = signed(max, ida, amend_with(max, a))
+    before = [a, b, g].map(path => ann.get(path).body)
+
+    for path in [g, "/weighings/99"] { expect try_move(max, path).status() == 404 }
+    for client in [ida, signed_in("admin")] { expect try_move(client, g).status() == 403 }
+    for path in [a, b] {
+      expect refusal(try_move(max, path)) == "409 signed" and try_move(ann, path).status() == 404
+    }
+
+    // N200 has no current report.
+    for aircraft in ["N100", "N200"] {
+      expect refusal(try_move(ann, complete_draft(ann, aircraft))) == "409 wrong_kind"
+    }
+
+    expect [a, b, g].map(path => ann.get(path).body) == before
   })
 }

@@ -29,6 +29,7 @@ pub fn add_routes(edit router: http.Router<Text>) {
   router.change("DELETE /weighings/:id/installed/:name", clear_installed)
   router.change("PUT /weighings/:id/removed/:name", set_removed)
   router.change("DELETE /weighings/:id/removed/:name", clear_removed)
+  router.change("POST /weighings/:id/rebase", rebase)
   router.change("POST /weighings/:id/finish", finish)
   router.change("POST /weighings/:id/reopen", reopen)
   router.change("POST /weighings/:id/sign", sign)
@@ -114,6 +115,10 @@ fn set_removed(mechanic: Mechanic, edit tx: Tx, id: WeighingId, name: Name, item
 
 fn clear_removed(mechanic: Mechanic, edit tx: Tx, id: WeighingId, name: Name) -> View {
   View(id, store.update(edit tx, mechanic, id, draft => draft.clear_item(:removed, name)))
+}
+
+fn rebase(mechanic: Mechanic, edit tx: Tx, id: WeighingId) -> View {
+  View(id, store.rebase(edit tx, mechanic, id))
 }
 
 fn finish(mechanic: Mechanic, edit tx: Tx, id: WeighingId) -> View {

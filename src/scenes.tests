@@ -125,6 +125,8 @@ pub fn amend(mechanic: TestClient, base: Str) -> Text {
   path_of(reply)
 }
 
+pub fn try_move(mechanic: TestClient, path: Str) -> Reply { mechanic.post("{path}/rebase", "") }
+
 fn set_item(mechanic: TestClient, list: Str, name: Str, pounds: Str, inches: Str) -> Reply {
   mechanic.put("{list}/{name.percent_encode()}", "\{\"weight_lb\": {pounds}, \"arm_in\": {inches}}")
 }

@@ -229,10 +229,15 @@ pub fn update(
   update_owned(edit tx, mechanic.owner, id, group => edit_as_mechanic(edit group, change))
 }
 
+// The current report's number, for an aircraft that's known to have a signed one.
+fn current_number(edit tx: Tx, aircraft_name: Str) -> Int {
+  aircraft.current_report(edit tx, aircraft_name)
+    else panic("an aircraft that has a signed report has a current one")
+}
+
 // Fails with 409 unless that signed report is still its aircraft's current one.
 fn check_is_current(edit tx: Tx, aircraft_name: Str, id: Int) {
-  current = aircraft.current_report(edit tx, aircraft_name)
-    else panic("an aircraft that has a signed report has a current one")
+  current = current_number(edit tx, aircraft_name)
   if current == id { return }
   fail error.conflict(
     "the base has been superseded, and the current report is number {current}",
@@ -266,6 +271,18 @@ pub fn amend(edit tx: Tx, mechanic: Mechanic, base_id: WeighingId) -> (WeighingI
     id,
     update(edit tx, mechanic, id, draft => draft.open_amendment(base, sheet.aircraft, name, now)),
   )
+}
+
+// Moves the mechanic's own amendment onto its aircraft's current report.
+pub fn rebase(edit tx: Tx, mechanic: Mechanic, id: WeighingId) -> Weighing {
+  own = error.found(load_sheet(edit tx, mechanic.owner, id))
+  _ = own.base_to_leave()  // A weighing's aircraft may have no current report to look up.
+
+  base_id = current_number(edit tx, own.aircraft)
+  report = load_among(edit tx, signed_reports(), WeighingId(base_id))
+  base = report.as_base(base_id)
+  sheet = report.sheet else panic("a report that was loaded exists")
+  update(edit tx, mechanic, id, superseded => superseded.rebase(base, sheet.aircraft))
 }
 
 // A refusal here undoes the edit that came before it, along with the rest of the transaction.
@@ -346,8 +363,12 @@ pub fn index_earlier_reports(edit tx: Tx) {
 data NamedReaction is Row { scale: Text, row: ReactionRow }
 data NamedFluid is Row { name: Text, fluid: Fluid }
 
+fn load_sheet(edit tx: Tx, owner: auth.Owner, id: WeighingId) -> Sheet? {
+  tx.one<Sheet>("select * from {Sheets.readable(owner)} where id = {id}")
+}
+
 fn load_owned(edit tx: Tx, owner: auth.Owner, id: WeighingId) -> Weighing? {
-  sheet = try tx.one<Sheet>("select * from {Sheets.readable(owner)} where id = {id}")
+  sheet = try load_sheet(edit tx, owner, id)
   reactions =
     tx.all<NamedReaction>("select * from {Reactions.readable(owner)} where weighing_id = {id}")
   fluids = tx.all<NamedFluid>("select * from {Fluids.readable(owner)} where weighing_id = {id}")

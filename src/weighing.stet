@@ -599,6 +599,24 @@ pub fn Weighing.discard(edit self) {
   self = Weighing {}
 }
 
+// Fails unless it's an amendment that can still be moved.
+pub fn Sheet.base_to_leave(self) -> Base {
+  check_status(@status, needed: :draft)
+  @base?.value else fail error.conflict("only an amendment can be moved", code: "wrong_kind")
+}
+
+// Moves an amendment onto its aircraft's current report, which `base` and `aircraft` are from.
+pub fn Weighing.rebase(edit self, base: Base, aircraft: Name) {
+  edit sheet = @sheet else fail error.not_found()
+  if sheet.base_to_leave().id == base.id {
+    fail error.conflict("its base is still the current report", code: "not_superseded")
+  }
+
+  sheet.base = json.AsText(base)
+  sheet.aircraft = aircraft
+  sheet.revision += 1
+}
+
 // The mechanic's word that everything has been entered.
 pub fn Weighing.finish(edit self) {
   claim if succeeds {
