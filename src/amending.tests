@@ -480,8 +480,10 @@ test "an amendment is moved again onto a new weighing, and takes its aircraft as
 }
 
 test "an amendment whose base is current isn't moved" {
+  is_finished = each(false, true)
   in_shop((Shop { max, ann, ida, a }) => {
     g = amend_with_gps(ann, a)
+    if is_finished { _ = finished(ann, g) }
     before = ann.get(g).body
     expect refusal(try_move(ann, g)) == "409 not_superseded" and ann.get(g).body == before
 
@@ -506,9 +508,82 @@ test "only its own mechanic moves an amendment, and never a weighing or a signed
 
     // N200 has no current report.
     for aircraft in ["N100", "N200"] {
-      expect refusal(try_move(ann, complete_draft(ann, aircraft))) == "409 wrong_kind"
+      weighing = complete_draft(ann, aircraft)
+      expect refusal(try_move(ann, weighing)) == "409 wrong_kind"
+      _ = finished(ann, weighing)
+      expect refusal(try_move(ann, weighing)) == "409 wrong_kind"
     }
 
     expect [a, b, g].map(path => ann.get(path).body) == before
+  })
+}
+
+test "a finished amendment stays finished as it's moved, and is signed once it's been read again" {
+  in_shop((Shop { max, ann, ida, a }) => {
+    g = amend(ann, a)
+    draft = refit(ann, g)
+    seen = finished(ann, g)
+    b = signed(max, ida, amend_with(max, a))
+    others = [a, "{a}/report", b, "{b}/report"]
+    before = others.map(path => ida.get(path).body)
+
+    moved = try_move(ann, g)
+    expect moved.text_at("status") == "finished" and moved.json_at("amends") == number_of(b)
+    for list in ["installed", "removed"] { expect moved.json_at(list) == draft.json_at(list) }
+    expect moved.json_at("figures")
+      == `{"empty_weight_lb":1505.5,"moment_lb_in":63502.625,"arm_in":42.18}`
+    expect ida.get("/weighings?status=finished").json_at("items.0.amends") == number_of(b)
+    expect refusal(try_sign(ida, g, seen)) == "409 stale_revision"
+
+    read = ida.get(g)
+    expect read.body == moved.body
+    report = try_sign(ida, g, read.int_at("revision"))
+    expect report.json_at("figures") == moved.json_at("figures")
+    expect current(ida, "N100").body == report.body
+    expect others.map(path => ida.get(path).body) == before
+  })
+}
+
+// Each item is fine on A, but not once the aircraft has been weighed with that on its nose.
+test "a finished amendment isn't moved to a base that leaves it no figures, but a draft is" {
+  (list, pounds, inches, nose_gross, obstacle) = each(
+    ("installed", "500", "94", "309", "arm_outside_reactions"),
+    ("installed", "998500", "42", "310.1", "too_heavy"),
+    ("removed", "1400", "42", "210", "no_weight"),
+  )
+
+  in_shop((Shop { max, ann, ida, a }) => {
+    hers = amend(ann, a)
+    _ = ann.put("{hers}/{list}/x", "\{\"weight_lb\": {pounds}, \"arm_in\": {inches}}")
+    before = ann.post("{hers}/finish", "")
+    expect before.status() == 200
+    fresh = complete_draft(max, "n100")
+    _ = weigh(max, fresh, "nose", "-10", [nose_gross])
+    _ = signed(max, ida, fresh)
+
+    refused = try_move(ann, hers)
+    expect refusal(refused) == "422 {obstacle}" and refused.text_at("error").contains("reopen")
+    expect ann.get(hers).body == before.body
+
+    _ = ann.post("{hers}/reopen", "")
+    moved = try_move(ann, hers)
+    expect moved.text_at("obstacle") == obstacle and not moved.contains("figures")
+    expect moved.json_at("amends") == number_of(fresh)
+      and moved.json_at(list) == before.json_at(list)
+  })
+}
+
+// Pitched up by 2°, the wheels are at −11.40 in and 53.60 in, and the aircraft is at 40.60 in.
+test "a moved amendment keeps to the corrected arms of its new chain, and not of its old one" {
+  in_shop((Shop { max, ann, ida, a }) => {
+    hers = amend(ann, a)
+    tilted = complete_draft(max, "N100")
+    _ = max.patch(tilted, `{"pitch_deg": 2}`)
+    _ = signed(max, ida, amend_with(max, signed(max, ida, tilted), "seat", "500", "40.60"))
+
+    expect try_move(ann, hers).text_at("obstacle") == "needs_items"
+    expect weight_and_arm(install(ann, hers, "ballast", "2000", "-63.40")) == "4000.0 at -11.40"
+    expect install(ann, hers, "ballast", "2000", "66.62").text_at("obstacle")
+      == "arm_outside_reactions"
   })
 }

@@ -4,7 +4,7 @@ import sql
 import server/scenarios { anonymous, day, kill, move_clock, start, wait }
 import ./scenes {
   amend, complete_draft, drained_oil, finished, fuel_aboard, install, joined, remove, signed,
-  try_sign, with_earlier_rows, with_server,
+  try_move, try_sign, with_earlier_rows, with_server,
 }
 
 with scenarios
@@ -192,6 +192,43 @@ test "a signed amendment prints with all that's needed to check it by hand" {
     expect words_of(html)
       .contains("Base (report 2)|1,502.5|42.01|63,112.625|&lt;img&gt; (installed)")
     expect max.get("{path}/report").body == printed
+  })
+}
+
+test "a moved amendment's page gives its new base alone" {
+  with_server(() => {
+    (max, ann, ida) = (joined("max"), joined("ann"), joined("ida", "inspector"))
+    first = signed(max, ida, complete_draft(max, "N100"))
+    move_clock(day)
+    (hers, his) = (amend(ann, first), amend(max, first))
+    _ = install(ann, hers, "GPS", "6.5", "14.25")
+    _ = install(ann, hers, "battery", "23.0", "-5")
+    _ = remove(ann, hers, "battery", "27.0", "-5")
+    _ = finished(ann, hers)
+    _ = install(max, his, "ELT", "3.0", "130")
+    move_clock(day)
+    _ = signed(max, ida, his)
+    move_clock(day)
+    _ = try_sign(ida, hers, try_move(ann, hers).int_at("revision"))
+
+    words = words_of(ida.get("{hers}/report").body)
+    rows = [
+      "Base (report 3)|1,503.0|42.18|63,390.000",
+      "battery (removed)|-27.0|-5.00|135.000",
+      "battery (installed)|23.0|-5.00|-115.000",
+      "GPS (installed)|6.5|14.25|92.625",
+      "Empty aircraft|1,505.5|42.18|63,502.625",
+    ]
+
+    for line in [
+      "Mechanic|ann, opened 2027-03-02 (UTC)|Signed by inspector|ida, 2027-03-04 (UTC)",
+      "computed amendment of report 3, signed 2027-03-03 (UTC)",
+      "Moment (lb·in)|{rows.join("|")}|Arms",
+    ] {
+      expect words.contains(line)
+    }
+
+    expect not words.contains("report 1") and not words.contains("2027-03-01")
   })
 }
 

@@ -390,13 +390,16 @@ pub fn Weighing.open_amendment(edit self, base: Base, aircraft: Name, mechanic: 
   @sheet = Sheet { aircraft, mechanic, opened_at: now, base: json.AsText(base) }
 }
 
-fn check_status(status: Status, needed: Status) {
-  if status == needed { return }
-  fail match status {
+fn wrong_status(status: Status) -> error.Error {
+  match status {
     :draft => error.conflict("it's a draft", code: "not_finished")
     :finished => error.conflict("it's finished, so reopen it first", code: "finished")
     :signed => error.conflict("it's signed, and can never change", code: "signed")
   }
+}
+
+fn check_status(status: Status, needed: Status) {
+  if status != needed { fail wrong_status(status) }
 }
 
 // Every edit of a draft starts with this.
@@ -601,8 +604,19 @@ pub fn Weighing.discard(edit self) {
 
 // Fails unless it's an amendment that can still be moved.
 pub fn Sheet.base_to_leave(self) -> Base {
-  check_status(@status, needed: :draft)
+  if @status == :signed { fail wrong_status(:signed) }
   @base?.value else fail error.conflict("only an amendment can be moved", code: "wrong_kind")
+}
+
+// A finished amendment stays finished, so it can't move to a base that would leave it no figures.
+fn totals_after_move(base: Base, equipment: Equipment) -> Totals {
+  compute(base, equipment) catch obstacle {
+    fail error.new(
+      422,
+      "on the current report {explanation(obstacle, :amendment)}, so reopen it first",
+      code: "{obstacle}",
+    )
+  }
 }
 
 // Moves an amendment onto its aircraft's current report, which `base` and `aircraft` are from.
@@ -612,9 +626,15 @@ pub fn Weighing.rebase(edit self, base: Base, aircraft: Name) {
     fail error.conflict("its base is still the current report", code: "not_superseded")
   }
 
+  sheet.totals = if sheet.status == :finished {
+    json.AsText(totals_after_move(base, sheet.equipment.value))
+  } else {
+    none
+  }
+
   sheet.base = json.AsText(base)
   sheet.aircraft = aircraft
-  sheet.revision += 1
+  sheet.revision += 1  // So an inspector who read it on its old base has to read it again.
 }
 
 // The mechanic's word that everything has been entered.
