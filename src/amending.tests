@@ -587,3 +587,66 @@ test "a moved amendment keeps to the corrected arms of its new chain, and not of
       == "arm_outside_reactions"
   })
 }
+
+test "a retry of a move gets the first reply, and doesn't move it onto a later report" {
+  in_shop((Shop { max, ann, ida, a }) => {
+    (g, retrying) = (amend_with_gps(ann, a), ann.with_header("idempotency-key", "k"))
+    b = signed(max, ida, amend_with(max, a))
+    moved = try_move(retrying, g)
+    _ = signed(max, ida, amend_with(max, b))
+    expect try_move(retrying, g).body == moved.body and ann.get(g).body == moved.body
+  })
+}
+
+test "when two devices move a draft as a third enters an item, it moves once and has that item" {
+  in_shop((Shop { max, ann, ida, a }) => {
+    g = amend_with_gps(ann, a)
+    _ = signed(max, ida, amend_with(max, a))
+    replies = simulate(only: [], () => tasks.map_index(3, i => {
+      if i < 2 { try_move(ann, g) } else { remove(ann, g, "battery", "27.0", "-5") }
+    }))
+
+    (won, lost) = if replies[0].status() == 200 { (0, 1) } else { (1, 0) }
+    expect replies[won].status() == 200 and refusal(replies[lost]) == "409 not_superseded"
+    expect replies[2].status() == 200 and weight_and_arm(ann.get(g)) == "1482.5 at 42.91"
+  })
+}
+
+test "when an inspector signs an amendment as it's moved, it isn't signed on a base they didn't see" {
+  in_shop((Shop { max, ann, ida, a }) => {
+    g = amend_with_gps(ann, a)
+    seen = finished(ann, g)
+    b = signed(max, ida, amend_with(max, a))
+    replies = simulate(only: [], () => tasks.map_index(2, i => {
+      if i == 0 { try_move(ann, g) } else { try_sign(ida, g, seen) }
+    }))
+
+    expect is_superseded(replies[1], by: b) or refusal(replies[1]) == "409 stale_revision"
+    expect replies[0].text_at("status") == "finished" and ida.get(g).body == replies[0].body
+    expect path_of(current(ida, "N100")) == b
+  })
+}
+
+test "when another report is signed during a move, the amendment is signed only on top of that one" {
+  in_shop((Shop { max, ann, ida, a }) => {
+    g = amend_with_gps(ann, a)
+    _ = finished(ann, g)
+    b = signed(max, ida, amend_with(max, a))
+    c = amend(max, b)
+    _ = remove(max, c, "battery", "27.0", "-5")
+    revision = finished(max, c)
+    replies = simulate(only: [], () => tasks.map_index(2, i => {
+      if i == 0 { try_move(ann, g) } else { try_sign(ida, c, revision) }
+    }))
+
+    expect replies.all(reply => reply.status() == 200)
+    var moved = replies[0]
+    if moved.json_at("amends") == number_of(b) {
+      expect weight_and_arm(moved) == "1509.5 at 42.06"
+      expect is_superseded(try_sign(ida, g, moved.int_at("revision")), by: c)
+      moved = try_move(ann, g)
+    }
+
+    expect weight_and_arm(try_sign(ida, g, moved.int_at("revision"))) == "1482.5 at 42.91"
+  })
+}

@@ -237,6 +237,54 @@ def amend_and_sign(weighing, installed, removed):
     return report["status"]
 
 
+def move_and_sign(aircraft, installed, removed, is_finished, supersede):
+    """Opens an amendment, has `supersede` sign later reports, and moves it. `supersede` returns the weighing
+    that their chain began with. Returns whether it was finished, and its status or its obstacle."""
+    path = draft_amendment(current(aircraft), installed, removed)
+    if is_finished:
+        call(mechanic, "POST", f"{path}/finish", status=[200, 422])
+    before = call(mechanic, "GET", path)
+    is_finished = before["status"] == "finished"
+    weighing = supersede()
+    base = current(aircraft)
+    arms = [weighing["figures"][scale]["arm_in"] for scale in SCALES]
+    expected = expected_amendment(base["figures"], arms, installed, removed)
+    has_figures = isinstance(expected, dict)
+    if is_finished and not has_figures:
+        assert call(mechanic, "POST", f"{path}/rebase", status=422)["code"] == expected
+        assert call(mechanic, "GET", path) == before
+        return is_finished, expected
+
+    moved = call(mechanic, "POST", f"{path}/rebase", copy=1)
+    kept = {name: before[name] for name in ["id", "status", "mechanic", "opened_at"]}
+    assert moved == call(mechanic, "GET", path) == {
+        **kept, "installed": installed, "removed": removed, "revision": before["revision"] + 1,
+        "aircraft": base["aircraft"], "amends": base["id"], "figures" if has_figures else "obstacle": expected,
+    }, (moved, expected)
+    assert current(aircraft) == base
+    if not has_figures:
+        return is_finished, expected
+
+    revision = (moved if is_finished else call(mechanic, "POST", f"{path}/finish"))["revision"]
+    report = call(inspector, "POST", f"{path}/sign", {"revision": revision})
+    page = call(mechanic, "GET", f"{path}/report")
+    assert printed_rows(page) == expected_amendment_rows(base, installed, removed, expected), page
+    paths.append(path)
+    return is_finished, report["status"]
+
+
+def check_random_moves(rng):
+    def supersede():
+        weighing = call(mechanic, "GET", weigh_and_sign(rng.choice(["N7 x", "n7  X "]), *random_weighing(rng)[1:]))
+        for _ in range(rng.randint(0, 2)):
+            amend_and_sign(weighing, random_items(rng), random_items(rng))
+        return weighing
+
+    supersede()
+    outcomes = {move_and_sign("N7 x", random_items(rng), random_items(rng), n % 2, supersede) for n in range(40)}
+    assert outcomes >= {(True, "signed"), (False, "signed"), (False, "arm_outside_reactions")}, outcomes
+
+
 def random_items(rng):
     def item():
         heaviest = rng.choice([30] * 12 + [3_000, 1_000_000, 1_000_000])
@@ -253,7 +301,16 @@ def check_largest_amendment():
     assert amend_and_sign(current("🛩" * 100), items(1_000_000, -10_000), items(1_000_000, 10_000)) == "too_heavy"
     aircraft, pitch, scales, fluids = largest_weighing()
     weigh_and_sign(aircraft, pitch, scales, dict(list(fluids.items())[:97]))
-    assert amend_and_sign(current(aircraft), items(1_000, -10_000), items(995_000, 9_850)) == "signed"
+    installed, removed = items(1_000, -10_000), items(995_000, 9_850)
+    assert amend_and_sign(current(aircraft), installed, removed) == "signed"
+
+    def weigh_with(fluid_count):
+        return call(mechanic, "GET", weigh_and_sign(aircraft, pitch, scales, dict(list(fluids.items())[:fluid_count])))
+
+    weigh_with(97)
+    assert move_and_sign(aircraft, installed, removed, True, lambda: weigh_with(100)) == (True, "too_heavy")
+    weigh_with(97)
+    assert move_and_sign(aircraft, installed, removed, True, lambda: weigh_with(97)) == (True, "signed")
 
 
 def race_to_sign(aircraft, inspectors):
@@ -277,6 +334,31 @@ def race_to_sign(aircraft, inspectors):
             assert call(mechanic, "GET", path)["status"] == "finished"
 
 
+def race_to_move_and_sign(aircraft, count):
+    """Each of several rivals is moved and signed, on both copies at once, until all are. No item may be lost."""
+    base = current(aircraft)
+    rivals = [draft_amendment(base, {"ELT": {"weight_lb": 2**i, "arm_in": 40}}, {}) for i in range(count)]
+    seen = [call(mechanic, "POST", f"{path}/finish")["revision"] for path in rivals]
+    together = Barrier(count)
+
+    def land(i):
+        together.wait()
+        revision = seen[i]
+        for _ in range(count):  # Each of the others can supersede it only once.
+            reply = call(inspector, "POST", f"{rivals[i]}/sign", {"revision": revision}, [200, 409], copy=i % 2)
+            if "code" not in reply:
+                return
+            assert reply["code"] == "superseded", reply
+            revision = call(mechanic, "POST", f"{rivals[i]}/rebase", copy=(i + 1) % 2)["revision"]
+        raise AssertionError(f"{rivals[i]} was never signed")
+
+    with ThreadPoolExecutor(count) as pool:
+        list(pool.map(land, range(count)))
+    before, after, added = base["figures"], current(aircraft)["figures"], 2**count - 1
+    assert after["empty_weight_lb"] == before["empty_weight_lb"] + added, after
+    assert after["moment_lb_in"] == before["moment_lb_in"] + added * 40, after
+
+
 try:
     for port in PORTS:
         start(port)
@@ -293,11 +375,13 @@ try:
         weighing = current(aircraft.lower())
         outcomes |= {amend_and_sign(weighing, random_items(rng), random_items(rng)) for _ in range(12)}
     assert outcomes == {"signed", "needs_items", "no_weight", "too_heavy", "arm_outside_reactions"}, outcomes
+    check_random_moves(rng)
     check_largest_amendment()
 
     inspectors = [inspector, joined(admin, "ivo", "inspector")]
     for rivals in [2, 6] * 10:
         race_to_sign("N12345", inspectors * (rivals // 2))
+        race_to_move_and_sign("N12345", rivals)
 
     pages = [call(inspector, "GET", f"{path}/report") for path in paths]
 
