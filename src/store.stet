@@ -95,23 +95,28 @@ fn keep_rules(edit group: Weighing, change: pure fn(edit Weighing) fails error.E
 
   claim if succeeds and (old group).readings_agree() { group.readings_agree() }
 
-  // Only a draft is edited. So a report's figures stay beside what they were worked out from.
+  // Only a draft is edited. So a report's figures stay beside what they were worked out from, and
+  // only change with its base.
   claim if succeeds and (old group).sheet is some(before) and before.status != :draft {
     group.sheet is some(after)
-      and after.aircraft == before.aircraft
       and after.tolerance_lb == before.tolerance_lb
       and after.pitch_deg == before.pitch_deg
+      and (after.aircraft == before.aircraft or after.base != before.base)
       and (after.status == :draft
-        or (after.figures == before.figures and after.totals == before.totals))
+        or (after.figures == before.figures
+          and (after.totals == before.totals or after.base != before.base)))
       and identical(group.reactions, (old group).reactions)
       and identical(group.fluids, (old group).fluids)
       and identical(after.equipment, before.equipment)
   }
 
-  // A revision always stands for the same readings, so an inspector signs what they looked at.
+  // A revision always stands for the same entries and base, so an inspector signs what they looked
+  // at.
   claim if succeeds and (old group).sheet is some(before) and group.sheet is some(after) {
     after.revision > before.revision
-      or (after.revision == before.revision and before.status != :draft)
+      or (after.revision == before.revision
+        and before.status != :draft
+        and after.base == before.base)
   }
 
   claim if succeeds and (old group).is_balanced() { group.is_balanced() }
@@ -135,14 +140,21 @@ fn keep_rules(edit group: Weighing, change: pure fn(edit Weighing) fails error.E
   // The page prints whatever has a signature, so nothing has one unless it's signed.
   claim if succeeds and (old group).signature_matches_status() { group.signature_matches_status() }
 
-  // A report stays the kind that it was opened as, and an amendment keeps its base and its
-  // aircraft.
+  // A report stays the kind that it was opened as, and an amendment's aircraft only changes with
+  // its base.
   claim if succeeds and (old group).sheet is some(before) and group.sheet is some(after) {
-    after.base == before.base and (before.base is none or after.aircraft == before.aircraft)
+    after.kind() == before.kind()
+      and (before.base is none or after.aircraft == before.aircraft or after.base != before.base)
+  }
+
+  // A move never loses, adds or alters an item. A draft stays a draft, and a finished one finished.
+  claim if succeeds and (old group).sheet is some(before) and group.sheet is some(after) {
+    after.base == before.base
+      or (identical(after.equipment, before.equipment) and after.status == before.status)
   }
 
   // No route enters a name that would print as something else. One that's already saved may stay,
-  // and `amend` gives an amendment its base's.
+  // and an amendment is given its base's.
   claim if succeeds and group.sheet is some(after) {
     names.prints_as_written(after.aircraft)
       or ((old group).sheet is some(before) and before.aircraft == after.aircraft)
@@ -212,8 +224,13 @@ fn update_owned(
 }
 
 fn edit_as_mechanic(edit group: Weighing, change: pure fn(edit Weighing) fails error.Error) {
-  // Nothing that a mechanic does leaves a report signed.
+  // No edit leaves a report signed.
   claim if succeeds and group.sheet is some(after) { after.status != :signed }
+
+  // No edit changes a base. Only `rebase` does, and it doesn't come through here.
+  claim if succeeds and (old group).sheet is some(before) and group.sheet is some(after) {
+    after.base == before.base
+  }
 
   change(edit group)
 }
@@ -275,6 +292,24 @@ pub fn amend(edit tx: Tx, mechanic: Mechanic, base_id: WeighingId) -> (WeighingI
 
 // Moves the mechanic's own amendment onto its aircraft's current report.
 pub fn rebase(edit tx: Tx, mechanic: Mechanic, id: WeighingId) -> Weighing {
+  // Its new base is the report that was found to be current, exactly as that was signed.
+  claim before Weighing.rebase(_, base, aircraft_name) {
+    (any load_among(_, _, loaded_id) returned loaded {
+      loaded_id.value == base.id
+        and loaded.is_copied_in(base)
+        and loaded.sheet?.aircraft == some(aircraft_name)
+    })
+      and any aircraft.current_report(_, asked) returned current {
+        current == some(base.id) and any load_sheet(_, _, own_id) returned found {
+          own_id == id and found?.aircraft == some(asked)
+        }
+      }
+  }
+
+  // It updates no other report, and leaves signing to an inspector.
+  claim before update_owned(_, _, updated_id, _) { updated_id == id }
+  claim Weighing.sign never called
+
   own = error.found(load_sheet(edit tx, mechanic.owner, id))
   _ = own.base_to_leave()  // A weighing's aircraft may have no current report to look up.
 
@@ -282,7 +317,7 @@ pub fn rebase(edit tx: Tx, mechanic: Mechanic, id: WeighingId) -> Weighing {
   report = load_among(edit tx, signed_reports(), WeighingId(base_id))
   base = report.as_base(base_id)
   sheet = report.sheet else panic("a report that was loaded exists")
-  update(edit tx, mechanic, id, superseded => superseded.rebase(base, sheet.aircraft))
+  update_owned(edit tx, mechanic.owner, id, superseded => superseded.rebase(base, sheet.aircraft))
 }
 
 // A refusal here undoes the edit that came before it, along with the rest of the transaction.

@@ -608,6 +608,11 @@ pub fn Sheet.base_to_leave(self) -> Base {
   @base?.value else fail error.conflict("only an amendment can be moved", code: "wrong_kind")
 }
 
+// Whether its items would come to any figures on that base.
+spec fn Weighing.has_figures_on(self, base: Base) -> Bool {
+  amendment.problem_in(base, @items(:installed).values(), @items(:removed).values()) is none
+}
+
 // A finished amendment stays finished, so it can't move to a base that would leave it no figures.
 fn totals_after_move(base: Base, equipment: Equipment) -> Totals {
   compute(base, equipment) catch obstacle {
@@ -621,6 +626,24 @@ fn totals_after_move(base: Base, equipment: Equipment) -> Totals {
 
 // Moves an amendment onto its aircraft's current report, which `base` and `aircraft` are from.
 pub fn Weighing.rebase(edit self, base: Base, aircraft: Name) {
+  claim succeeds
+    == ((old @sheet) is some(before)
+      and before.status != :signed
+      and (before.base is some(earlier) and earlier.value.id != base.id)
+      and (before.status == :draft or (old self).has_figures_on(base)))
+
+  claim if succeeds {
+    (old @sheet) is some(before)
+      and @sheet is some(after)
+      and after.base?.value == some(base)
+      and after.aircraft == aircraft
+      and after.revision == before.revision + 1
+      and after.status == before.status
+      and after.signature == before.signature
+  }
+
+  claim if fails { identical(self, old self) }
+
   edit sheet = @sheet else fail error.not_found()
   if sheet.base_to_leave().id == base.id {
     fail error.conflict("its base is still the current report", code: "not_superseded")
