@@ -69,6 +69,7 @@ of gravity is above that wheel's contact point, and a corrected arm is
 | `PUT`, `DELETE /weighings/:id/fluids/:name` | its mechanic | Sets or removes a fluid, whose `state` is `drained` or `aboard` |
 | `POST /weighings/:id/amend` | mechanic | Opens their own draft amendment of that signed report, if it's current |
 | `PUT`, `DELETE /weighings/:id/installed/:name`, `…/removed/:name` | its mechanic | Sets or clears an amendment's item, with `weight_lb` and `arm_in` |
+| `POST /weighings/:id/rebase` | its mechanic | Moves a superseded amendment, a draft or a finished one, onto the current report |
 | `POST /weighings/:id/finish`, `…/reopen` | its mechanic | Hands it to the inspectors, or takes it back if it's unsigned |
 | `POST /weighings/:id/sign` | inspector | Signs it, if `revision` is still its current one |
 | `GET /weighings` | mechanic, inspector | Lists them, newest first. Takes `aircraft`, `status`, `limit`, and a page's `next` as `after` |
@@ -84,9 +85,10 @@ only their own unless they give an `aircraft`. A refusal has an `error`, and the
 - 400 for an invitation: `bad_name`, as when a name has both a Latin letter and a Cyrillic or Greek one.
 - 422 for an entry: `negative_net`, `readings_disagree`, `too_many_fluids`, `unprintable_name`,
   `similar_fluid`, `too_many_items`, `similar_item`.
-- 422 for finishing, and as a draft's `obstacle`: `needs_pitch`, `needs_readings`, `needs_items`,
-  `no_weight`, `too_heavy`, `arm_outside_reactions`.
-- 409: `finished`, `signed`, `not_finished`, `not_signed`, `stale_revision`, `wrong_kind`, `superseded`.
+- 422 for finishing or moving, and as a draft's `obstacle`: `needs_pitch`, `needs_readings`,
+  `needs_items`, `no_weight`, `too_heavy`, `arm_outside_reactions`.
+- 409: `finished`, `signed`, `not_finished`, `not_signed`, `stale_revision`, `wrong_kind`, `superseded`,
+  `not_superseded`.
 
 A fluid's name is saved as it was typed, and it's set again or removed by exactly that name. A new
 name that's alike to a saved one gets `similar_fluid`, after any other refusal, and the `error` gives
@@ -116,8 +118,14 @@ first of these:
    amendments began with.
 
 Opening, finishing or signing an amendment whose base is no longer current gets `superseded`, after
-any other refusal, and the `error` ends with the current report's number. Its mechanic can reopen and
-discard it, and amend that report instead.
+any other refusal, and the `error` ends with the current report's number. Its mechanic can then
+move it onto that report, with `rebase`. Nothing moves by itself.
+
+A move gives the amendment the current report's number, aircraft and figures as its base, and a new
+`revision`. It keeps its items and its status, so an inspector can read a finished one again and sign
+it. A move gets `signed`, `wrong_kind` for a weighing, or `not_superseded`, in that order. After those,
+a finished amendment that would have an obstacle on the current report gets 422 with that code. Reopen
+it, and it moves as a draft that shows the obstacle.
 
 ## Accounts and trust
 
@@ -152,9 +160,9 @@ Proved about the figures, for every input:
 - An amendment's weight and moment are exactly those of its copy of the base, plus what's installed,
   less what's removed, and its arm is rounded half to even. A draft shows those figures, or else the
   first obstacle that applies. No route can save an arm outside that copy's outermost arms.
-- `amend` makes that copy from the report that it loaded, with its saved figures, its date of signing,
-  its aircraft, and the outermost corrected arms of its weighing or of its own base. No route changes
-  the copy afterwards.
+- `amend` and `rebase` make that copy from the report that they loaded, with its saved figures, its date
+  of signing, its aircraft, and the outermost corrected arms of its weighing or of its own base. No
+  other route changes the copy.
 - No route can leave a report with figures other than those of its saved entries. Its JSON is made
   from the saved figures, which aren't worked out again.
 - The rows for the printed weight and balance table add up to those figures' totals, for either kind
@@ -165,8 +173,13 @@ Proved about changes:
 - A valid change to a draft weighing's details, scales or fluids is accepted, takes effect, and leaves
   the other entries alone. So is one to a draft amendment's items, which leaves its other items alone.
   An entry of the other kind is refused. A draft can always be discarded, and a finished report reopened.
-- No route changes a signed report, or edits a finished one's entries or figures without reopening
-  it. None changes a weighing's mechanic or the time that it was opened.
+- No route changes a signed report, or edits a finished one's entries without reopening it. While it
+  stays finished, its figures and aircraft change only with its base. No route changes a report's
+  mechanic or the time that it was opened.
+- An amendment can be moved onto a given report exactly when it's unsigned, has another base, and is
+  a draft or comes to figures on that report. A move makes a new revision, never loses, adds or alters
+  an item, and keeps the status. One that's refused leaves it as it was, and `rebase` asks to update
+  no other report. Which refusal it gets is only tested.
 - No route enters a name for a weighing's aircraft, a fluid or an item that fails the check for
   printing. Which characters that check refuses is only tested.
 - No route gives a weighing a new fluid whose name is alike to another of its fluids, or a list such
@@ -175,8 +188,9 @@ Proved about changes:
   revision given is its current one. An amendment needs those too. Signing changes only a report's
   status and its signature, which has the caller's id and the name that was looked up for it.
 - `amend`, `finish` and `sign` accept an amendment only if a lookup in the same call gave its base as
-  the current report. Each signing asks for its report to be recorded as current, and no other route
-  does. What that lookup and that record do is SQL, and is only tested.
+  the current report, and `rebase` moves one only onto the report that such a lookup gave. Each signing
+  asks for its report to be recorded as current, and no other route does. What that lookup and that
+  record do is SQL, and is only tested.
 - Nothing that a mechanic does signs a report, or gives it a signature.
 - No route invites a name that fails the check for mixed scripts. Which letters that check counts,
   and that other names are accepted, are only tested.
@@ -200,7 +214,7 @@ Only tested:
   rows with exact fractions, up to the largest weighing and amendment allowed.
 - Which report is current and which are an aircraft's, including those that an earlier release saved.
   That an amendment of the current report isn't refused as superseded, and that only one of several
-  that are signed at once succeeds. test/service.py races those on two copies of the server.
+  that are signed at once succeeds. test/service.py races those, and moves, on two copies of the server.
 - That a signed report goes on printing as it did. The page is made afresh each time, so src/golden/
   holds a weighing and an amendment as they were first saved, each with its whole page and its JSON.
 - That drafts are private, since that rests on SQL, which a proof can't see into. Another mechanic and
