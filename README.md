@@ -140,62 +140,81 @@ still see its finished and signed reports.
 
 ## What's proved, and what's only tested
 
-The proofs are about calls that return, and about a report as a value, between loading and saving
-it. Those that say "no route" cover any route that's added later too, but not a migration or another
-program's writes.
+The proofs cover what happens to a report between loading it and saving it, and they share these
+limits:
 
-Proved about the figures, for every input:
+- The steps on either side are only tested. Those are loading and saving, a route calling the right
+  operation with what it was sent, and each number reaching its place in the JSON or on the page.
+- "No route" covers any route that's added later too. It doesn't cover a migration, another program's
+  writes, or a report that already broke the rule when it was loaded.
+- They don't show that a request gets an answer, or that what was entered is true of the aircraft.
+
+Proved about a weighing's figures:
 
 - A set of readings is accepted exactly when no net weight is negative and all are within the
-  tolerance of each other. No route can leave a weighing with a set that isn't.
+  tolerance of each other. No route can leave a weighing with any other set.
 - A scale's weight is the average of its net readings, rounded half to even.
 - The empty weight is the three scales' weights, plus drained fluids that count, less fluids aboard
-  that don't. Its arm is the total moment over that weight, rounded half to even. The fluids' own
-  weight and moment are their parts of those totals. This takes each corrected arm as given.
-- A draft weighing shows the figures of its own entries, and can be finished, exactly when it has a pitch and
-  three scales, they bear more than is taken out, and the arm is between the three corrected arms.
-  Otherwise it shows an obstacle that's true of it.
-- Without fluids, scales that bear any weight always give an arm between the three corrected arms.
-  With fluids that's checked on every reduction, and no route can save figures that break it.
-- An amendment's weight and moment are exactly those of its copy of the base, plus what's installed,
-  less what's removed, and its arm is rounded half to even. A draft shows those figures, or else the
-  first obstacle that applies. No route can save an arm outside that copy's outermost arms.
-- `amend` and `rebase` make that copy from the report that they loaded, with its saved figures, its date
-  of signing, its aircraft, and the outermost corrected arms of its weighing or of its own base. No
-  other route changes the copy.
-- No route can leave a report with figures other than those of its saved entries. Its JSON is made
-  from the saved figures, which aren't worked out again.
-- The rows for the printed weight and balance table add up to those figures' totals, for either kind
-  of report. This stops at the rows' numbers, before they're written as HTML.
+  that don't. Its arm is the total moment over that weight, rounded half to even. The moment uses the
+  arms that were corrected for pitch, and that correction is only tested.
+- A draft shows its figures, and can be finished, exactly when it has a pitch and three scales, the
+  scales bear more than the fluids that are taken out, and the arm is between the three corrected
+  arms. Otherwise it shows an obstacle that's true of it.
+- Without fluids, the arm always comes out between the three corrected arms. Fluids can push it
+  outside, so it's checked each time, and no route can save an arm that's outside.
 
-Proved about changes:
+Proved about an amendment's figures:
 
-- A valid change to a draft weighing's details, scales or fluids is accepted, takes effect, and leaves
-  the other entries alone. So is one to a draft amendment's items, which leaves its other items alone.
-  An entry of the other kind is refused. A draft can always be discarded, and a finished report reopened.
-- No route changes a signed report, or edits a finished one's entries without reopening it. While it
-  stays finished, its figures and aircraft change only with its base. No route changes a report's
-  mechanic or the time that it was opened.
-- An amendment can be moved onto a given report exactly when it's unsigned, has another base, and is
-  a draft or comes to figures on that report. A move makes a new revision, never loses, adds or alters
-  an item, and keeps the status. One that's refused leaves it as it was, and `rebase` asks to update
-  no other report. Which refusal it gets is only tested.
-- No route enters a name for a weighing's aircraft, a fluid or an item that fails the check for
-  printing. Which characters that check refuses is only tested.
-- No route gives a weighing a new fluid whose name is alike to another of its fluids, or a list such
-  an item. Which names are alike, and that the error gives the saved one, are only tested.
-- Every edit makes a new revision, and a weighing can be signed exactly when it's finished and the
-  revision given is its current one. An amendment needs those too. Signing changes only a report's
-  status and its signature, which has the caller's id and the name that was looked up for it.
-- `amend`, `finish` and `sign` accept an amendment only if a lookup in the same call gave its base as
-  the current report, and `rebase` moves one only onto the report that such a lookup gave. Each signing
-  asks for its report to be recorded as current, and no other route does. What that lookup and that
-  record do is SQL, and is only tested.
+- An amendment keeps a copy of its base's figures, date of signing and aircraft, and of the outermost
+  corrected arms of the weighing that its chain began with. Opening or moving it copies those exactly,
+  and no other route changes them.
+- Its weight and moment are exactly the base's, plus what's installed, less what's removed. Its arm is
+  rounded half to even, and no route can save one that's outside those outermost arms.
+- A draft shows those figures, or else the first obstacle that applies.
+
+Proved about the figures of both:
+
+- No route can save figures other than those of the report's entries. A finished or signed report
+  shows its saved figures, which aren't worked out again.
+- The weights and the moments in the rows of the printed weight and balance table add up to the
+  report's totals.
+
+Proved about editing:
+
+- A valid change to a draft's details, scales, fluids or items is accepted, takes effect, and leaves
+  the other entries alone. The details count as one entry here, so it's only tested that a `PATCH` of
+  the aircraft, the tolerance or the pitch keeps the other two.
+- A weighing refuses items, and an amendment refuses details, scales and fluids.
+- A draft can always be discarded, and a finished report reopened.
+- No route changes a signed report, or edits a finished one's entries without reopening it. While a
+  report is finished, only a move changes its figures or its aircraft.
+- No route changes a report's mechanic or the time that it was opened.
+- An amendment can be moved exactly when it's unsigned and superseded, and, if it's finished, has no
+  obstacle on the new base. Which refusal it gets otherwise is only tested.
+- A move keeps the status, and never loses, adds or alters an item. It changes no other report, and
+  one that's refused changes nothing.
+
+Proved about signing:
+
+- Every edit or move makes a new revision. A weighing can be signed exactly when it's finished and the
+  inspector gives its latest revision. An amendment needs those too.
+- An amendment is opened, finished or signed only while its base is the current report, and is moved
+  only onto the current report. A report becomes current when it's signed, and through no other route.
+  The proofs show that the database is asked which report is current, and is told of each signing.
+  That it answers rightly, even when several inspectors sign at once, is only tested.
+- Signing changes only a report's status and its signature, which has the id of the inspector who
+  signed. Finding their name, and the date of signing, are only tested.
 - Nothing that a mechanic does signs a report, or gives it a signature.
-- No route invites a name that fails the check for mixed scripts. Which letters that check counts,
-  and that other names are accepted, are only tested.
+
+Proved about names and roles:
+
+- No route enters an unprintable name for a weighing's aircraft, a fluid or an item.
+- No route adds a fluid to a weighing, or an item to a list, that already has one with an alike name.
+- No route invites a name that mixes Latin letters with Cyrillic or Greek ones.
+- For those three rules, what's proved is that no name gets past the check. Which names it finds
+  unprintable, alike or mixed is only tested.
 - A route for inspectors lets in only inspectors, one for mechanics only mechanics, and one for both
-  nobody else. This takes the session's role as given, and which route is for whom is only tested.
+  nobody else. Which route is for whom, and which role a session has, are only tested.
 
 Checked at run time, and tested:
 
@@ -207,19 +226,19 @@ Checked at run time, and tested:
 
 Only tested:
 
-- The attitude correction, which uses a floating-point tangent. It's compared with the lever rule on
+- The correction for pitch, which uses a floating-point tangent. It's compared with the lever rule on
   a tilted body.
-- That each route passes on what it was sent, and that each entry and figure reaches its place in the
-  JSON and the printed page. test/service.py compares the built server's entries, figures and printed
-  rows with exact fractions, up to the largest weighing and amendment allowed.
+- The JSON and the printed page. test/service.py compares the built server's entries, figures and
+  printed rows with exact fractions, up to the largest weighing and amendment allowed.
 - Which report is current and which are an aircraft's, including those that an earlier release saved.
   That an amendment of the current report isn't refused as superseded, and that only one of several
   that are signed at once succeeds. test/service.py races those, and moves, on two copies of the server.
 - That a signed report goes on printing as it did. The page is made afresh each time, so src/golden/
   holds a weighing and an amendment as they were first saved, each with its whole page and its JSON.
-- That drafts are private, since that rests on SQL, which a proof can't see into. Another mechanic and
-  an inspector call every route with a draft there and with it discarded, and get the same replies.
-  How long a reply takes isn't compared. Who may read a finished or a signed report is tested too.
-- Signing in, invitations, how long each lasts, and that a role is for good.
-- Loading, saving and locking, with races, retries and restarts. That includes that what's saved is
-  the weighing just as the proved code left it.
+- That drafts are private. Another mechanic and an inspector call every route with a draft there and
+  with it discarded, and get the same replies. How long a reply takes isn't compared.
+- That only a report's own mechanic edits, reopens, moves or discards it, and who may read a finished
+  or a signed one.
+- Signing in and invitations, how long each lasts, that only an admin manages accounts, and that a
+  role is for good.
+- Loading, saving and locking, with races, retries and restarts.
