@@ -650,3 +650,23 @@ test "when another report is signed during a move, the amendment is signed only 
     expect weight_and_arm(try_sign(ida, g, moved.int_at("revision"))) == "1482.5 at 42.91"
   })
 }
+
+// ## A weighing that was opened before the current report was signed
+
+// Whether it's refused, with the number of the report at that path.
+fn meets_newer(reply: Reply, report: Str) -> Bool {
+  refusal(reply) == "409 newer_report" and reply.text_at("error").ends_with(" {number_of(report)}")
+}
+
+test "a weighing that waited doesn't replace a report that was signed in the meantime" {
+  in_shop((Shop { max, ann, ida, a }) => {
+    v = complete_draft(max, "N100")
+    revision = finished(max, v)
+    before = ida.get(v).body
+    b = signed(ann, ida, amend_with(ann, a, "ELT", "30.0", "130"))
+
+    expect meets_newer(try_sign(ida, v, revision), b)
+    expect ida.get(v).body == before and path_of(current(ida, "N100")) == b
+    expect weight_and_arm(current(ida, "N100")) == "1530.0 at 43.73"
+  })
+}
