@@ -338,6 +338,16 @@ pub fn finish(edit tx: Tx, mechanic: Mechanic, id: WeighingId) -> Weighing {
   finished
 }
 
+// Whether the report with that number was loaded, and shows that it was signed no later than
+// `time`.
+spec fn was_signed_by(number: Int?, time: Moment) -> Bool {
+  any load_among(_, _, id) returned report {
+    number == some(id.value)
+      and report.sheet?.signature is some(signature)
+      and signature.value.signed_at <= time
+  }
+}
+
 // This is all that an inspector can change.
 pub fn sign(edit tx: Tx, inspector: Inspector, id: WeighingId, revision: Int) -> Weighing {
   // It's signed in the caller's own name, and only at the revision that they gave.
@@ -353,6 +363,16 @@ pub fn sign(edit tx: Tx, inspector: Inspector, id: WeighingId, revision: Int) ->
   claim if succeeds and result.sheet is some(saved) and saved.base is some(base) {
     any aircraft.current_report(_, asked) returned current {
       asked == saved.aircraft and current == some(base.value.id)
+    }
+  }
+
+  // A weighing never replaces a report that was signed after it was opened.
+  claim before aircraft.make_current(_, name, _) {
+    any update_owned(_, _, _, _) returned report {
+      report.sheet is some(saved)
+        and (saved.base is not none or any aircraft.current_report(_, asked) returned current {
+          asked == name and (current is none or was_signed_by(current, saved.opened_at))
+        })
     }
   }
 
