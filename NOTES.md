@@ -26,6 +26,8 @@
     removed.
 11. A move never loses, adds or alters an item.
 12. A move changes no other report, and one that's refused changes nothing.
+13. A weighing never replaces a report that was signed after it was opened unless its inspector names
+    that report, even when several sign at once. A refused signing changes nothing.
 
 ## Other rules that a user would notice
 
@@ -61,7 +63,9 @@
   of pitch, 100 readings at a scale, 100 fluids, 100 items in each list, and 100 characters for a name.
 - "Signed last" goes by the order in which signings are saved, whatever the clocks say. Among reports
   that were signed before there were amendments it goes by their times of signing, and then by number.
-- A weighing becomes current when it's signed, even if it was opened before the report that it replaces.
+- A weighing was opened when its draft was, even if it's since been reopened or given another aircraft.
+  A report that shows the very same time wasn't signed after that.
+- `replaces` has to be a whole number or null, even where it's ignored.
 - Another mechanic who tries to edit, reopen, move or discard a signed report gets 404, though they can
   read it.
 - An empty `aircraft=` in a list is the same as leaving it out.

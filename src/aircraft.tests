@@ -3,8 +3,8 @@ import sql
 import tasks
 import server/scenarios { anonymous, kill, move_clock, start }
 import ./scenes {
-  complete_draft, current, finished, joined, listed, open_draft, path_of, signed, signed_in,
-  try_sign, with_earlier_rows, with_server,
+  complete_draft, current, finished, joined, listed, meets_newer, try_replace, open_draft, path_of,
+  signed, signed_in, try_sign, with_earlier_rows, with_server,
 }
 
 with scenarios
@@ -78,7 +78,8 @@ test "the current report is the one that was signed last, under any alike name" 
     _ = signed(max, ida, complete_draft(max, "N200"))
     expect path_of(current(ann, "N100")) == newer
 
-    report = try_sign(ida, older, revision)
+    expect meets_newer(try_sign(ida, older, revision), newer)
+    report = try_replace(ida, older, revision, newer)
     for client in [max, ann, ida] {
       for name in ["N100", "n100", " N100{" ".repeat(100)}"] {
         expect current(client, name).body == report.body
@@ -98,7 +99,7 @@ test "the report that was signed last is current even if the clock went back, an
     (first, second) = (complete_draft(max, "N100"), complete_draft(max, "n100"))
     _ = signed(max, ida, second)
     move_clock(-1h)
-    _ = signed(max, ida, first)
+    expect try_replace(ida, first, finished(max, first), second).status() == 200
     expect path_of(current(max, "N100")) == first
 
     kill()
@@ -107,17 +108,18 @@ test "the report that was signed last is current even if the clock went back, an
   })
 }
 
-test "when an aircraft's first two weighings are signed at once, both are, and one is current" {
+test "when an aircraft's first two weighings are signed at once, one is, and the other is refused" {
   with_server(() => {
     (max, inspectors) = (joined("max"), [joined("ida", "inspector"), joined("ivo", "inspector")])
     paths = [complete_draft(max, "N100"), complete_draft(max, "n100")]
     revisions = paths.map(path => finished(max, path))
-    statuses = simulate(
+    replies = simulate(
       only: [],
-      () => tasks.map_index(2, i => try_sign(inspectors[i], paths[i], revisions[i]).status()),
+      () => tasks.map_index(2, i => try_sign(inspectors[i], paths[i], revisions[i])),
     )
 
-    expect statuses == [200, 200] and paths.has(path_of(current(max, "N100")))
+    (won, lost) = if replies[0].status() == 200 { (0, 1) } else { (1, 0) }
+    expect current(max, "N100").body == replies[won].body and meets_newer(replies[lost], paths[won])
   })
 }
 
@@ -142,7 +144,20 @@ test "of the reports that an earlier release signed, the latest is current until
     for name in ["N200", "n200"] { expect current(ivo, name).int_at("id") == 7002 }
     expect current(ivo, "N4821K").int_at("id") == 7006
 
-    expect try_sign(ivo, "/weighings/7001", 9).status() == 200
+    expect meets_newer(try_sign(ivo, "/weighings/7001", 9), "/weighings/7006")
+    expect try_replace(ivo, "/weighings/7001", 9, "/weighings/7006").status() == 200
     expect current(ivo, "N4821K").int_at("id") == 7001
+  })
+}
+
+test "a report is newer than a weighing only if it shows a later time, even by a microsecond" {
+  (opening, status) = each<(Sql, Int)>(
+    ("update weighing set opened_at = '2027-01-04T00:15:17.5Z' where id = 7001", 200),
+    ("update weighing set opened_at = '2027-01-04T00:15:17.499999Z' where id = 7001", 409),
+  )
+
+  renaming: Sql = "update weighing set aircraft = 'n200' where id = 7001"
+  with_earlier_rows([earlier_rows, earlier_signings, renaming, opening], () => {
+    expect try_sign(joined("ivo", "inspector"), "/weighings/7001", 9).status() == status
   })
 }

@@ -4,9 +4,9 @@ import sql
 import tasks
 import server/scenarios { Reply, TestClient, move_clock }
 import ./scenes {
-  amend, complete_draft, current, drained_oil, finished, install, joined, listed, open_draft,
-  path_of, refusal, remove, signed, signed_in, try_move, try_sign, weigh, weight_and_arm,
-  with_earlier_rows, with_server,
+  amend, complete_draft, current, drained_oil, finished, install, joined, listed, meets_newer,
+  number_of, try_replace, open_draft, path_of, refusal, remove, signed, signed_in, try_move,
+  try_sign, weigh, weight_and_arm, with_earlier_rows, with_server,
 }
 
 with scenarios
@@ -23,8 +23,6 @@ fn in_shop(scene: fn(Shop)) {
     scene(Shop { max, ann, ida, a })
   })
 }
-
-fn number_of(path: Str) -> Str { path.trim_prefix("/weighings/") }
 
 // Whether it's refused, with the number of the report at that path.
 fn is_superseded(reply: Reply, by: Str) -> Bool {
@@ -397,7 +395,7 @@ test "when two amendments of one report are signed at once, one is, and the othe
   })
 }
 
-test "when an amendment and a new weighing are signed at once, the weighing ends up current" {
+test "when an amendment and a new weighing are signed at once, one is, and the other is refused" {
   in_shop((Shop { max, ida, a, .. }) => {
     inspectors = [ida, joined("ivo", "inspector")]
     paths = [amend_with(max, a), complete_draft(max, "n100")]
@@ -407,8 +405,15 @@ test "when an amendment and a new weighing are signed at once, the weighing ends
       () => tasks.map_index(2, i => try_sign(inspectors[i], paths[i], revisions[i])),
     )
 
-    expect replies[1].status() == 200 and current(max, "N100").body == replies[1].body
-    expect replies[0].status() == 200 or is_superseded(replies[0], by: paths[1])
+    (won, lost) = if replies[0].status() == 200 { (0, 1) } else { (1, 0) }
+    expect replies[won].status() == 200 and current(max, "N100").body == replies[won].body
+    expect if lost == 0 {
+      is_superseded(replies[0], by: paths[1])
+    } else {
+      meets_newer(replies[1], paths[0])
+    }
+
+    expect ida.get(paths[lost]).text_at("status") == "finished"
   })
 }
 
@@ -653,12 +658,7 @@ test "when another report is signed during a move, the amendment is signed only 
 
 // ## A weighing that was opened before the current report was signed
 
-// Whether it's refused, with the number of the report at that path.
-fn meets_newer(reply: Reply, report: Str) -> Bool {
-  refusal(reply) == "409 newer_report" and reply.text_at("error").ends_with(" {number_of(report)}")
-}
-
-test "a weighing that waited doesn't replace a report that was signed in the meantime" {
+test "a weighing that waited doesn't replace a report that was signed in the meantime, unless it's named" {
   in_shop((Shop { max, ann, ida, a }) => {
     v = complete_draft(max, "N100")
     revision = finished(max, v)
@@ -666,7 +666,58 @@ test "a weighing that waited doesn't replace a report that was signed in the mea
     b = signed(ann, ida, amend_with(ann, a, "ELT", "30.0", "130"))
 
     expect meets_newer(try_sign(ida, v, revision), b)
+    for other in [a, v] { expect meets_newer(try_replace(ida, v, revision, other), b) }
+    for reply in [try_sign(ida, v, revision - 1), try_replace(ida, v, revision - 1, b)] {
+      expect refusal(reply) == "409 stale_revision"
+    }
+
     expect ida.get(v).body == before and path_of(current(ida, "N100")) == b
     expect weight_and_arm(current(ida, "N100")) == "1530.0 at 43.73"
+
+    report = try_replace(ida, v, revision, b)
+    expect report.status() == 200 and current(ida, "N100").body == report.body
+    expect refusal(try_sign(ida, v, revision)) == "409 signed"
+    _ = signed(max, ida, complete_draft(max, "N100"))
+  })
+}
+
+test "the report to be replaced is ignored where none has to be named" {
+  in_shop((Shop { max, ann, ida, a }) => {
+    late = amend_with(ann, a)
+    revision = finished(ann, late)
+    for path in [amend_with(max, a), complete_draft(max, "N200")] {
+      expect try_replace(ida, path, finished(max, path), "/weighings/99").status() == 200
+    }
+
+    (b, fresh) = (path_of(current(ida, "N100")), complete_draft(max, "N100"))
+    expect is_superseded(try_replace(ida, late, revision, b), by: b)
+    expect try_replace(ida, fresh, finished(max, fresh), a).status() == 200
+  })
+}
+
+test "a weighing counts from when it was opened, even if it's since been renamed or reopened" {
+  in_shop((Shop { max, ann, ida, a }) => {
+    v = complete_draft(max, "N200")
+    _ = finished(max, v)
+    b = signed(ann, ida, amend_with(ann, a))
+    _ = max.post("{v}/reopen", "")
+    _ = max.patch(v, `{"aircraft": "n100"}`)
+    expect meets_newer(try_sign(ida, v, finished(max, v)), b)
+  })
+}
+
+test "when two weighings are signed at once to replace one report, only one does" {
+  in_shop((Shop { max, ann, ida, a }) => {
+    inspectors = [ida, joined("ivo", "inspector")]
+    paths = [complete_draft(max, "N100"), complete_draft(max, "n100")]
+    revisions = paths.map(path => finished(max, path))
+    b = signed(ann, ida, amend_with(ann, a))
+    replies = simulate(
+      only: [],
+      () => tasks.map_index(2, i => try_replace(inspectors[i], paths[i], revisions[i], b)),
+    )
+
+    (won, lost) = if replies[0].status() == 200 { (0, 1) } else { (1, 0) }
+    expect current(ida, "N100").body == replies[won].body and meets_newer(replies[lost], paths[won])
   })
 }

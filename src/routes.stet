@@ -129,10 +129,10 @@ fn reopen(mechanic: Mechanic, edit tx: Tx, id: WeighingId) -> View {
   View(id, store.update(edit tx, mechanic, id, report => report.reopen()))
 }
 
-data Seen is Json { revision: Int }
+data Seen is Json { revision: Int, replaces: Int? = none }
 
 fn sign(inspector: Inspector, edit tx: Tx, id: WeighingId, seen: Seen) -> View {
-  View(id, store.sign(edit tx, inspector, id, seen.revision))
+  View(id, store.sign(edit tx, inspector, id, seen.revision, seen.replaces))
 }
 
 fn print_report(reader: Reader, edit tx: Tx, id: WeighingId) -> http.Response {

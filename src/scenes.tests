@@ -105,6 +105,11 @@ pub fn try_sign(inspector: TestClient, path: Str, revision: Int) -> Reply {
   inspector.post("{path}/sign", json.object().put("revision", revision).finish())
 }
 
+// `replaced` is the path of the report that the inspector names.
+pub fn try_replace(inspector: TestClient, path: Str, revision: Int, replaced: Str) -> Reply {
+  inspector.post("{path}/sign", "\{\"revision\": {revision}, \"replaces\": {number_of(replaced)}}")
+}
+
 // Finishes a draft, and returns its revision.
 pub fn finished(mechanic: TestClient, path: Str) -> Int {
   mechanic.post("{path}/finish", "").int_at("revision")
@@ -117,6 +122,8 @@ pub fn signed(mechanic: TestClient, inspector: TestClient, path: Str) -> Text {
 }
 
 pub fn path_of(reply: Reply) -> Text { "/weighings/{reply.int_at("id")}" }
+
+pub fn number_of(path: Str) -> Str { path.trim_prefix("/weighings/") }
 
 // Opens a draft amendment, and returns its path.
 pub fn amend(mechanic: TestClient, base: Str) -> Text {
@@ -153,6 +160,11 @@ pub fn remove(
 
 // A refusal's status and code, as in "409 signed".
 pub fn refusal(reply: Reply) -> Text { "{reply.status()} {reply.text_at("code")}" }
+
+// Whether a weighing's signing is refused, with the number of the report at that path.
+pub fn meets_newer(reply: Reply, report: Str) -> Bool {
+  refusal(reply) == "409 newer_report" and reply.text_at("error").ends_with(" {number_of(report)}")
+}
 
 pub fn current(client: TestClient, aircraft: Str) -> Reply {
   client.get("/current?aircraft={aircraft.percent_encode()}")

@@ -338,6 +338,20 @@ pub fn finish(edit tx: Tx, mechanic: Mechanic, id: WeighingId) -> Weighing {
   finished
 }
 
+// Only a person knows whether a weighing takes in a report that was signed while it waited, so its
+// inspector has to name that report.
+fn check_nothing_newer(edit tx: Tx, sheet: Sheet, replaces: Int?) {
+  number = aircraft.current_report(edit tx, sheet.aircraft) else return
+  if replaces == some(number) { return }
+  current = load_among(edit tx, signed_reports(), WeighingId(number))
+  signature = current.sheet?.signature?.value else panic("a current report is signed")
+  if signature.signed_at <= sheet.opened_at { return }
+  fail error.conflict(
+    "the current report was signed after this weighing was opened, so to replace it, set replaces to {number}",
+    code: "newer_report",
+  )
+}
+
 // Whether the report with that number was loaded, and shows that it was signed no later than
 // `time`.
 spec fn was_signed_by(number: Int?, time: Moment) -> Bool {
@@ -349,7 +363,13 @@ spec fn was_signed_by(number: Int?, time: Moment) -> Bool {
 }
 
 // This is all that an inspector can change.
-pub fn sign(edit tx: Tx, inspector: Inspector, id: WeighingId, revision: Int) -> Weighing {
+pub fn sign(
+  edit tx: Tx,
+  inspector: Inspector,
+  id: WeighingId,
+  revision: Int,
+  replaces: Int?,
+) -> Weighing {
   // It's signed in the caller's own name, and only at the revision that they gave.
   claim before Weighing.sign(_, signed_revision, signature) {
     signed_revision == revision
@@ -366,12 +386,14 @@ pub fn sign(edit tx: Tx, inspector: Inspector, id: WeighingId, revision: Int) ->
     }
   }
 
-  // A weighing never replaces a report that was signed after it was opened.
+  // A weighing never replaces a report that was signed after it was opened, unless its inspector
+  // names that report.
   claim before aircraft.make_current(_, name, _) {
     any update_owned(_, _, _, _) returned report {
       report.sheet is some(saved)
         and (saved.base is not none or any aircraft.current_report(_, asked) returned current {
-          asked == name and (current is none or was_signed_by(current, saved.opened_at))
+          asked == name
+            and (current is none or current == replaces or was_signed_by(current, saved.opened_at))
         })
     }
   }
@@ -393,6 +415,7 @@ pub fn sign(edit tx: Tx, inspector: Inspector, id: WeighingId, revision: Int) ->
   signed = update_owned(edit tx, owner, id, report => report.sign(revision, signature))
   sheet = signed.sheet else panic("a report that was signed exists")
   check_base_is_current(edit tx, sheet)
+  if sheet.kind() == :weighing { check_nothing_newer(edit tx, sheet, replaces) }
   aircraft.make_current(edit tx, sheet.aircraft, id.value)
   signed
 }

@@ -123,8 +123,8 @@ def printed_rows(page):
     return [[html.unescape(row[0])] + [Fraction(cell.replace(",", "")) for cell in row[1:]] for row in rows if row]
 
 
-def weigh_and_sign(aircraft, pitch, scales, fluids):
-    """Enters a weighing through both copies at once, checks its JSON and its page, and returns its path."""
+def finished_weighing(aircraft, pitch, scales, fluids):
+    """Enters a weighing through both copies at once, and returns its path and its revision."""
     details = {"aircraft": aircraft, "tolerance_lb": 2, "pitch_deg": pitch}
     path = f"/weighings/{call(mechanic, 'POST', '/weighings', details, 201)['id']}"
     entries = [(f"{path}/scales/{name}", scale) for name, scale in zip(SCALES, scales)]
@@ -136,8 +136,15 @@ def weigh_and_sign(aircraft, pitch, scales, fluids):
 
     revision = call(mechanic, "POST", f"{path}/finish")["revision"]
     assert revision == len(entries) + 2
+    return path, revision
+
+
+def weigh_and_sign(aircraft, pitch, scales, fluids):
+    """Checks its JSON and its page, and returns its path."""
+    path, revision = finished_weighing(aircraft, pitch, scales, fluids)
     report = call(inspector, "POST", f"{path}/sign", {"revision": revision}, copy=1)
-    entered = {**details, "mechanic": "max", "scales": dict(zip(SCALES, scales)), "fluids": fluids}
+    entered = {"aircraft": aircraft, "tolerance_lb": 2, "pitch_deg": pitch, "mechanic": "max",
+               "scales": dict(zip(SCALES, scales)), "fluids": fluids}
     assert {name: report[name] for name in entered} == entered, report
     assert report["figures"] == expected_figures(pitch, scales, fluids), report
 
@@ -334,6 +341,30 @@ def race_to_sign(aircraft, inspectors):
             assert call(mechanic, "GET", path)["status"] == "finished"
 
 
+def race_to_replace(aircraft, inspectors):
+    """Has each inspector sign a weighing at the same moment, on both copies, until all are signed. In each round
+    they all name the report that's current, so only one may replace it."""
+    scales = random_weighing(rng)[2]
+    waiting = [finished_weighing(aircraft, 0, scales, {}) for _ in inspectors]
+    named = {}
+    while waiting:
+        together = Barrier(len(waiting))
+
+        def sign(i):
+            path, revision = waiting[i]
+            together.wait()
+            return call(inspectors[i], "POST", f"{path}/sign", {"revision": revision, **named}, [200, 409], copy=i % 2)
+
+        with ThreadPoolExecutor(len(waiting)) as pool:
+            replies = list(pool.map(sign, range(len(waiting))))
+        winner = current(aircraft)
+        del waiting[replies.index(winner)]
+        replies.remove(winner)
+        for reply in replies:
+            assert reply.get("code") == "newer_report" and reply["error"].endswith(f" {winner['id']}"), reply
+        named = {"replaces": winner["id"]}
+
+
 def race_to_move_and_sign(aircraft, count):
     """Each of several rivals is moved and signed, on both copies at once, until all are. No item may be lost."""
     base = current(aircraft)
@@ -379,7 +410,8 @@ try:
     check_largest_amendment()
 
     inspectors = [inspector, joined(admin, "ivo", "inspector")]
-    for rivals in [2, 6] * 10:
+    for n, rivals in enumerate([2, 6] * 10):
+        race_to_replace(f"N8 {n // 3}", inspectors * (rivals // 2))
         race_to_sign("N12345", inspectors * (rivals // 2))
         race_to_move_and_sign("N12345", rivals)
 
