@@ -721,3 +721,31 @@ test "when two weighings are signed at once to replace one report, only one does
     expect current(ida, "N100").body == replies[won].body and meets_newer(replies[lost], paths[won])
   })
 }
+
+// ## A move that would count one change twice
+
+// Opens an amendment that removes a 27 lb battery, and returns its path. On A it's 1,473 lb.
+fn amend_without(mechanic: TestClient, base: Str, name: Str = "battery") -> Text {
+  path = amend(mechanic, base)
+  expect remove(mechanic, path, name, "27.0", "-5").status() == 200
+  path
+}
+
+// Whether it's refused, with that item's name and the number of the amendment at that path.
+fn repeats(reply: Reply, name: Str, amendment: Str) -> Bool {
+  refusal(reply) == "409 repeated_item"
+    and reply.text_at("error").contains("amendment {number_of(amendment)} ")
+    and reply.text_at("error").contains("\"{name}\"")
+}
+
+test "when two mechanics each remove the battery, it isn't taken off twice" {
+  in_shop((Shop { max, ann, ida, a }) => {
+    hers = amend_without(ann, a)
+    _ = finished(ann, hers)
+    before = ann.get(hers).body
+    his = signed(max, ida, amend_without(max, a))
+
+    expect repeats(try_move(ann, hers), "battery", his) and ann.get(hers).body == before
+    expect weight_and_arm(current(ida, "N100")) == "1473.0 at 42.86"
+  })
+}
