@@ -2,10 +2,7 @@
 
 ## Open questions about the spec
 
-- What should a move do to a finished amendment whose items come to no figures on the current report,
-  as when they'd put its balance point outside a new weighing's wheels? It can't stay finished on that
-  base without breaking rule 4 or 10. For now the move is refused with 422 and that obstacle's code,
-  after any 409. Its mechanic can reopen it and move it as a draft, which then shows the obstacle.
+None.
 
 ## Rules that must always hold
 
@@ -28,6 +25,8 @@
 12. A move changes no other report, and one that's refused changes nothing.
 13. A weighing never replaces a report that was signed after it was opened unless its inspector names
     that report, even when several sign at once. A refused signing changes nothing.
+14. An amendment isn't moved while one of its items has a name alike to one in the same list of an
+    amendment of that aircraft that was signed after its base.
 
 ## Other rules that a user would notice
 
@@ -77,6 +76,9 @@
   that report's, so a new weighing's arms replace the earlier one's.
 - A move makes a new revision, even of a finished amendment, so an inspector who read it before has to
   read it again.
+- An item is repeated by its name alone, whatever its weight and arm, and even if a later amendment
+  undid it or the aircraft has since been weighed. If several amendments repeat items, the error gives
+  the one with the lowest number.
 - Nothing checks that a removed item was ever installed. The inspector judges that.
 - An amendment's arm is compared with the three corrected arms after it's rounded, as a weighing's is.
 - An amendment's page lists what was removed and then what was installed, each in order of name.
@@ -90,6 +92,8 @@
 - The tolerance applies to net readings, so 310 lb with a tare of 10 agrees with 400 lb with a tare
   of 100.
 - A scale may bear 0 lb, and the inspector judges that.
+- A finished amendment that would have an obstacle on the current report isn't moved. It gets 422 with
+  that obstacle's code, after any 409.
 - An admin never resets a password.
 - Gaps in the weighings' numbers aren't private, and nor is a finished report's `revision`, which
   shows how many edits its draft had.

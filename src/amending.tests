@@ -749,3 +749,80 @@ test "when two mechanics each remove the battery, it isn't taken off twice" {
     expect weight_and_arm(current(ida, "N100")) == "1473.0 at 42.86"
   })
 }
+
+test "a repeated item is found behind a later amendment, and is cleared, moved and entered again" {
+  in_shop((Shop { max, ann, ida, a }) => {
+    g = amend_without(ann, a, "Battery")
+    _ = install(ann, g, "GPS", "6.5", "14.25")
+    before = ann.post("{g}/finish", "").body
+    b = signed(max, ida, amend_without(max, a))
+    c = signed(max, ida, amend_with(max, b))
+    expect repeats(try_move(ann, g), "Battery", b) and ann.get(g).body == before
+
+    _ = ann.post("{g}/reopen", "")
+    _ = ann.delete("{g}/removed/Battery")
+    moved = try_move(ann, g)
+    expect moved.json_at("amends") == number_of(c)
+    expect moved.json_at("figures")
+      == `{"empty_weight_lb":1482.5,"moment_lb_in":63617.625,"arm_in":42.91}`
+    expect remove(ann, g, "Battery", "27.0", "-5").status() == 200
+  })
+}
+
+test "an item is repeated past a new weighing, but not from the other list or from its own base" {
+  in_shop((Shop { max, ann, ida, a }) => {
+    (g, h) = (amend_with(ann, a, "battery", "23.0", "-5"), amend_without(ann, a))
+    b = signed(max, ida, amend_without(max, a))
+    expect weight_and_arm(try_move(ann, g)) == "1496.0 at 42.13"
+
+    k = amend_without(ann, b)
+    _ = signed(max, ida, complete_draft(max, "N100"))
+    expect repeats(try_move(ann, h), "battery", b)
+    expect weight_and_arm(try_move(ann, k)) == "1473.0 at 42.86"
+  })
+}
+
+test "a repeated item is refused after a move's other conflicts, and before an obstacle" {
+  in_shop((Shop { max, ann, ida, a }) => {
+    (hers, his) = (amend(ann, a), amend(max, a))
+    for (mechanic, path) in [(ann, hers), (max, his)] {
+      _ = remove(mechanic, path, "x", "800", "42")
+    }
+
+    _ = finished(ann, hers)
+    _ = signed(max, ida, his)
+    expect repeats(try_move(ann, hers), "x", his) and refusal(try_move(max, his)) == "409 signed"
+
+    // Now `his` shows a later time than the current report does.
+    move_clock(-1h)
+    again = amend(ann, signed(max, ida, amend_with(max, his)))
+    _ = remove(ann, again, "x")
+    expect refusal(try_move(ann, again)) == "409 not_superseded"
+  })
+}
+
+test "a repeated item's name is given as it was typed, whatever it looks like" {
+  in_shop((Shop { max, ann, ida, a }) => {
+    name = ` {number} "{name}" \ <b>`
+    hers = amend_with(ann, a, name)
+    his = signed(max, ida, amend_with(max, a, name.upper_ascii()))
+    expect repeats(try_move(ann, hers), name, his)
+  })
+}
+
+test "when the same change is signed during a move, it's still not counted twice" {
+  in_shop((Shop { max, ann, ida, a }) => {
+    g = amend_without(ann, a)
+    _ = finished(ann, g)
+    c = amend_without(max, signed(max, ida, amend_with(max, a)))
+    revision = finished(max, c)
+    replies = simulate(only: [], () => tasks.map_index(2, i => {
+      if i == 0 { try_move(ann, g) } else { try_sign(ida, c, revision) }
+    }))
+
+    expect replies[1].status() == 200
+    expect replies[0].status() == 200 or repeats(replies[0], "battery", c)
+    expect is_superseded(try_sign(ida, g, ida.get(g).int_at("revision")), by: c)
+    expect repeats(try_move(ann, g), "battery", c)
+  })
+}

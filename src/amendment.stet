@@ -1,6 +1,7 @@
 // Works out an aircraft's weight and balance from a signed report, and the equipment that has been
 // installed and removed since.
 import json { Json }
+import ./names
 import ./readings { is_half_even }
 import ./reduction { Figures, moment }
 import ./units { Arm, Inches, PoundInches, Pounds, Weight }
@@ -27,6 +28,29 @@ pub fn Equipment.by_name(self, list: ItemList) -> List<(Text, Item)> {
   @items(list)
     .map((name, item) => (copy name, item))
     .sorted_by(named => (named.0.lower_ascii(), named.0[..]))
+}
+
+// Returns the name of one of its items that `other` has in the same list, under any alike name.
+pub fn Equipment.item_also_in(self, other: Equipment) -> Text? {
+  claim if result is some(name) {
+    any list: ItemList { @shares(other, list, name) }
+  }
+
+  claim if result is none {
+    every list: ItemList, name: Text { not @shares(other, list, name) }
+  }
+
+  first_shared(@installed.keys(), other.installed.keys())
+    else first_shared(@removed.keys(), other.removed.keys())
+}
+
+spec fn Equipment.shares(self, other: Equipment, list: ItemList, name: Text) -> Bool {
+  @items(list).has(name) and any theirs, _ in other.items(list) { names.are_alike(name, theirs) }
+}
+
+fn first_shared(own: [Text], others: [Text]) -> Text? {
+  keys = others.map(name => names.likeness_key(name))
+  own.first_where(name => keys.has(names.likeness_key(name)))
 }
 
 // An amendment's figures.

@@ -62,13 +62,14 @@ fn add_routes(edit router: http.Router<Text>) {
 }
 
 // An error's own message may be logged, so it can't have a name that someone typed. A refusal that
-// gives one has a sentence, which is filled in here.
+// gives one has a sentence, which is filled in here. The name is its last value, since a name may
+// look like a placeholder.
 fn error_reply(request: http.Request, failure: error.Error) -> http.Response {
-  if failure.client_code() is "similar_fluid" | "similar_item"
-      and failure.sentence() is some((sentence, [(_, name)])) {
-    body = json.object()
-      .put("error", sentence.replace(`{name}`, name))
-      .put("code", failure.client_code())
+  if failure.client_code() is "similar_fluid" | "similar_item" | "repeated_item"
+      and failure.sentence() is some((sentence, values)) {
+    var message = "{sentence}"
+    for (placeholder, value) in values { message = message.replace("\{{placeholder}}", value) }
+    body = json.object().put("error", message).put("code", failure.client_code())
     return http.json(failure.status, body.finish())
   }
 

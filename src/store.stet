@@ -11,7 +11,7 @@ import server/row_ids { Id }
 import server/tables
 import ./access { Inspector, Mechanic, Reader }
 import ./aircraft
-import ./amendment { Base, ItemList }
+import ./amendment { Base, Equipment, ItemList }
 import ./names
 import ./reduction { Fluid }
 import ./weighing { ReactionRow, Sheet, Signature, Status, Weighing }
@@ -290,6 +290,38 @@ pub fn amend(edit tx: Tx, mechanic: Mechanic, base_id: WeighingId) -> (WeighingI
   )
 }
 
+data SignedAmendment is Row {
+  id: WeighingId,
+  aircraft: Text,
+  signature: json.AsText<Signature>?,
+  equipment: json.AsText<Equipment>,
+}
+
+// Fails with 409 if an amendment that was signed after `base` has one of the mover's items, which
+// would then count twice.
+fn check_nothing_repeats(edit tx: Tx, mover: Sheet, base: Base) {
+  amendments =
+    Sheets.whole().any_owner_read<SignedAmendment>("status = 'signed' and base is not null")
+  key = names.likeness_key(mover.aircraft)
+  later = tx.all<WeighingId>("""
+    select id from {amendments} amendment
+    where aircraft in (select known.name from aircraft_name known where known.aircraft_key = {key})
+      and (signature ->> 'signed_at')::timestamptz > {base.signed_at}
+    order by id
+    """)
+
+  // There may be any number, so only one's items are held at a time.
+  for id in later {
+    other = tx.find<SignedAmendment>(amendments, id) else panic("a signed report is never removed")
+    name = mover.equipment.value.item_also_in(other.equipment.value) else continue
+    fail error.with_sentence(
+      error.conflict(code: "repeated_item"),
+      `amendment {number} was signed after its base and has the same item, so clear "{name}" first`,
+      [("number", "{id.value}"), ("name", name)],
+    )
+  }
+}
+
 // Moves the mechanic's own amendment onto its aircraft's current report.
 pub fn rebase(edit tx: Tx, mechanic: Mechanic, id: WeighingId) -> Weighing {
   // Its new base is the report that was found to be current, exactly as that was signed.
@@ -311,9 +343,11 @@ pub fn rebase(edit tx: Tx, mechanic: Mechanic, id: WeighingId) -> Weighing {
   claim Weighing.sign never called
 
   own = error.found(load_sheet(edit tx, mechanic.owner, id))
-  _ = own.base_to_leave()  // A weighing's aircraft may have no current report to look up.
+  left = own.base_to_leave()  // A weighing's aircraft may have no current report to look up.
 
   base_id = current_number(edit tx, own.aircraft)
+  if left.id != base_id { check_nothing_repeats(edit tx, own, left) }
+
   report = load_among(edit tx, signed_reports(), WeighingId(base_id))
   base = report.as_base(base_id)
   sheet = report.sheet else panic("a report that was loaded exists")

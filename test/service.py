@@ -26,6 +26,7 @@ TREATMENTS = {
     ("aboard", False): "taken out",
 }
 servers = []
+amendments = []  # Those that amend_and_sign has signed, in order.
 
 
 def start(port):
@@ -241,18 +242,28 @@ def amend_and_sign(weighing, installed, removed):
     page = call(mechanic, "GET", f"{path}/report")
     assert printed_rows(page) == expected_amendment_rows(base, installed, removed, expected), page
     paths.append(path)
+    amendments.append(report)
     return report["status"]
 
 
 def move_and_sign(aircraft, installed, removed, is_finished, supersede):
     """Opens an amendment, has `supersede` sign later reports, and moves it. `supersede` returns the weighing
-    that their chain began with. Returns whether it was finished, and its status or its obstacle."""
+    that their chain began with. Returns whether it was finished, and its status, its obstacle or its refusal."""
     path = draft_amendment(current(aircraft), installed, removed)
     if is_finished:
         call(mechanic, "POST", f"{path}/finish", status=[200, 422])
     before = call(mechanic, "GET", path)
     is_finished = before["status"] == "finished"
+    earlier = len(amendments)
     weighing = supersede()
+    repeats = [(name, other["id"]) for other in amendments[earlier:] for side in ["installed", "removed"]
+               for name in before[side] if name in other[side]]
+    if repeats:
+        refusal = call(mechanic, "POST", f"{path}/rebase", status=409)
+        assert any(f'"{name}"' in refusal["error"] and f" {id} " in refusal["error"] for name, id in repeats), refusal
+        assert call(mechanic, "GET", path) == before
+        return is_finished, refusal["code"]
+
     base = current(aircraft)
     arms = [weighing["figures"][scale]["arm_in"] for scale in SCALES]
     expected = expected_amendment(base["figures"], arms, installed, removed)
@@ -289,7 +300,8 @@ def check_random_moves(rng):
 
     supersede()
     outcomes = {move_and_sign("N7 x", random_items(rng), random_items(rng), n % 2, supersede) for n in range(40)}
-    assert outcomes >= {(True, "signed"), (False, "signed"), (False, "arm_outside_reactions")}, outcomes
+    assert outcomes >= {(True, "signed"), (False, "signed"), (False, "arm_outside_reactions"),
+                        (True, "repeated_item"), (False, "repeated_item")}, outcomes
 
 
 def random_items(rng):
@@ -297,7 +309,7 @@ def random_items(rng):
         heaviest = rng.choice([30] * 12 + [3_000, 1_000_000, 1_000_000])
         return {"weight_lb": Fraction(rng.randint(0, heaviest * 10), 10), "arm_in": Fraction(rng.randint(-9_000, 15_000), 100)}
 
-    return {f"item {n}": item() for n in range(rng.randint(0, 3))}
+    return {f"item {n}": item() for n in rng.sample(range(8), rng.randint(0, 3))}
 
 
 def check_largest_amendment():
@@ -318,6 +330,17 @@ def check_largest_amendment():
     assert move_and_sign(aircraft, installed, removed, True, lambda: weigh_with(100)) == (True, "too_heavy")
     weigh_with(97)
     assert move_and_sign(aircraft, installed, removed, True, lambda: weigh_with(97)) == (True, "signed")
+
+    def amend_first(other_installed, other_removed):
+        assert amend_and_sign(weigh_with(97), other_installed, other_removed) == "signed"
+        return weigh_with(97)
+
+    def renamed(items):
+        return {name.replace("📻", "🔋"): item for name, item in items.items()}
+
+    weigh_with(97)
+    assert move_and_sign(aircraft, installed, removed, True, lambda: amend_first(renamed(installed), removed)) == (True, "repeated_item")
+    assert move_and_sign(aircraft, installed, removed, True, lambda: amend_first(renamed(installed), renamed(removed))) == (True, "signed")
 
 
 def race_to_sign(aircraft, inspectors):
@@ -368,7 +391,7 @@ def race_to_replace(aircraft, inspectors):
 def race_to_move_and_sign(aircraft, count):
     """Each of several rivals is moved and signed, on both copies at once, until all are. No item may be lost."""
     base = current(aircraft)
-    rivals = [draft_amendment(base, {"ELT": {"weight_lb": 2**i, "arm_in": 40}}, {}) for i in range(count)]
+    rivals = [draft_amendment(base, {f"ELT {i}": {"weight_lb": 2**i, "arm_in": 40}}, {}) for i in range(count)]
     seen = [call(mechanic, "POST", f"{path}/finish")["revision"] for path in rivals]
     together = Barrier(count)
 
