@@ -1,7 +1,7 @@
 import keys
-import server/scenarios { anonymous, day, move_clock }
+import server/scenarios { anonymous, day, move_clock, start }
 import ./scenes {
-  complete_draft, finished, joined, signed_in, try_invite, try_join, try_login, try_sign,
+  complete_draft, finished, joined, refusal, signed_in, try_invite, try_join, try_login, try_sign,
   with_server,
 }
 
@@ -164,5 +164,42 @@ test "signing out ends one session, and a new password ends the rest" {
     expect desk.post("/logout", "").status() == 401
     expect try_login("max", "the password of max").status() == 401
     expect try_login("max", "a new one for max").status() == 200
+  })
+}
+
+// ## Replacing an admin
+
+fn restart_with_admin(name: Str) {
+  start(["ADMIN_NAME={name}", "ADMIN_PASSWORD=the password of {name}"])
+}
+
+// Returns the path of an account that isn't disabled.
+fn account_path(name: Str) -> Text {
+  "/accounts/{try_login(name, "the password of {name}").text_at("id")}"
+}
+
+test "the admin whom the settings name shuts an earlier admin out, and lets them in again" {
+  with_server(() => {
+    (max, ida, earlier) = (joined("max"), joined("ida", "inspector"), signed_in("admin"))
+    restart_with_admin("admin2")
+    (admin2, first, second) = (signed_in("admin2"), account_path("admin"), account_path("admin2"))
+    for caller in [earlier, admin2] {
+      expect refusal(caller.post("{second}/disable", "")) == "403 outranked"
+    }
+
+    expect admin2.post("{first}/disable", "").status() == 204
+    expect try_invite(earlier, "eve", "inspector").status() == 401
+    expect try_login("admin", "the password of admin").status() == 403
+    _ = scenes.signed(max, ida, complete_draft(max))
+
+    start(["ADMIN_NAME=admin", "ADMIN_PASSWORD=another password for admin"])
+    expect try_login("admin", "the password of admin").status() == 403
+    expect refusal(admin2.post("{first}/enable", "")) == "403 outranked"
+
+    restart_with_admin("admin2")
+    expect admin2.post("{first}/enable", "").status() == 204
+    expect try_login("admin", "another password for admin").status() == 401
+    expect signed_in("admin").get("/accounts").status() == 200
+    expect earlier.get("/accounts").status() == 401
   })
 }
