@@ -203,3 +203,40 @@ test "the admin whom the settings name shuts an earlier admin out, and lets them
     expect earlier.get("/accounts").status() == 401
   })
 }
+
+const admins: List<Text> = ["admin", "boss@example.com", "Éva 3"]
+
+test "whatever ADMIN_NAME is, the admin it names manages every other, and nobody else manages any" {
+  (setting, named) = each(
+    ("admin", "admin"),
+    ("boss@example.com", "boss@example.com"),
+    ("éVA 3", "Éva 3"),
+    ("max", "max"),  // That doesn't make a mechanic an admin.
+    ("", ""),
+  )
+
+  with_server(() => {
+    for (name, role) in [("max", "mechanic"), ("ida", "inspector")] { _ = joined(name, role) }
+    for name in admins { restart_with_admin(name) }
+    restart_with_admin(setting)
+
+    everyone = admins + ["max", "ida"]
+    for caller in everyone {
+      client = signed_in(caller)
+      for target in everyone {
+        (path, session) = (account_path(target), signed_in(target))
+        is_allowed =
+          admins.has(caller) and (not admins.has(target) or (caller == named and target != named))
+        for action in ["disable", "enable"] {
+          reply = client.post("{path}/{action}", "")
+          expect reply.status() == if is_allowed { 204 } else { 403 }
+          if admins.has(caller) and not is_allowed { expect reply.text_at("code") == "outranked" }
+          expect try_login(target, "the password of {target}").status()
+            == if is_allowed and action == "disable" { 403 } else { 200 }
+        }
+
+        expect session.post("/logout", "").status() == if is_allowed { 401 } else { 204 }
+      }
+    }
+  })
+}
