@@ -27,6 +27,8 @@ None.
     that report, even when several sign at once. A refused signing changes nothing.
 14. An amendment isn't moved while one of its items has a name alike to one in the same list of an
     amendment of that aircraft that was signed after its base.
+15. No caller can disable the admin whom ADMIN_NAME names. Starting the service never enables an account
+    or changes a password.
 
 ## Other rules that a user would notice
 
@@ -38,6 +40,8 @@ None.
   aren't Greek or Latin. An older invitation of a name that mixes scripts works until it runs out, but
   can't be sent again. ADMIN_NAME isn't an invitation, so it may mix them.
 - Admins come only from ADMIN_NAME and ADMIN_PASSWORD. Accounts can be disabled, but not removed.
+- ADMIN_NAME names an account in any case of letters, as signing in does. If it's unset, or names a
+  mechanic or an inspector, nobody manages admins, and that account can be disabled like any other.
 - A session lasts 30 days. An account can have 20, and one more ends the least recently used.
 - A draft lasts until its mechanic discards it.
 - One reading is a valid set. A rejected set isn't saved, and the scale keeps what it had.

@@ -9,5 +9,5 @@ limits src/main.stet
   only src/store may use server/tables, server/db_group
   only src/store may use owned.Whole.any_owner_read, owned.owner_by_row_in
   only src/access may use members_sql.member_names
-  only src/accounts may use password_reset.invite_by_hand
+  only src/accounts may use password_reset.invite_by_hand, members.allowed_by_app
   nobody may use other opt-outs

@@ -1,6 +1,7 @@
 // Accounts. An admin invites each person, who then chooses their own password.
 import error
 import json { Json }
+import settings
 import server/account { Password }
 import server/auth
 import server/db { Tx }
@@ -74,7 +75,7 @@ data Invitation is Json { name: Text, role: Role }
 
 // Inviting someone again before they've joined replaces their code and their role.
 fn invite(admin: Staff<Text>, edit tx: Tx, given: Invitation) -> Response {
-  // One admin can't disable another, so only whoever runs the server adds one.
+  // Whoever runs the server decides who its admins are.
   if given.role == :admin {
     fail error.forbidden("only the server's settings can add an admin")
   }
@@ -105,11 +106,32 @@ fn list_accounts(_: Staff<Text>) -> AccountList {
   AccountList { items: members_sql.list().items.map(member => account_of(member)) }
 }
 
+// The account that ADMIN_NAME names, if there is one. Names never change, so it's found just once.
+pub data NamedAdmin { id: Text? }
+
+pub fn find_named_admin() -> NamedAdmin {
+  name = settings.text("ADMIN_NAME") else return NamedAdmin { id: none }
+  NamedAdmin { id: members_sql.by_name(name)?.id }
+}
+
+// An admin manages mechanics and inspectors. The named admin manages every other admin too.
+fn permission_over(admin: Staff<Text>, id: Str) -> members.Permission {
+  // Nobody else gets past the library's ranks, and nobody does so for the named admin's account.
+  claim before members.allowed_by_app() {
+    any settings.Given<NamedAdmin>.get() returned named {
+      named.id == some(admin.id) and named.id != some(id)
+    }
+  }
+
+  is_named = settings.Given<NamedAdmin>.get().id == some(admin.id)
+  if is_named and id != admin.id { members.allowed_by_app() } else { members.as_staff(admin) }
+}
+
 // Accounts are never removed, since reports name them.
 fn disable(admin: Staff<Text>, edit tx: Tx, id: Str) {
-  members.disable(edit tx, id, members.as_staff(admin), accounts)
+  members.disable(edit tx, id, permission_over(admin, id), accounts)
 }
 
 fn enable(admin: Staff<Text>, edit tx: Tx, id: Str) {
-  members.enable(edit tx, id, members.as_staff(admin), accounts)
+  members.enable(edit tx, id, permission_over(admin, id), accounts)
 }

@@ -1,4 +1,5 @@
 import keys
+import tasks
 import server/scenarios { anonymous, day, move_clock, start }
 import ./scenes {
   complete_draft, finished, joined, refusal, signed_in, try_invite, try_join, try_login, try_sign,
@@ -238,5 +239,46 @@ test "whatever ADMIN_NAME is, the admin it names manages every other, and nobody
         expect session.post("/logout", "").status() == if is_allowed { 401 } else { 204 }
       }
     }
+  })
+}
+
+test "the named admin can't disable themselves by spelling their id another way" {
+  with_server(() => {
+    (admin, id) = (signed_in("admin"), account_path("admin").trim_prefix("/accounts/"))
+    for spelling in [id.upper_ascii(), "{id}%20", "admin"] {
+      expect admin.post("/accounts/{spelling}/disable", "").status() == 404
+    }
+
+    expect refusal(admin.post("/accounts/{id}%00/disable", "")) == "400 odd_path"
+    expect refusal(admin.post("/accounts/%6D{id[1..]}/disable", "")) == "403 outranked"
+    expect admin.get("/accounts").status() == 200
+  })
+}
+
+test "when two admins disable each other at once, only the named one is left" {
+  with_server(() => {
+    restart_with_admin("admin2")
+    clients = [signed_in("admin"), signed_in("admin2")]
+    rivals = [account_path("admin2"), account_path("admin")]
+    statuses = simulate(
+      only: [],
+      () => tasks.map_index(2, i => clients[i].post("{rivals[i]}/disable", "").status()),
+    )
+
+    expect statuses is [401 | 403, 204]
+    expect clients.map(client => client.get("/accounts").status()) == [401, 200]
+  })
+}
+
+test "an admin's invitation outlasts their being shut out, until it's sent again" {
+  with_server(() => {
+    codes =
+      ["max", "eve"].map(name => try_invite(signed_in("admin"), name, "mechanic").text_at("code"))
+    restart_with_admin("admin2")
+    admin2 = signed_in("admin2")
+    expect admin2.post("{account_path("admin")}/disable", "").status() == 204
+    expect admin2.get("/accounts").contains("eve")
+      and try_invite(admin2, "eve", "mechanic").status() == 201
+    expect codes.map(code => try_join(code, "a long enough password").status()) == [200, 403]
   })
 }

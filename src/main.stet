@@ -55,6 +55,9 @@ claim never uses aircraft.make_current except [store.sign]
 // that are listed above, only this one lets a route add an account or choose its name.
 claim before password_reset.invite_by_hand(_, name, _, _, _, _) { not names.mixes_scripts(name) }
 
+// No other route gets past the library's ranks of accounts.
+claim never uses members.allowed_by_app except [accounts.permission_over]
+
 fn add_routes(edit router: http.Router<Text>) {
   accounts.add_routes(edit router)
   routes.add_routes(edit router)
@@ -77,7 +80,7 @@ fn error_reply(request: http.Request, failure: error.Error) -> http.Response {
 }
 
 // HOSTS lists the names that the server answers to, and DATABASE_URL names the database.
-// ADMIN_NAME and ADMIN_PASSWORD add the first admin.
+// ADMIN_NAME and ADMIN_PASSWORD add an admin, who is the only one that manages other admins.
 pub fn main() {
   system.private_file_modes()  // so that this machine's other users can't read what it saves
   host = settings.host("HOST") else "127.0.0.1"
@@ -94,8 +97,10 @@ pub fn main() {
   with Db = opened, session.Sessions = session_sql.in_db() {
     members.add_admin_from_env("ADMIN_NAME", "ADMIN_PASSWORD", access.accounts, Int(Role.admin))
     db.transaction(tx => store.index_earlier_reports(edit tx))
-    cores.each(config.core_count(port), _ => {
-      http.serve(host, port, http_config, access.sign_in, error_reply, add_routes)
-    })
+    with settings.Given = settings.give(accounts.find_named_admin()) {
+      cores.each(config.core_count(port), _ => {
+        http.serve(host, port, http_config, access.sign_in, error_reply, add_routes)
+      })
+    }
   }
 }
