@@ -29,6 +29,8 @@ None.
     amendment of that aircraft that was signed after its base.
 15. No caller can disable the admin whom ADMIN_NAME names. Starting the service never enables an account
     or changes a password.
+16. No name changes the order in which the text around it is laid out on a page, even on a report that
+    was signed long ago. A page with no right-to-left character stays byte for byte as it was.
 
 ## Other rules that a user would notice
 
@@ -60,6 +62,9 @@ None.
 - An aircraft's, a fluid's or an item's name has to show something, and can't have a control character
   or a mark that changes the text's direction. One that's already saved stays until its mechanic
   changes it, and an amendment takes its base's aircraft just as that's spelled.
+- A right-to-left character is one of Unicode 15's classes R and AL, or a mark that begins right-to-left
+  text. Arabic digits aren't. In an older name that has one, a control that ends a paragraph is printed
+  as a space, and the marks that begin and end an isolate are made to pair up.
 - The scales have to bear more than the fluids that are taken out, whatever is added back.
 - A number with too many decimal places is refused, not rounded.
 - The limits are 1,000,000 lb for a weight, ±10,000 in for an arm, 0 to 1,000 in for a height, ±45°

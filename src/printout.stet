@@ -3,6 +3,7 @@ import error
 import markup
 import time
 import ./amendment { Base, Equipment, ItemList, Totals }
+import ./direction { isolated }
 import ./reduction { Figures, Fluid, Load, Reaction, missing_from_scales }
 import ./units { Pounds }
 import ./weighing { Scale, Sheet, Signature, Weighing }
@@ -69,11 +70,11 @@ fn attitude_table(report: Weighing, figures: Figures) -> Html {
   "<table>{heading("Reaction", ["Arm (in)", "CG height (in)", "Corrected arm (in)"])}{rows}</table>"
 }
 
-fn balance_row(item: Str, load: Load, class: Str = "") -> Html {
+fn balance_row(item: Html, load: Load, class: Str = "") -> Html {
   "<tr class='{class}'><td>{item}</td>{number(load.weight_lb)}{number(load.arm_in)}{number(load.moment_lb_in)}</tr>"
 }
 
-data Item { title: Text, load: Load }
+data Item { title: Html, load: Load }
 
 fn scale_item(figures: Figures, scale: Scale) -> Item {
   Item { title: "{title_of(scale)} (average net)", load: load_at(figures, scale) }
@@ -85,7 +86,7 @@ fn fluid_item(name: Str, fluid: Fluid) -> Item {
 
   (weight_lb, arm_in) = (fluid.adjustment(), fluid.arm_in)
   Item {
-    title: "{name} ({fluid.weight_lb.text().with_commas()} lb {treatment_of(fluid)})",
+    title: "{isolated(name)} ({fluid.weight_lb.text().with_commas()} lb {treatment_of(fluid)})",
     load: Load { weight_lb, arm_in, moment_lb_in: reduction.moment(weight_lb, arm_in) },
   }
 }
@@ -152,7 +153,7 @@ fn equipment_item(list: ItemList, name: Str, item: amendment.Item) -> Item {
 
   arm_in = item.arm_in
   Item {
-    title: "{name} ({list.name})",
+    title: "{isolated(name)} ({list.name})",
     load: Load { weight_lb, arm_in, moment_lb_in: reduction.moment(weight_lb, arm_in) },
   }
 }
@@ -208,7 +209,8 @@ fn balance_table(items: [Item], totals: Totals) -> Html {
   "<table>{heading("Item", ["Weight (lb)", "Arm (in)", "Moment (lb·in)"])}{rows}</table>"
 }
 
-// The top of either kind of page.
+// The top of either kind of page. A <title> can't have markup, so keep the aircraft's name at its
+// end, where there's nothing for it to reorder.
 fn summary(title: Str, sheet: Sheet, signature: Signature, totals: Totals) -> Html {
   """
     <!doctype html>
@@ -216,14 +218,14 @@ fn summary(title: Str, sheet: Sheet, signature: Signature, totals: Totals) -> Ht
     <meta charset="utf-8">
     <title>{title}: {sheet.aircraft}</title>
     {style}
-    <h1>{title}: {sheet.aircraft}</h1>
+    <h1>{title}: {isolated(sheet.aircraft)}</h1>
     <dl class="result">
       <dt>Empty weight</dt><dd>{totals.empty_weight_lb.text().with_commas()} lb</dd>
       <dt>Centre of gravity arm</dt><dd>{totals.arm_in.text().with_commas()} in</dd>
     </dl>
     <dl>
-      <dt>Mechanic</dt><dd>{sheet.mechanic}, opened {time.date(sheet.opened_at)} (UTC)</dd>
-      <dt>Signed by inspector</dt><dd>{signature.inspector}, {time.date(signature.signed_at)} (UTC)</dd>
+      <dt>Mechanic</dt><dd>{isolated(sheet.mechanic)}, opened {time.date(sheet.opened_at)} (UTC)</dd>
+      <dt>Signed by inspector</dt><dd>{isolated(signature.inspector)}, {time.date(signature.signed_at)} (UTC)</dd>
     </dl>
     """
 }

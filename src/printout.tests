@@ -109,6 +109,34 @@ test "a signed report prints as it did, even if its inspector's name mixes scrip
   })
 }
 
+test "a report that's already signed has each right-to-left name set apart, and the same JSON" {
+  renaming: Sql = """
+    update weighing set aircraft = 'מטוס 5', mechanic = 'שרה';
+    update fluid set name = 'oil' || chr(8238) where name = 'oil';
+    update weighing set status = 'signed', signature = jsonb_build_object(
+      'inspector_id', 'm-ida', 'inspector', 'سارة', 'signed_at', '2027-01-04T00:15:17.432286Z')
+    """
+  with_earlier_rows([earlier_rows, renaming], () => {
+    var page = earlier_page.replace("N4821K</title>", "מטוס 5</title>"), shown = copy earlier_json
+    for (earlier, name) in [
+      ("N4821K", "מטוס 5"),
+      ("max", "שרה"),
+      ("ida", "سارة"),
+      ("oil", "oil\u{202e}"),
+    ] {
+      page = page
+        .replace(" {earlier}<", " <bdi>{name}</bdi><")
+        .replace("<dd>{earlier},", "<dd><bdi>{name}</bdi>,")
+        .replace("<td>{earlier} ", "<td><bdi>{name}</bdi> ")
+      shown = shown.replace("\"{earlier}\"", "\"{name}\"")
+    }
+
+    ivo = joined("ivo", "inspector")
+    expect ivo.get("/weighings/7001/report").body == page
+    expect json.decode<json.Tree>(ivo.get("/weighings/7001").body) == json.decode<json.Tree>(shown)
+  })
+}
+
 test "a report is dated with the day that it's opened and the day that it's signed" {
   with_server(() => {
     (max, ida) = (joined("max"), joined("ida", "inspector"))
@@ -192,6 +220,23 @@ test "a signed amendment prints with all that's needed to check it by hand" {
     expect words_of(html)
       .contains("Base (report 2)|1,502.5|42.01|63,112.625|&lt;img&gt; (installed)")
     expect max.get("{path}/report").body == printed
+  })
+}
+
+test "an amendment's page sets apart its inspector's and its items' right-to-left names" {
+  with_server(() => {
+    (max, sara) = (joined("max"), joined("سارة", "inspector"))
+    path = amend(max, signed(max, sara, complete_draft(max)))
+    _ = install(max, path, "רדיו 2")
+    _ = remove(max, path, "radio ٢")
+    html = max.get("{signed(max, sara, path)}/report").body
+    for line in [
+      "<dd><bdi>سارة</bdi>, 2027-03-01 (UTC)</dd>",
+      "<td><bdi>רדיו 2</bdi> (installed)</td>",
+      "<td>radio ٢ (removed)</td>",
+    ] {
+      expect html.contains(line)
+    }
   })
 }
 
