@@ -31,6 +31,7 @@ None.
     or changes a password.
 16. No name changes the order in which the text around it is laid out on a page, even on a report that
     was signed long ago. A page with no right-to-left character stays byte for byte as it was.
+17. A rejection alters no entry, and one that's refused changes nothing.
 
 ## Other rules that a user would notice
 
@@ -88,6 +89,8 @@ None.
 - An item is repeated by its name alone, whatever its weight and arm, and even if a later amendment
   undid it or the aircraft has since been weighed. If several amendments repeat items, the error gives
   the one with the lowest number.
+- A rejection keeps no reason and no inspector's name, and needs no `revision`. Its mechanic just finds
+  the report as a draft again.
 - Nothing checks that a removed item was ever installed. The inspector judges that.
 - An amendment's arm is compared with the three corrected arms after it's rounded, as a weighing's is.
 - An amendment's page lists what was removed and then what was installed, each in order of name.

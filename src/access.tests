@@ -4,7 +4,7 @@ import server/scenarios
 import server/two_worlds
 import ./scenes {
   amend, complete_draft, drained_oil, finished, fuel_aboard, install, joined, open_draft, remove,
-  signed, signed_in, try_move, try_sign, with_server,
+  signed, signed_in, try_move, try_reject, try_sign, with_server,
 }
 
 with scenarios
@@ -30,7 +30,7 @@ fn set_up_mechanic(name: Str, has_signed: Bool) -> Customer {
   Customer {
     people: [mechanic],
     staff: [inspector, signed_in("admin")],
-    staff_only: ["/accounts/*", "/weighings/:id/sign"],
+    staff_only: ["/accounts/*", "/weighings/:id/sign", "/weighings/:id/reject"],
   }
 }
 
@@ -109,6 +109,7 @@ test "nobody else can tell that a mechanic has a draft, even one that was finish
       _ = outsider.delete("{amendment_path}/installed/ELT")
       _ = remove(outsider, amendment_path, "elt")
       _ = try_sign(outsider, path, draft.int_at("revision"))
+      _ = try_reject(outsider, path)
       _ = outsider.delete("{path}/scales/nose")
     }
 

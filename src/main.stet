@@ -45,8 +45,9 @@ claim never uses Db.write except [
 
 claim never uses db_group.update except [store.update_owned]
 
-// A mechanic's edit or move, and an inspector's signing, are the only ways to reach that.
-claim never uses store.update_owned except [store.update, store.rebase, store.sign]
+// A mechanic's edit or move, and an inspector's signing or rejection, are the only ways to reach
+// that.
+claim never uses store.update_owned except [store.update, store.rebase, store.sign, store.reject]
 
 // Only signing makes a report current.
 claim never uses aircraft.make_current except [store.sign]

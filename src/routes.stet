@@ -33,6 +33,7 @@ pub fn add_routes(edit router: http.Router<Text>) {
   router.change("POST /weighings/:id/finish", finish)
   router.change("POST /weighings/:id/reopen", reopen)
   router.change("POST /weighings/:id/sign", sign)
+  router.change("POST /weighings/:id/reject", reject)
   router.query("GET /weighings/:id/report", print_report)
   router.query("GET /current", show_current)
 }
@@ -133,6 +134,10 @@ data Seen is Json { revision: Int, replaces: Int? = none }
 
 fn sign(inspector: Inspector, edit tx: Tx, id: WeighingId, seen: Seen) -> View {
   View(id, store.sign(edit tx, inspector, id, seen.revision, seen.replaces))
+}
+
+fn reject(inspector: Inspector, edit tx: Tx, id: WeighingId) {
+  store.reject(edit tx, inspector, id)
 }
 
 fn print_report(reader: Reader, edit tx: Tx, id: WeighingId) -> http.Response {

@@ -110,6 +110,8 @@ pub fn try_replace(inspector: TestClient, path: Str, revision: Int, replaced: St
   inspector.post("{path}/sign", "\{\"revision\": {revision}, \"replaces\": {number_of(replaced)}}")
 }
 
+pub fn try_reject(inspector: TestClient, path: Str) -> Reply { inspector.post("{path}/reject", "") }
+
 // Finishes a draft, and returns its revision.
 pub fn finished(mechanic: TestClient, path: Str) -> Int {
   mechanic.post("{path}/finish", "").int_at("revision")

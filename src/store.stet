@@ -396,7 +396,6 @@ spec fn was_signed_by(number: Int?, time: Moment) -> Bool {
   }
 }
 
-// This is all that an inspector can change.
 pub fn sign(
   edit tx: Tx,
   inspector: Inspector,
@@ -452,6 +451,21 @@ pub fn sign(
   if sheet.kind() == :weighing { check_nothing_newer(edit tx, sheet, replaces) }
   aircraft.make_current(edit tx, sheet.aircraft, id.value)
   signed
+}
+
+// Sends a finished report back to its mechanic, whether or not they can still sign in.
+pub fn reject(edit tx: Tx, _inspector: Inspector, id: WeighingId) {
+  // It reopens that report as its mechanic would, so it neither signs it nor changes its base.
+  claim if succeeds { Weighing.reopen returned _ and edit_as_mechanic returned _ }
+  claim before update_owned(_, _, updated_id, _) { updated_id == id }
+
+  owner = owner_of_report(edit tx, id, among: reports())
+  _ = update_owned(
+    edit tx,
+    owner,
+    id,
+    group => edit_as_mechanic(edit group, report => report.reopen()),
+  )
 }
 
 data Unindexed is Row { id: Int, aircraft: Text, signature: json.AsText<Signature>? }

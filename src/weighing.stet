@@ -689,6 +689,14 @@ pub fn Weighing.reopen(edit self) {
   claim succeeds == (old self).has_status(:finished)
   claim if succeeds { @has_status(:draft) }
 
+  // It alters no entry, and only drops the saved figures.
+  claim if succeeds and (old @sheet) is some(before) {
+    @sheet == some(Sheet { ..before, status: :draft, figures: none, totals: none })
+  }
+
+  claim @reactions == old @reactions and @fluids == old @fluids
+  claim if fails { identical(self, old self) }
+
   edit sheet = @sheet else fail error.not_found()
   check_status(sheet.status, needed: :finished)
   sheet.status = :draft

@@ -128,6 +128,13 @@ def largest_weighing():
     return "🛩" * 100, -45, scales, {f"{n:02}" + "🛢" * 98: fluid for n in range(100)}
 
 
+def check_largest_rejection():
+    path, _ = finished_weighing(*largest_weighing())
+    before = call(inspector, "GET", path)
+    call(inspector, "POST", f"{path}/reject", status=204)
+    assert call(mechanic, "GET", path) == {**before, "status": "draft"}
+
+
 def expected_amendment(base, arms, installed, removed):
     """Returns its figures, or else its obstacle. `arms` are those of the weighing that its chain began with."""
     def total(items, part):
@@ -338,6 +345,27 @@ def race_to_replace(aircraft, inspectors):
         named = {"replaces": winner["id"]}
 
 
+def race_to_reject(aircraft, inspectors):
+    """One inspector signs an amendment as another rejects it, on the other copy."""
+    base = current(aircraft)
+    path = draft_amendment(base, {"ELT": {"weight_lb": 3, "arm_in": 40}}, {})
+    before = call(mechanic, "POST", f"{path}/finish")
+    requests = [(f"{path}/sign", {"revision": before["revision"]}, [200, 404]), (f"{path}/reject", None, [204, 409])]
+    together = Barrier(2)
+
+    def send(i):
+        together.wait()
+        return call(inspectors[i], "POST", *requests[i], copy=i)
+
+    with ThreadPoolExecutor(2) as pool:
+        signing, rejection = pool.map(send, range(2))
+    if rejection:
+        assert rejection["code"] == "signed" and current(aircraft) == signing, (signing, rejection)
+    else:
+        assert "error" in signing and current(aircraft) == base, signing
+        assert call(mechanic, "GET", path) == {**before, "status": "draft"}
+
+
 def race_to_move_and_sign(aircraft, count):
     """Each of several rivals is moved and signed, on both copies at once, until all are. No item may be lost."""
     base = current(aircraft)
@@ -381,12 +409,14 @@ try:
     assert outcomes == {"signed", "needs_items", "no_weight", "too_heavy", "arm_outside_reactions"}, outcomes
     check_random_moves(rng)
     check_largest_amendment()
+    check_largest_rejection()
 
     inspectors = [inspector, joined(admin, "ivo", "inspector")]
     for n, rivals in enumerate([2, 6] * 10):
         race_to_replace(f"N8 {n // 3}", inspectors * (rivals // 2))
         race_to_sign("N12345", inspectors * (rivals // 2))
         race_to_move_and_sign("N12345", rivals)
+        race_to_reject("N12345", inspectors)
 
     pages = [call(inspector, "GET", f"{path}/report") for path in paths]
 
