@@ -62,7 +62,7 @@ of gravity is above that wheel's contact point, and a corrected arm is
 | `POST /join` | anyone | Takes an invitation's `code`, and the `password` to set |
 | `POST /logout`, `POST /password` | signed in | Ends this session, or takes `old_password` and `password` and ends them all |
 | `POST /accounts` | admin | Takes `name` and `role` (`mechanic` or `inspector`), and returns a `code` |
-| `GET /accounts`, `POST /accounts/:id/disable`, `…/enable` | admin | Lists accounts, shuts one out, or lets it back in |
+| `GET /accounts`, `POST /accounts/:id/disable`, `…/enable` | admin | Lists accounts, shuts one out, or lets it back in. Only the admin whom ADMIN_NAME names does that to another admin |
 | `POST /weighings` | mechanic | Opens a draft with `aircraft`, `tolerance_lb` and, if it's known, `pitch_deg` |
 | `PATCH`, `DELETE /weighings/:id` | its mechanic | Changes any of those three, or discards the draft |
 | `PUT`, `DELETE /weighings/:id/scales/:scale` | its mechanic | Sets or clears `nose`, `left_main` or `right_main`, with all of its readings |
@@ -71,7 +71,8 @@ of gravity is above that wheel's contact point, and a corrected arm is
 | `PUT`, `DELETE /weighings/:id/installed/:name`, `…/removed/:name` | its mechanic | Sets or clears an amendment's item, with `weight_lb` and `arm_in` |
 | `POST /weighings/:id/rebase` | its mechanic | Moves a superseded amendment, a draft or a finished one, onto the current report |
 | `POST /weighings/:id/finish`, `…/reopen` | its mechanic | Hands it to the inspectors, or takes it back if it's unsigned |
-| `POST /weighings/:id/sign` | inspector | Signs it, if `revision` is still its current one |
+| `POST /weighings/:id/sign` | inspector | Signs it, if `revision` is still its current one. A weighing may also need `replaces` |
+| `POST /weighings/:id/reject` | inspector | Sends a finished report back, just as if its mechanic had reopened it, and answers 204 |
 | `GET /weighings` | mechanic, inspector | Lists them, newest first. Takes `aircraft`, `status`, `limit`, and a page's `next` as `after` |
 | `GET /weighings/:id` | mechanic, inspector | Shows it, with its `figures` or else the `obstacle` to them |
 | `GET /weighings/:id/report` | mechanic, inspector | The signed report, as a page to print |
@@ -83,12 +84,13 @@ Inspectors don't see drafts. A mechanic reads their own reports and anyone's sig
 only their own unless they give an `aircraft`. A refusal has an `error`, and these have a `code` too:
 
 - 400 for an invitation: `bad_name`, as when a name has both a Latin letter and a Cyrillic or Greek one.
+- 403 for disabling or enabling an admin: `outranked`.
 - 422 for an entry: `negative_net`, `readings_disagree`, `too_many_fluids`, `unprintable_name`,
   `similar_fluid`, `too_many_items`, `similar_item`.
 - 422 for finishing or moving, and as a draft's `obstacle`: `needs_pitch`, `needs_readings`,
   `needs_items`, `no_weight`, `too_heavy`, `arm_outside_reactions`.
 - 409: `finished`, `signed`, `not_finished`, `not_signed`, `stale_revision`, `wrong_kind`, `superseded`,
-  `not_superseded`.
+  `not_superseded`, `newer_report`, `repeated_item`.
 
 A fluid's name is saved as it was typed, and it's set again or removed by exactly that name. A new
 name that's alike to a saved one gets `similar_fluid`, after any other refusal, and the `error` gives
@@ -102,6 +104,11 @@ A write to a weighing that's sent again with the same `idempotency-key` header i
 
 Reports are of the same aircraft if their aircraft's names are alike, and its current report is the
 one that was signed last. So a new weighing replaces everything before it, once it's signed.
+
+If the current report was signed after a weighing was opened, only a person knows which of them is
+right. So signing that weighing gets `newer_report`, after any other refusal, and the `error` ends with
+the current report's number. To sign it anyway, give that number as `replaces`. Otherwise reject it.
+`replaces` is ignored where it isn't needed, as on an amendment.
 
 An amendment has its base's aircraft, and shows its base's number as `amends`. In place of a
 tolerance, a pitch, scales and fluids it has two lists, `installed` and `removed`, and an entry of the
@@ -123,9 +130,22 @@ move it onto that report, with `rebase`. Nothing moves by itself.
 
 A move gives the amendment the current report's number, aircraft and figures as its base, and a new
 `revision`. It keeps its items and its status, so an inspector can read a finished one again and sign
-it. A move gets `signed`, `wrong_kind` for a weighing, or `not_superseded`, in that order. After those,
-a finished amendment that would have an obstacle on the current report gets 422 with that code. Reopen
-it, and it moves as a draft that shows the obstacle.
+it. A move gets `signed`, `wrong_kind` for a weighing, `not_superseded` or `repeated_item`, in that
+order. After those, a finished amendment that would have an obstacle on the current report gets 422
+with that code. Reopen it, and it moves as a draft that shows the obstacle.
+
+`repeated_item` means that one of its items has a name alike to one in the same list of an amendment of
+that aircraft that was signed after its base. The `error` gives that item, as the mover spelled it, and
+that amendment's number. If the change really was made twice, clear the item, move, and enter it again.
+
+Those two refusals have limits, which are left to the mechanic and the inspector:
+
+- The service can't tell what was aboard at a weighing. An amendment that's moved onto a new weighing
+  counts its items again if they'd already been installed or removed by then.
+- It can't tell which datum an arm is from. A move keeps its items' arms, even onto a weighing that was
+  measured from another datum.
+- It can't tell that two unlike names, such as "battery" and "main battery", are one item.
+- "After" goes by the times that the reports show, so keep every copy's clock right.
 
 ## Accounts and trust
 
@@ -136,7 +156,25 @@ alike, such as "Ida" and "lda", or "TOM" and the wholly Cyrillic "ТОМ".
 
 An admin never resets a password. If someone forgets theirs, disable the account and invite them under
 a new name. That leaves the old account's drafts behind, since nobody else can reach them. Inspectors
-still see its finished and signed reports.
+still see its finished and signed reports, and can reject the finished ones.
+
+### When an admin leaves, or their password leaks
+
+The admin whom ADMIN_NAME names may disable and enable any other admin. Any other such call on an admin
+gets `outranked`, including on oneself. Starting the service never enables an account or changes a
+password, so a new ADMIN_PASSWORD for the same name does nothing. An admin who can still sign in can
+change a leaked password by `POST /password`, and go on from step 4. Otherwise:
+
+1. Stop every copy. Each goes by its own ADMIN_NAME, so on one that's left running, the old admin could
+   disable the new one.
+2. Start them with an ADMIN_NAME that no account has, and a new ADMIN_PASSWORD.
+3. Sign in as that admin, find the old one in `GET /accounts`, and disable them. That ends their sessions.
+4. Go through `GET /accounts`, since the accounts and invitations that they made go on working.
+   Disable any account that you don't know, and invite again anyone who hasn't joined yet, which ends
+   their old code. Reports that such an account signed stay signed, so weigh those aircraft again.
+
+Leave ADMIN_NAME at the new name. If it names a disabled admin, nobody can enable them or manage any
+other admin until it's changed again.
 
 ## What's proved, and what's only tested
 
@@ -185,19 +223,24 @@ Proved about editing:
   the other entries alone. The details count as one entry here, so it's only tested that a `PATCH` of
   the aircraft, the tolerance or the pitch keeps the other two.
 - A weighing refuses items, and an amendment refuses details, scales and fluids.
-- A draft can always be discarded, and a finished report reopened.
+- A draft can always be discarded, and a finished report reopened. A rejection reopens that one report,
+  which alters no entry.
 - No route changes a signed report, or edits a finished one's entries without reopening it. While a
   report is finished, only a move changes its figures or its aircraft.
 - No route changes a report's mechanic or the time that it was opened.
-- An amendment can be moved exactly when it's unsigned and superseded, and, if it's finished, has no
-  obstacle on the new base. Which refusal it gets otherwise is only tested.
+- Unless it repeats an item, an amendment can be moved exactly when it's unsigned and superseded, and, if
+  it's finished, has no obstacle on the new base. Which refusal it gets otherwise is only tested.
+- Comparing two amendments finds an item exactly when they have alike names in the same list. Finding
+  those that were signed after a move's base, and refusing the move, are only tested.
 - A move keeps the status, and never loses, adds or alters an item. It changes no other report, and
   one that's refused changes nothing.
 
 Proved about signing:
 
-- Every edit or move makes a new revision. A weighing can be signed exactly when it's finished and the
-  inspector gives its latest revision. An amendment needs those too.
+- Every edit or move makes a new revision. A report is signed only if it's finished and the inspector
+  gives its latest revision.
+- A weighing replaces a current report that shows a later time of signing than its own opening only if
+  the inspector names that report. That it isn't refused otherwise is only tested.
 - An amendment is opened, finished or signed only while its base is the current report, and is moved
   only onto the current report. A report becomes current when it's signed, and through no other route.
   The proofs show that the database is asked which report is current, and is told of each signing.
@@ -213,6 +256,8 @@ Proved about names and roles:
 - No route invites a name that mixes Latin letters with Cyrillic or Greek ones.
 - For those three rules, what's proved is that no name gets past the check. Which names it finds
   unprintable, alike or mixed is only tested.
+- Only the account that was found for ADMIN_NAME gets past the library's rule that an admin manages no
+  admin, and never for itself. Finding that account, and the library's rule, are only tested.
 - A route for inspectors lets in only inspectors, one for mechanics only mechanics, and one for both
   nobody else. Which route is for whom, and which role a session has, are only tested.
 
@@ -232,13 +277,17 @@ Only tested:
   printed rows with exact fractions, up to the largest weighing and amendment allowed.
 - Which report is current and which are an aircraft's, including those that an earlier release saved.
   That an amendment of the current report isn't refused as superseded, and that only one of several
-  that are signed at once succeeds. test/service.py races those, and moves, on two copies of the server.
+  that are signed at once succeeds. test/service.py races those, moves and rejections on two copies of
+  the server.
+- That a refused signing or rejection changes nothing, which rests on its transaction being undone.
+- That no name reorders the text around it. test/direction.py lays out pages with ICU, with every
+  character and with drawn names, and is skipped without ICU or psql. No browser is used.
 - That a signed report goes on printing as it did. The page is made afresh each time, so src/golden/
   holds a weighing and an amendment as they were first saved, each with its whole page and its JSON.
 - That drafts are private. Another mechanic and an inspector call every route with a draft there and
   with it discarded, and get the same replies. How long a reply takes isn't compared.
 - That only a report's own mechanic edits, reopens, moves or discards it, and who may read a finished
   or a signed one.
-- Signing in and invitations, how long each lasts, that only an admin manages accounts, and that a
-  role is for good.
+- Signing in and invitations, how long each lasts, that only an admin manages accounts, that a role is
+  for good, and that starting the service enables no account and changes no password.
 - Loading, saving and locking, with races, retries and restarts.
