@@ -2,8 +2,8 @@ import keys
 import tasks
 import server/scenarios { anonymous, day, move_clock, start }
 import ./scenes {
-  complete_draft, finished, joined, refusal, signed_in, try_invite, try_join, try_login, try_sign,
-  with_server,
+  account_path, complete_draft, finished, joined, refusal, signed_in, try_invite, try_join,
+  try_login, try_sign, with_server,
 }
 
 with scenarios
@@ -172,11 +172,6 @@ test "signing out ends one session, and a new password ends the rest" {
 
 fn restart_with_admin(name: Str) {
   start(["ADMIN_NAME={name}", "ADMIN_PASSWORD=the password of {name}"])
-}
-
-// Returns the path of an account that isn't disabled.
-fn account_path(name: Str) -> Text {
-  "/accounts/{try_login(name, "the password of {name}").text_at("id")}"
 }
 
 test "the admin whom the settings name shuts an earlier admin out, and lets them in again" {

@@ -3,8 +3,8 @@ import sql
 import tasks
 import server/scenarios { anonymous, kill, move_clock, start }
 import ./scenes {
-  complete_draft, current, finished, joined, listed, meets_newer, try_replace, open_draft, path_of,
-  signed, signed_in, try_sign, with_earlier_rows, with_server,
+  complete_draft, conflicts_with, current, earlier_weighing, finished, joined, listed, open_draft,
+  path_of, signed, signed_in, try_replace, try_sign, with_earlier_rows, with_server,
 }
 
 with scenarios
@@ -53,10 +53,8 @@ test "a draft is listed under the aircraft that it names now" {
   })
 }
 
-const earlier_rows: Sql = embed "golden/finished_report.sql"
-
 test "a report that an earlier release saved is listed under its aircraft" {
-  with_earlier_rows([earlier_rows], () => {
+  with_earlier_rows([earlier_weighing], () => {
     ivo = joined("ivo", "inspector")
     expect listed(ivo, "aircraft=n4821k") == ["/weighings/7001"]
     kill()
@@ -78,7 +76,7 @@ test "the current report is the one that was signed last, under any alike name" 
     _ = signed(max, ida, complete_draft(max, "N200"))
     expect path_of(current(ann, "N100")) == newer
 
-    expect meets_newer(try_sign(ida, older, revision), newer)
+    expect conflicts_with(try_sign(ida, older, revision), "newer_report", newer)
     report = try_replace(ida, older, revision, newer)
     for client in [max, ann, ida] {
       for name in ["N100", "n100", " N100{" ".repeat(100)}"] {
@@ -119,13 +117,14 @@ test "when an aircraft's first two weighings are signed at once, one is, and the
     )
 
     (won, lost) = if replies[0].status() == 200 { (0, 1) } else { (1, 0) }
-    expect current(max, "N100").body == replies[won].body and meets_newer(replies[lost], paths[won])
+    expect current(max, "N100").body == replies[won].body
+      and conflicts_with(replies[lost], "newer_report", paths[won])
   })
 }
 
 // 7002 was signed last of N200's, though its time isn't last as text. 7005 and 7006 were signed
 // together, by a clock that was far ahead.
-const earlier_signings: Sql = """
+const five_signed_copies: Sql = """
   insert into weighing
     (id, mechanic_id, mechanic, opened_at, revision, aircraft, tolerance_lb, pitch_deg, status, figures, signature)
   select number, mechanic_id, mechanic, opened_at, revision, name, tolerance_lb, pitch_deg, 'signed', figures,
@@ -139,12 +138,12 @@ const earlier_signings: Sql = """
   """
 
 test "of the reports that an earlier release signed, the latest is current until another is signed" {
-  with_earlier_rows([earlier_rows, earlier_signings], () => {
+  with_earlier_rows([earlier_weighing, five_signed_copies], () => {
     ivo = joined("ivo", "inspector")
     for name in ["N200", "n200"] { expect current(ivo, name).int_at("id") == 7002 }
     expect current(ivo, "N4821K").int_at("id") == 7006
 
-    expect meets_newer(try_sign(ivo, "/weighings/7001", 9), "/weighings/7006")
+    expect conflicts_with(try_sign(ivo, "/weighings/7001", 9), "newer_report", "/weighings/7006")
     expect try_replace(ivo, "/weighings/7001", 9, "/weighings/7006").status() == 200
     expect current(ivo, "N4821K").int_at("id") == 7001
   })
@@ -157,7 +156,7 @@ test "a report is newer than a weighing only if it shows a later time, even by a
   )
 
   renaming: Sql = "update weighing set aircraft = 'n200' where id = 7001"
-  with_earlier_rows([earlier_rows, earlier_signings, renaming, opening], () => {
+  with_earlier_rows([earlier_weighing, five_signed_copies, renaming, opening], () => {
     expect try_sign(joined("ivo", "inspector"), "/weighings/7001", 9).status() == status
   })
 }

@@ -4,30 +4,14 @@ import sql
 import tasks
 import server/scenarios { Reply, TestClient, move_clock }
 import ./scenes {
-  amend, complete_draft, current, drained_oil, finished, install, joined, listed, meets_newer,
-  number_of, try_replace, open_draft, path_of, refusal, remove, signed, signed_in, try_move,
-  try_sign, weigh, weight_and_arm, with_earlier_rows, with_server,
+  Shop, amend, amend_with, complete_draft, conflicts_with, current, drained_oil, earlier_weighing,
+  finished, in_shop, install, joined, listed, number_of, open_draft, path_of, refit, refusal,
+  remove, signed, signed_in, try_move, try_replace, try_sign, weigh, weight_and_arm,
+  with_earlier_rows,
 }
 
 with scenarios
 with Keys, KeyChecks = scenes.database_keys()
-
-// Two mechanics, an inspector, and the path of max's signed weighing of N100. That's 1,500 lb at
-// 42 in, on wheels at −10 in and 55 in.
-type Shop { max: TestClient, ann: TestClient, ida: TestClient, a: Text }
-
-fn in_shop(scene: fn(Shop)) {
-  with_server(() => {
-    (max, ann, ida) = (joined("max"), joined("ann"), joined("ida", "inspector"))
-    a = signed(max, ida, complete_draft(max, "N100"))
-    scene(Shop { max, ann, ida, a })
-  })
-}
-
-// Whether it's refused, with the number of the report at that path.
-fn is_superseded(reply: Reply, by: Str) -> Bool {
-  refusal(reply) == "409 superseded" and reply.text_at("error").ends_with(" {number_of(by)}")
-}
 
 // ## Opening
 
@@ -67,7 +51,7 @@ test "only a mechanic amends, and only a signed report" {
 test "a report can't be amended once another is current" {
   in_shop((Shop { max, ann, ida, a }) => {
     newer = signed(max, ida, complete_draft(max, "n100"))
-    expect is_superseded(ann.post("{a}/amend", ""), by: newer)
+    expect conflicts_with(ann.post("{a}/amend", ""), "superseded", newer)
     expect listed(ann, "").is_empty()
     expect ann.get(amend(ann, newer)).text_at("aircraft") == "n100"
   })
@@ -110,10 +94,8 @@ test "an aircraft's list has the caller's own draft amendment, and nobody else's
   })
 }
 
-const earlier_rows: Sql = embed "golden/finished_report.sql"
-
 // Makes 7002 a copy of 7001, and signs it first. Their aircraft are alike.
-const earlier_signings: Sql = """
+const two_alike_signings: Sql = """
   insert into weighing
     (id, mechanic_id, mechanic, opened_at, revision, aircraft, tolerance_lb, pitch_deg, status, figures)
   select 7002, mechanic_id, mechanic, opened_at, revision, 'n4821k', tolerance_lb, pitch_deg, status, figures
@@ -125,22 +107,15 @@ const earlier_signings: Sql = """
 
 test "of two earlier reports, the one that was signed later is amended, whatever its name" {
   renaming: Sql = "update weighing set aircraft = 'N4821K' || chr(8206)"
-  with_earlier_rows([earlier_rows, renaming, earlier_signings], () => {
+  with_earlier_rows([earlier_weighing, renaming, two_alike_signings], () => {
     ann = joined("ann")
     for name in ["N4821K", "n4821k"] { expect current(ann, name).int_at("id") == 7001 }
     expect ann.get(amend(ann, "/weighings/7001")).text_at("aircraft") == "N4821K\u{200e}"
-    expect is_superseded(ann.post("/weighings/7002/amend", ""), by: "/weighings/7001")
+    expect conflicts_with(ann.post("/weighings/7002/amend", ""), "superseded", "/weighings/7001")
   })
 }
 
 // ## Items and figures
-
-// Swaps the battery and adds a GPS, and returns the last reply.
-fn refit(mechanic: TestClient, path: Str) -> Reply {
-  _ = remove(mechanic, path, "battery", "27.0", "-5")
-  _ = install(mechanic, path, "battery", "23.0", "-5")
-  install(mechanic, path, "GPS", "6.5", "14.25")
-}
 
 test "an amendment's figures follow its items, and one name may be in both lists" {
   in_shop((Shop { ann, a, .. }) => {
@@ -260,19 +235,6 @@ test "when three devices enter alike items at once, only one is saved" {
 
 // ## Finishing and signing
 
-// Opens an amendment that installs one item, and returns its path.
-fn amend_with(
-  mechanic: TestClient,
-  base: Str,
-  name: Str = "ELT",
-  pounds: Str = "3",
-  inches: Str = "130",
-) -> Text {
-  path = amend(mechanic, base)
-  expect install(mechanic, path, name, pounds, inches).status() == 200
-  path
-}
-
 test "an amendment is current once it's signed, and is amended in turn from its exact moment" {
   in_shop((Shop { max, ann, ida, a }) => {
     (shown, printed) = (max.get(a).body, max.get("{a}/report").body)
@@ -291,7 +253,7 @@ test "an amendment is current once it's signed, and is amended in turn from its 
     expect next.json_at("amends") == number_of(hers) and next.json_at("removed") == "\{}"
     expect next.json_at("figures")
       == `{"empty_weight_lb":1505.5,"moment_lb_in":63502.625,"arm_in":42.18}`
-    expect is_superseded(max.post("{a}/amend", ""), by: hers)
+    expect conflicts_with(max.post("{a}/amend", ""), "superseded", hers)
   })
 }
 
@@ -352,8 +314,8 @@ test "a new weighing supersedes the amendments that aren't signed, and nothing e
     fresh = complete_draft(max, "n100")
     _ = weigh(max, fresh, "nose", "-10", ["330"])
     _ = signed(max, ida, fresh)
-    expect is_superseded(ann.post("{hers}/finish", ""), by: fresh)
-    expect is_superseded(try_sign(ida, his, revision), by: fresh)
+    expect conflicts_with(ann.post("{hers}/finish", ""), "superseded", fresh)
+    expect conflicts_with(try_sign(ida, his, revision), "superseded", fresh)
     expect ann.get(hers).body == draft and max.get(his).body == report
     expect weight_and_arm(current(ann, "N100")) == "1520.0 at 41.32"
     expect current(ann, "N-100").status() == 404
@@ -384,7 +346,7 @@ test "when two amendments of one report are signed at once, one is, and the othe
     (won, lost) = if replies[0].status() == 200 { (0, 1) } else { (1, 0) }
     expect weight_and_arm(replies[won]) == ["1503.0 at 42.18", "1506.5 at 41.88"][won]
     expect current(ida, "N100").body == replies[won].body
-    expect is_superseded(replies[lost], by: paths[won])
+    expect conflicts_with(replies[lost], "superseded", paths[won])
     expect ida.get(paths[lost]).text_at("status") == "finished"
 
     (mechanic, (name, pounds, inches)) = (mechanics[lost], items[lost])
@@ -408,9 +370,9 @@ test "when an amendment and a new weighing are signed at once, one is, and the o
     (won, lost) = if replies[0].status() == 200 { (0, 1) } else { (1, 0) }
     expect replies[won].status() == 200 and current(max, "N100").body == replies[won].body
     expect if lost == 0 {
-      is_superseded(replies[0], by: paths[1])
+      conflicts_with(replies[0], "superseded", paths[1])
     } else {
-      meets_newer(replies[1], paths[0])
+      conflicts_with(replies[1], "newer_report", paths[0])
     }
 
     expect ida.get(paths[lost]).text_at("status") == "finished"
@@ -474,7 +436,7 @@ test "an amendment is moved again onto a new weighing, and takes its aircraft as
     fresh = complete_draft(max, "n100")
     _ = weigh(max, fresh, "nose", "-10", ["330"])
     _ = signed(max, ida, fresh)
-    expect is_superseded(ann.post("{g}/finish", ""), by: fresh)
+    expect conflicts_with(ann.post("{g}/finish", ""), "superseded", fresh)
 
     moved = try_move(ann, g)
     expect moved.text_at("aircraft") == "n100" and moved.json_at("amends") == number_of(fresh)
@@ -626,7 +588,8 @@ test "when an inspector signs an amendment as it's moved, it isn't signed on a b
       if i == 0 { try_move(ann, g) } else { try_sign(ida, g, seen) }
     }))
 
-    expect is_superseded(replies[1], by: b) or refusal(replies[1]) == "409 stale_revision"
+    expect conflicts_with(replies[1], "superseded", b)
+      or refusal(replies[1]) == "409 stale_revision"
     expect replies[0].text_at("status") == "finished" and ida.get(g).body == replies[0].body
     expect path_of(current(ida, "N100")) == b
   })
@@ -648,7 +611,7 @@ test "when another report is signed during a move, the amendment is signed only 
     var moved = replies[0]
     if moved.json_at("amends") == number_of(b) {
       expect weight_and_arm(moved) == "1509.5 at 42.06"
-      expect is_superseded(try_sign(ida, g, moved.int_at("revision")), by: c)
+      expect conflicts_with(try_sign(ida, g, moved.int_at("revision")), "superseded", c)
       moved = try_move(ann, g)
     }
 
@@ -665,8 +628,11 @@ test "a weighing that waited doesn't replace a report that was signed in the mea
     before = ida.get(v).body
     b = signed(ann, ida, amend_with(ann, a, "ELT", "30.0", "130"))
 
-    expect meets_newer(try_sign(ida, v, revision), b)
-    for other in [a, v] { expect meets_newer(try_replace(ida, v, revision, other), b) }
+    expect conflicts_with(try_sign(ida, v, revision), "newer_report", b)
+    for other in [a, v] {
+      expect conflicts_with(try_replace(ida, v, revision, other), "newer_report", b)
+    }
+
     for reply in [try_sign(ida, v, revision - 1), try_replace(ida, v, revision - 1, b)] {
       expect refusal(reply) == "409 stale_revision"
     }
@@ -690,7 +656,7 @@ test "the report to be replaced is ignored where none has to be named" {
     }
 
     (b, fresh) = (path_of(current(ida, "N100")), complete_draft(max, "N100"))
-    expect is_superseded(try_replace(ida, late, revision, b), by: b)
+    expect conflicts_with(try_replace(ida, late, revision, b), "superseded", b)
     expect try_replace(ida, fresh, finished(max, fresh), a).status() == 200
   })
 }
@@ -702,7 +668,7 @@ test "a weighing counts from when it was opened, even if it's since been renamed
     b = signed(ann, ida, amend_with(ann, a))
     _ = max.post("{v}/reopen", "")
     _ = max.patch(v, `{"aircraft": "n100"}`)
-    expect meets_newer(try_sign(ida, v, finished(max, v)), b)
+    expect conflicts_with(try_sign(ida, v, finished(max, v)), "newer_report", b)
   })
 }
 
@@ -718,7 +684,8 @@ test "when two weighings are signed at once to replace one report, only one does
     )
 
     (won, lost) = if replies[0].status() == 200 { (0, 1) } else { (1, 0) }
-    expect current(ida, "N100").body == replies[won].body and meets_newer(replies[lost], paths[won])
+    expect current(ida, "N100").body == replies[won].body
+      and conflicts_with(replies[lost], "newer_report", paths[won])
   })
 }
 
@@ -822,7 +789,7 @@ test "when the same change is signed during a move, it's still not counted twice
 
     expect replies[1].status() == 200
     expect replies[0].status() == 200 or repeats(replies[0], "battery", c)
-    expect is_superseded(try_sign(ida, g, ida.get(g).int_at("revision")), by: c)
+    expect conflicts_with(try_sign(ida, g, ida.get(g).int_at("revision")), "superseded", c)
     expect repeats(try_move(ann, g), "battery", c)
   })
 }

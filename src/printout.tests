@@ -3,8 +3,8 @@ import keys
 import sql
 import server/scenarios { anonymous, day, kill, move_clock, start, wait }
 import ./scenes {
-  amend, complete_draft, drained_oil, finished, fuel_aboard, install, joined, remove, signed,
-  try_move, try_sign, with_earlier_rows, with_server,
+  amend, complete_draft, drained_oil, earlier_weighing, finished, fuel_aboard, install, joined,
+  remove, signed, try_move, try_sign, with_earlier_rows, with_server,
 }
 
 with scenarios
@@ -54,7 +54,6 @@ test "a signed report prints with its figures, and the same way later" {
 
 // These stand for reports that have already been signed and filed, so never edit them to suit a
 // change. If new reports are to print differently, the old ones still have to print like this.
-const earlier_rows: Sql = embed "golden/finished_report.sql"
 const earlier_page: Str = embed "golden/signed_report.html"
 const earlier_json: Str = embed "golden/signed_report.json"
 
@@ -64,7 +63,7 @@ const earlier_signing: Sql = """
   """
 
 test "a report that the first release saved is shown and printed just as it was then" {
-  with_earlier_rows([earlier_rows, earlier_signing], () => {
+  with_earlier_rows([earlier_weighing, earlier_signing], () => {
     ivo = joined("ivo", "inspector")
     expect ivo.get("/weighings/7001/report").body == earlier_page
     expect json.decode<json.Tree>(ivo.get("/weighings/7001").body)
@@ -75,16 +74,19 @@ test "a report that the first release saved is shown and printed just as it was 
 // With another pitch, the saved figures are no longer what the entries come to, just as if the
 // arithmetic had changed since.
 test "a signed report keeps its saved figures, whatever its entries would come to today" {
-  with_earlier_rows([earlier_rows, "update weighing set pitch_deg = 9", earlier_signing], () => {
-    ivo = joined("ivo", "inspector")
-    expect ivo.get("/weighings/7001/report").body == earlier_page.replace("-1.75°", "9.00°")
-    expect ivo.get("/weighings/7001").json_at("figures.arm_in") == "45.56"
-  })
+  with_earlier_rows(
+    [earlier_weighing, "update weighing set pitch_deg = 9", earlier_signing],
+    () => {
+      ivo = joined("ivo", "inspector")
+      expect ivo.get("/weighings/7001/report").body == earlier_page.replace("-1.75°", "9.00°")
+      expect ivo.get("/weighings/7001").json_at("figures.arm_in") == "45.56"
+    },
+  )
 }
 
 test "a signed report prints as it did, even with a name that can't be entered today" {
   renaming: Sql = "update weighing set aircraft = 'N4821K' || chr(8206)"
-  with_earlier_rows([earlier_rows, renaming, earlier_signing], () => {
+  with_earlier_rows([earlier_weighing, renaming, earlier_signing], () => {
     expect joined("ivo", "inspector").get("/weighings/7001/report").body
       == earlier_page.replace("N4821K", "N4821K\u{200e}")
   })
@@ -92,7 +94,7 @@ test "a signed report prints as it did, even with a name that can't be entered t
 
 test "a signed report prints as it did, even with two alike fluids" {
   renaming: Sql = "update fluid set name = 'oil ' where name = 'usable fuel'"
-  with_earlier_rows([earlier_rows, renaming, earlier_signing], () => {
+  with_earlier_rows([earlier_weighing, renaming, earlier_signing], () => {
     expect joined("ivo", "inspector").get("/weighings/7001/report").body
       == earlier_page.replace("usable fuel", "oil ")
   })
@@ -103,7 +105,7 @@ test "a signed report prints as it did, even if its inspector's name mixes scrip
     update weighing set status = 'signed', signature = jsonb_build_object(
       'inspector_id', 'm-ida', 'inspector', chr(1110) || 'da', 'signed_at', '2027-01-04T00:15:17.432286Z')
     """
-  with_earlier_rows([earlier_rows, signing], () => {
+  with_earlier_rows([earlier_weighing, signing], () => {
     expect joined("ivo", "inspector").get("/weighings/7001/report").body
       == earlier_page.replace("<dd>ida,", "<dd>\u{456}da,")
   })
@@ -116,7 +118,7 @@ test "a report that's already signed has each right-to-left name set apart, and 
     update weighing set status = 'signed', signature = jsonb_build_object(
       'inspector_id', 'm-ida', 'inspector', 'سارة', 'signed_at', '2027-01-04T00:15:17.432286Z')
     """
-  with_earlier_rows([earlier_rows, renaming], () => {
+  with_earlier_rows([earlier_weighing, renaming], () => {
     var page = earlier_page.replace("N4821K</title>", "מטוס 5</title>"), shown = copy earlier_json
     for (earlier, name) in [
       ("N4821K", "מטוס 5"),

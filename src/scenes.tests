@@ -9,6 +9,8 @@ import server/test_db
 import ./database
 import ./main
 
+// ## Servers
+
 // The test database accepts any client, so its password is empty.
 pub fn database_keys() -> FakeKeys { FakeKeys.with_keys([("DATABASE_URL", "".bytes)]) }
 
@@ -18,8 +20,23 @@ pub fn with_server(scene: fn()) {
   test_db.run(main.main, database.Migrations.steps, settings: settings, scene)
 }
 
+// Two mechanics, an inspector, and the path of max's signed weighing of N100. That's 1,500 lb at
+// 42 in, on wheels at −10 in and 55 in.
+pub data Shop { max: TestClient, ann: TestClient, ida: TestClient, a: Text }
+
+pub fn in_shop(scene: fn(Shop)) {
+  with_server(() => {
+    (max, ann, ida) = (joined("max"), joined("ann"), joined("ida", "inspector"))
+    a = signed(max, ida, complete_draft(max, "N100"))
+    scene(Shop { max, ann, ida, a })
+  })
+}
+
 const steps_in_first_release = 20
 pub const steps_with_first_amendments = 27
+
+// A finished weighing of N4821K, as the first release saved it. It's number 7001, at revision 9.
+pub const earlier_weighing: Sql = embed "golden/finished_report.sql"
 
 // Starts on a database that an earlier release left, so any later migration runs on its rows.
 pub fn with_earlier_rows(rows: [Sql], steps: Int = steps_in_first_release, scene: fn()) {
@@ -31,6 +48,8 @@ pub fn with_earlier_rows(rows: [Sql], steps: Int = steps_in_first_release, scene
     scene,
   )
 }
+
+// ## Accounts
 
 pub fn try_login(name: Str, password: Str) -> Reply {
   anonymous().post("/login", json.object().put("name", name).put("password", password).finish())
@@ -56,6 +75,13 @@ pub fn joined(name: Str, role: Str = "mechanic") -> TestClient {
   signed_in(name)
 }
 
+// Returns the path of an account that isn't disabled.
+pub fn account_path(name: Str) -> Text {
+  "/accounts/{try_login(name, "the password of {name}").text_at("id")}"
+}
+
+// ## Weighings
+
 // Opens a draft with a tolerance of 2 lb, and returns its path.
 pub fn open_draft(mechanic: TestClient, aircraft: Str = "N12345") -> Text {
   reply = mechanic.post(
@@ -63,7 +89,7 @@ pub fn open_draft(mechanic: TestClient, aircraft: Str = "N12345") -> Text {
     json.object().put("aircraft", aircraft).put("tolerance_lb", 2).finish(),
   )
   expect reply.status() == 201
-  "/weighings/{reply.int_at("id")}"
+  path_of(reply)
 }
 
 // Enters one scale's gross readings, each with a tare of 10 lb.
@@ -75,22 +101,6 @@ pub fn weigh(mechanic: TestClient, path: Str, scale: Str, arm: Str, grosses: [St
   )
 }
 
-pub const drained_oil: Str =
-  `{"state": "drained", "counts_in_empty_weight": true, "weight_lb": 15, "arm_in": -14}`
-
-// Sets a fluid that's drained, counts, and is at −14 in.
-pub fn set_drained(mechanic: TestClient, path: Str, name: Str, pounds: Str = "15") -> Reply {
-  mechanic.put("{path}/fluids/{name.percent_encode()}", drained_oil.replace("15", pounds))
-}
-
-// The empty weight and the arm that a reply shows, as in "1500.0 at 42.00".
-pub fn weight_and_arm(reply: Reply) -> Text {
-  "{reply.json_at("figures.empty_weight_lb")} at {reply.json_at("figures.arm_in")}"
-}
-
-pub const fuel_aboard: Str =
-  `{"state": "aboard", "counts_in_empty_weight": false, "weight_lb": 240, "arm_in": 48}`
-
 // Opens a draft of a level aircraft that comes to 1,500 lb at 42 in, and returns its path.
 pub fn complete_draft(mechanic: TestClient, aircraft: Str = "N12345") -> Text {
   path = open_draft(mechanic, aircraft)
@@ -101,31 +111,18 @@ pub fn complete_draft(mechanic: TestClient, aircraft: Str = "N12345") -> Text {
   path
 }
 
-pub fn try_sign(inspector: TestClient, path: Str, revision: Int) -> Reply {
-  inspector.post("{path}/sign", json.object().put("revision", revision).finish())
+pub const drained_oil: Str =
+  `{"state": "drained", "counts_in_empty_weight": true, "weight_lb": 15, "arm_in": -14}`
+
+pub const fuel_aboard: Str =
+  `{"state": "aboard", "counts_in_empty_weight": false, "weight_lb": 240, "arm_in": 48}`
+
+// Sets a fluid that's drained, counts, and is at −14 in.
+pub fn set_drained(mechanic: TestClient, path: Str, name: Str, pounds: Str = "15") -> Reply {
+  mechanic.put("{path}/fluids/{name.percent_encode()}", drained_oil.replace("15", pounds))
 }
 
-// `replaced` is the path of the report that the inspector names.
-pub fn try_replace(inspector: TestClient, path: Str, revision: Int, replaced: Str) -> Reply {
-  inspector.post("{path}/sign", "\{\"revision\": {revision}, \"replaces\": {number_of(replaced)}}")
-}
-
-pub fn try_reject(inspector: TestClient, path: Str) -> Reply { inspector.post("{path}/reject", "") }
-
-// Finishes a draft, and returns its revision.
-pub fn finished(mechanic: TestClient, path: Str) -> Int {
-  mechanic.post("{path}/finish", "").int_at("revision")
-}
-
-// Finishes a draft, has it signed, and returns its path.
-pub fn signed(mechanic: TestClient, inspector: TestClient, path: Str) -> Text {
-  expect try_sign(inspector, path, finished(mechanic, path)).status() == 200
-  path
-}
-
-pub fn path_of(reply: Reply) -> Text { "/weighings/{reply.int_at("id")}" }
-
-pub fn number_of(path: Str) -> Str { path.trim_prefix("/weighings/") }
+// ## Amendments
 
 // Opens a draft amendment, and returns its path.
 pub fn amend(mechanic: TestClient, base: Str) -> Text {
@@ -133,8 +130,6 @@ pub fn amend(mechanic: TestClient, base: Str) -> Text {
   expect reply.status() == 201
   path_of(reply)
 }
-
-pub fn try_move(mechanic: TestClient, path: Str) -> Reply { mechanic.post("{path}/rebase", "") }
 
 fn set_item(mechanic: TestClient, list: Str, name: Str, pounds: Str, inches: Str) -> Reply {
   mechanic.put("{list}/{name.percent_encode()}", "\{\"weight_lb\": {pounds}, \"arm_in\": {inches}}")
@@ -160,12 +155,50 @@ pub fn remove(
   set_item(mechanic, "{path}/removed", name, pounds, inches)
 }
 
-// A refusal's status and code, as in "409 signed".
-pub fn refusal(reply: Reply) -> Text { "{reply.status()} {reply.text_at("code")}" }
+// Opens an amendment that installs one item, and returns its path.
+pub fn amend_with(
+  mechanic: TestClient,
+  base: Str,
+  name: Str = "ELT",
+  pounds: Str = "3",
+  inches: Str = "130",
+) -> Text {
+  path = amend(mechanic, base)
+  expect install(mechanic, path, name, pounds, inches).status() == 200
+  path
+}
 
-// Whether a weighing's signing is refused, with the number of the report at that path.
-pub fn meets_newer(reply: Reply, report: Str) -> Bool {
-  refusal(reply) == "409 newer_report" and reply.text_at("error").ends_with(" {number_of(report)}")
+// Swaps the battery and adds a GPS, and returns the last reply.
+pub fn refit(mechanic: TestClient, path: Str) -> Reply {
+  _ = remove(mechanic, path, "battery", "27.0", "-5")
+  _ = install(mechanic, path, "battery", "23.0", "-5")
+  install(mechanic, path, "GPS", "6.5", "14.25")
+}
+
+pub fn try_move(mechanic: TestClient, path: Str) -> Reply { mechanic.post("{path}/rebase", "") }
+
+// ## Either kind of report
+
+// Finishes a draft, and returns its revision.
+pub fn finished(mechanic: TestClient, path: Str) -> Int {
+  mechanic.post("{path}/finish", "").int_at("revision")
+}
+
+pub fn try_sign(inspector: TestClient, path: Str, revision: Int) -> Reply {
+  inspector.post("{path}/sign", json.object().put("revision", revision).finish())
+}
+
+// `replaced` is the path of the report that the inspector names.
+pub fn try_replace(inspector: TestClient, path: Str, revision: Int, replaced: Str) -> Reply {
+  inspector.post("{path}/sign", "\{\"revision\": {revision}, \"replaces\": {number_of(replaced)}}")
+}
+
+pub fn try_reject(inspector: TestClient, path: Str) -> Reply { inspector.post("{path}/reject", "") }
+
+// Finishes a draft, has it signed, and returns its path.
+pub fn signed(mechanic: TestClient, inspector: TestClient, path: Str) -> Text {
+  expect try_sign(inspector, path, finished(mechanic, path)).status() == 200
+  path
 }
 
 pub fn current(client: TestClient, aircraft: Str) -> Reply {
@@ -176,4 +209,23 @@ pub fn current(client: TestClient, aircraft: Str) -> Reply {
 pub fn listed(client: TestClient, query: Str) -> List<Text> {
   page = client.get("/weighings?{query}")
   List.filled_by(page.int_at("items.size"), at => "/weighings/{page.int_at("items.{at}.id")}")
+}
+
+// ## Replies
+
+pub fn path_of(reply: Reply) -> Text { "/weighings/{reply.int_at("id")}" }
+
+pub fn number_of(path: Str) -> Str { path.trim_prefix("/weighings/") }
+
+// The empty weight and the arm that a reply shows, as in "1500.0 at 42.00".
+pub fn weight_and_arm(reply: Reply) -> Text {
+  "{reply.json_at("figures.empty_weight_lb")} at {reply.json_at("figures.arm_in")}"
+}
+
+// A refusal's status and code, as in "409 signed".
+pub fn refusal(reply: Reply) -> Text { "{reply.status()} {reply.text_at("code")}" }
+
+// Whether it's a 409 with that code, whose error ends with the number of the report at that path.
+pub fn conflicts_with(reply: Reply, code: Str, report: Str) -> Bool {
+  refusal(reply) == "409 {code}" and reply.text_at("error").ends_with(" {number_of(report)}")
 }
