@@ -3,8 +3,8 @@ import server/access_test { Customer }
 import server/scenarios
 import server/two_worlds
 import ./scenes {
-  amend, complete_draft, drained_oil, finished, fuel_aboard, install, joined, open_draft, remove,
-  signed, signed_in, try_move, try_reject, try_sign, with_server,
+  amend, complete_draft, drained_oil, finished, fuel_aboard, install, joined, open_draft, path_of,
+  remove, signed, signed_in, try_move, try_reject, try_sign, with_server,
 }
 
 with scenarios
@@ -17,7 +17,7 @@ fn set_up_mechanic(name: Str, has_signed: Bool) -> Customer {
   for path in paths { _ = mechanic.put("{path}/fluids/oil", drained_oil) }
   _ = finished(mechanic, paths[1])
   if has_signed {
-    _ = try_sign(inspector, paths[2], finished(mechanic, paths[2]))
+    _ = signed(mechanic, inspector, paths[2])
     _ = mechanic.get("{paths[2]}/report")
     amendment = amend(mechanic, paths[2])
     _ = install(mechanic, amendment, "ELT")
@@ -99,7 +99,7 @@ test "nobody else can tell that a mechanic has a draft, even one that was finish
     )
 
     // The library makes up every other request by itself.
-    path = "/weighings/{draft.int_at("id")}"
+    path = path_of(draft)
     amendment_path = "/weighings/{draft.int_at("id") - 1}"
     for outsider in outsiders {
       _ = try_sign(outsider, amendment_path, 4)

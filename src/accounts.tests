@@ -2,7 +2,7 @@ import keys
 import tasks
 import server/scenarios { anonymous, day, move_clock, start }
 import ./scenes {
-  account_path, complete_draft, finished, joined, refusal, signed_in, try_invite, try_join,
+  account_path, complete_draft, finished, joined, refusal, signed, signed_in, try_invite, try_join,
   try_login, try_sign, with_server,
 }
 
@@ -76,11 +76,11 @@ test "disabling an account ends its invitation, and it can be invited again once
 test "a mechanic can't be made an inspector, even while they're disabled" {
   with_server(() => {
     (_, admin) = (joined("max"), signed_in("admin"))
-    id = try_login("max", "the password of max").text_at("id")
+    account = account_path("max")
     expect try_invite(admin, "max", "inspector").status() == 409
-    expect admin.post("/accounts/{id}/disable", "").status() == 204
+    expect admin.post("{account}/disable", "").status() == 204
     expect try_invite(admin, "max", "inspector").status() == 409
-    expect admin.post("/accounts/{id}/enable", "").status() == 204
+    expect admin.post("{account}/enable", "").status() == 204
     expect try_login("max", "the password of max").text_at("role") == "mechanic"
   })
 }
@@ -100,7 +100,7 @@ test "a name that mixes Latin letters with Cyrillic or Greek ones can't be invit
     for name in ["\u{456}da", "\u{3a4}om"] {
       for role in ["inspector", "mechanic"] {
         reply = try_invite(admin, name, role)
-        expect reply.status() == 400 and reply.text_at("code") == "bad_name"
+        expect refusal(reply) == "400 bad_name"
         expect reply.text_at("error").contains("both Latin letters and Cyrillic or Greek ones")
       }
     }
@@ -131,12 +131,12 @@ test "only an admin manages accounts, and can't add another admin" {
 test "a disabled account is signed out, and stays out until it's enabled" {
   with_server(() => {
     (max, admin) = (joined("max"), signed_in("admin"))
-    id = try_login("max", "the password of max").text_at("id")
-    expect admin.post("/accounts/{id}/disable", "").status() == 204
+    account = account_path("max")
+    expect admin.post("{account}/disable", "").status() == 204
     expect max.post("/logout", "").status() == 401
     expect try_login("max", "the password of max").status() == 403
 
-    expect admin.post("/accounts/{id}/enable", "").status() == 204
+    expect admin.post("{account}/enable", "").status() == 204
     expect try_login("max", "the password of max").status() == 200
   })
 }
@@ -146,8 +146,7 @@ test "someone who is invited again under a new name leaves their drafts behind, 
     (max, ida) = (joined("max"), joined("ida", "inspector"))
     (draft, report) = (complete_draft(max), complete_draft(max))
     revision = finished(max, report)
-    id = try_login("max", "the password of max").text_at("id")
-    expect signed_in("admin").post("/accounts/{id}/disable", "").status() == 204
+    expect signed_in("admin").post("{account_path("max")}/disable", "").status() == 204
 
     expect joined("max 2").get(draft).status() == 404 and ida.get(draft).status() == 404
     expect try_sign(ida, report, revision).status() == 200
@@ -186,7 +185,7 @@ test "the admin whom the settings name shuts an earlier admin out, and lets them
     expect admin2.post("{first}/disable", "").status() == 204
     expect try_invite(earlier, "eve", "inspector").status() == 401
     expect try_login("admin", "the password of admin").status() == 403
-    _ = scenes.signed(max, ida, complete_draft(max))
+    _ = signed(max, ida, complete_draft(max))
 
     start(["ADMIN_NAME=admin", "ADMIN_PASSWORD=another password for admin"])
     expect try_login("admin", "the password of admin").status() == 403
@@ -226,7 +225,7 @@ test "whatever ADMIN_NAME is, the admin it names manages every other, and nobody
         for action in ["disable", "enable"] {
           reply = client.post("{path}/{action}", "")
           expect reply.status() == if is_allowed { 204 } else { 403 }
-          if admins.has(caller) and not is_allowed { expect reply.text_at("code") == "outranked" }
+          if admins.has(caller) and not is_allowed { expect refusal(reply) == "403 outranked" }
           expect try_login(target, "the password of {target}").status()
             == if is_allowed and action == "disable" { 403 } else { 200 }
         }

@@ -4,10 +4,10 @@ import sql
 import tasks
 import server/scenarios { Reply, TestClient, move_clock }
 import ./scenes {
-  Shop, amend, amend_with, complete_draft, conflicts_with, current, drained_oil, earlier_weighing,
-  finished, in_shop, install, joined, listed, number_of, open_draft, path_of, refit, refusal,
-  remove, signed, signed_in, try_move, try_replace, try_sign, weigh, weight_and_arm,
-  with_earlier_rows,
+  Shop, amend, amend_with, complete_draft, conflicts_with, current, earlier_weighing, finished,
+  in_shop, install, joined, listed, number_of, open_draft, path_of, refit, refusal, remove, signed,
+  signed_in, try_edits, try_item_edits, try_move, try_replace, try_sign, try_weighing_edits, weigh,
+  weight_and_arm, with_earlier_rows,
 }
 
 with scenarios
@@ -62,18 +62,6 @@ test "a retry doesn't open a second amendment" {
     retrying = ann.with_header("idempotency-key", "k")
     expect amend(retrying, a) == amend(retrying, a) and listed(ann, "").size == 1
   })
-}
-
-// Sends every request that only a weighing takes.
-fn try_weighing_edits(mechanic: TestClient, path: Str) -> List<Reply> {
-  [
-    mechanic.patch(path, `{"aircraft": "N200"}`),
-    mechanic.patch(path, `{}`),
-    weigh(mechanic, path, "nose", "-10", ["9"]),
-    mechanic.delete("{path}/scales/nose"),
-    mechanic.put("{path}/fluids/oil", drained_oil),
-    mechanic.delete("{path}/fluids/oil"),
-  ]
 }
 
 test "an amendment has no details, scales or fluids" {
@@ -200,16 +188,6 @@ test "each list has the fluids' limits, and its other refusals come before that 
   })
 }
 
-// Sends every request that only an amendment takes.
-fn try_item_edits(mechanic: TestClient, path: Str) -> List<Reply> {
-  [
-    install(mechanic, path, "ELT"),
-    remove(mechanic, path, "ELT"),
-    mechanic.delete("{path}/installed/battery"),
-    mechanic.delete("{path}/removed/battery"),
-  ]
-}
-
 test "a weighing has no items, and only its own mechanic changes an amendment's" {
   in_shop((Shop { max, ann, ida, a }) => {
     for reply in try_item_edits(ann, open_draft(ann)) { expect refusal(reply) == "409 wrong_kind" }
@@ -262,9 +240,7 @@ test "an amendment is locked, reopened and signed just as a weighing is" {
     hers = amend(ann, a)
     _ = refit(ann, hers)
     seen = finished(ann, hers)
-    for reply in try_item_edits(ann, hers) + try_weighing_edits(ann, hers) + [ann.delete(hers)] {
-      expect refusal(reply) == "409 finished"
-    }
+    for reply in try_edits(ann, hers) { expect refusal(reply) == "409 finished" }
 
     expect ann.post("{hers}/reopen", "").text_at("status") == "draft"
       and ida.get(hers).status() == 404
@@ -275,9 +251,8 @@ test "an amendment is locked, reopened and signed just as a weighing is" {
 
     report = try_sign(ida, hers, revision)
     expect weight_and_arm(report) == "1496.0 at 42.13"
-    for reply in try_item_edits(ann, hers)
-        + try_weighing_edits(ann, hers)
-        + [ann.delete(hers), ann.post("{hers}/reopen", ""), try_sign(ida, hers, revision)] {
+    for reply in try_edits(ann, hers)
+        + [ann.post("{hers}/reopen", ""), try_sign(ida, hers, revision)] {
       expect refusal(reply) == "409 signed"
     }
 

@@ -3,17 +3,22 @@ import sql
 import server/scenarios { as_user }
 import server/test_db
 import ./scenes {
-  amend, complete_draft, drained_oil, finished, install, joined, remove, set_drained, signed_in,
-  try_invite, try_join, try_login, try_sign, weight_and_arm, with_server,
+  amend, complete_draft, drained_oil, finished, install, joined, refusal, remove, set_drained,
+  signed, signed_in, try_invite, try_join, try_login, try_sign, weight_and_arm, with_server,
 }
 
 with scenarios
 with Keys, KeyChecks = scenes.database_keys()
 
-// Sends a statement as another program would, and returns whether it was saved.
-fn is_saved(statement: sql.Statement) -> Bool {
+// Sends a statement as another program would, and returns whether it was saved. It has to change a
+// row too, unless it's of a kind that doesn't count them.
+fn is_saved(statement: sql.Statement, counts_rows: Bool = true) -> Bool {
   with db.Pool = db.new_pool(), db.Db = test_db.of_scene() {
-    db.transaction(tx => tx.must_change(statement)) catch _ { return false }
+    db.transaction(tx => {
+      if counts_rows { tx.must_change(statement) } else { tx.execute(statement) }
+    }) catch _ {
+      return false
+    }
   }
 
   true
@@ -56,7 +61,7 @@ test "the database refuses any other program's write to a signed amendment" {
   is_signed = each(true, false)
   with_server(() => {
     (max, ida) = (joined("max"), joined("ida", "inspector"))
-    path = amend(max, scenes.signed(max, ida, complete_draft(max)))
+    path = amend(max, signed(max, ida, complete_draft(max)))
     _ = install(max, path, "ELT")
     _ = remove(max, path, "ELT")
     revision = finished(max, path)
@@ -84,29 +89,21 @@ test "the database refuses a signing that doesn't make the report current, as an
   })
 }
 
-fn is_run(statement: sql.Statement) -> Bool {
-  with db.Pool = db.new_pool(), db.Db = test_db.of_scene() {
-    db.transaction(tx => tx.execute(statement)) catch _ { return false }
-  }
-
-  true
-}
-
 test "a signed report can't be truncated away, directly or by a cascade" {
   with_server(() => {
     max = joined("max")
     path = complete_draft(max)
     _ = max.put("{path}/fluids/oil", drained_oil)
-    signed = try_sign(joined("ida", "inspector"), path, finished(max, path))
+    signing = try_sign(joined("ida", "inspector"), path, finished(max, path))
 
-    expect not is_run("truncate fluid")
-    expect not is_run("truncate reaction")
-    expect not is_run("truncate weighing, reaction, fluid")
-    expect not is_run("truncate st_member cascade")
-    expect max.get(path).body == signed.body
+    expect not is_saved("truncate fluid", counts_rows: false)
+    expect not is_saved("truncate reaction", counts_rows: false)
+    expect not is_saved("truncate weighing, reaction, fluid", counts_rows: false)
+    expect not is_saved("truncate st_member cascade", counts_rows: false)
+    expect max.get(path).body == signing.body
 
     // This shows that it's the rules which stop those, and not how they're sent.
-    expect is_run("truncate st_reset_code")
+    expect is_saved("truncate st_reset_code", counts_rows: false)
   })
 }
 
@@ -117,13 +114,13 @@ test "an entry can't be moved into or out of a signed report" {
     _ = max.put("{report}/fluids/oil", drained_oil)
     _ = max.put("{draft}/fluids/coolant", drained_oil)
     _ = max.delete("{draft}/scales/nose")
-    signed = try_sign(joined("ida", "inspector"), report, finished(max, report))
+    signing = try_sign(joined("ida", "inspector"), report, finished(max, report))
 
-    (signed_id, draft_id) = (signed.int_at("id"), max.get(draft).int_at("id"))
+    (signed_id, draft_id) = (signing.int_at("id"), max.get(draft).int_at("id"))
     expect not is_saved("update fluid set weighing_id = {signed_id} where name = 'coolant'")
     expect not is_saved("update fluid set weighing_id = {draft_id} where name = 'oil'")
     expect not is_saved("update reaction set weighing_id = {draft_id} where scale = 'nose'")
-    expect max.get(report).body == signed.body
+    expect max.get(report).body == signing.body
 
     // The same statement works if it leaves the entry in its draft.
     expect is_saved("update fluid set weighing_id = {draft_id} where name = 'coolant'")
@@ -156,12 +153,12 @@ test "a draft that was saved with alike fluids keeps both, and can be edited, si
     edited = set_drained(max, path, "Oil", "10.0")
     expect edited.status() == 200 and weight_and_arm(edited) == "1525.0 at 41.08"
     third = set_drained(max, path, "OIL")
-    expect third.status() == 422 and third.text_at("code") == "similar_fluid"
+    expect refusal(third) == "422 similar_fluid"
     expect third.text_at("error").contains(`"Oil"`)
     expect set_drained(max, path, "coolant").status() == 200
     expect max.delete("{path}/fluids/coolant").status() == 200
 
-    expect try_sign(joined("ida", "inspector"), path, finished(max, path)).status() == 200
+    _ = signed(max, joined("ida", "inspector"), path)
     page = max.get("{path}/report")
     expect page.contains("oil (15.0 lb drained") and page.contains("Oil (10.0 lb drained")
   })
@@ -197,8 +194,8 @@ test "an inspector who joined under a name that mixes scripts still signs in and
     inspector = as_user("ida").with_login(try_login("\u{456}da", "the password of ida"))
 
     path = complete_draft(max)
-    signed = try_sign(inspector, path, finished(max, path))
-    expect signed.status() == 200 and signed.text_at("signature.inspector") == "\u{456}da"
+    signing = try_sign(inspector, path, finished(max, path))
+    expect signing.status() == 200 and signing.text_at("signature.inspector") == "\u{456}da"
   })
 }
 

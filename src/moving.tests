@@ -4,7 +4,7 @@ import time
 import server/scenarios { TestClient, move_clock }
 import ./amendment { ItemList }
 import ./scenes {
-  amend, complete_draft, current, finished, joined, number_of, path_of, refusal, try_move,
+  amend, complete_draft, current, finished, joined, number_of, path_of, refusal, signed, try_move,
   try_replace, with_server,
 }
 
@@ -64,16 +64,16 @@ test "a move is refused just when it has a change that was signed after its base
 ) {
   with_server(() => {
     (max, ida) = (joined("max"), joined("ida", "inspector"))
-    for name in ["N100", "N200"] { _ = scenes.signed(max, ida, complete_draft(max, name)) }
+    for name in ["N100", "N200"] { _ = signed(max, ida, complete_draft(max, name)) }
 
-    var waiting = List<Amended>(), signed = List<Amended>()
+    var waiting = List<Amended>(), amendments = List<Amended>()
     for event in [Event.leave_draft(first)] + history + [Event.sign_amendment(last)] {
       base = path_of(current(max, "N100"))
       match event {
         :sign_amendment(work) => {
           amended = work.enter(max, base)
           sign_now(max, ida, amended.path, base)
-          signed.push(amended)
+          amendments.push(amended)
         }
         :leave_draft(work) | :leave_finished(work) => {
           amended = work.enter(max, base)
@@ -81,7 +81,7 @@ test "a move is refused just when it has a change that was signed after its base
           waiting.push(amended)
         }
         :amend_other_aircraft(work) => {
-          _ = scenes.signed(max, ida, work.enter(max, path_of(current(max, "N200"))).path)
+          _ = signed(max, ida, work.enter(max, path_of(current(max, "N200"))).path)
         }
         :weigh_again => sign_now(max, ida, complete_draft(max, "n100"), base)
         :put_clock_back => move_clock(-1h)
@@ -92,7 +92,7 @@ test "a move is refused just when it has a change that was signed after its base
       before = max.get(mover.path)
       since = time_of_signing(max, "/weighings/{before.int_at("amends")}")
       var repeats = List<(Text, Text)>()
-      for other in signed.filter(other => time_of_signing(max, other.path) > since) {
+      for other in amendments.filter(other => time_of_signing(max, other.path) > since) {
         for change in mover.changes {
           if other.changes.any(theirs => theirs.is_same_as(change)) {
             repeats.push(("\"{change.name()}\"", "amendment {number_of(other.path)} "))

@@ -4,7 +4,7 @@ import sql
 import server/scenarios { anonymous, day, kill, move_clock, start, wait }
 import ./scenes {
   amend, complete_draft, drained_oil, earlier_weighing, finished, fuel_aboard, install, joined,
-  remove, signed, try_move, try_sign, with_earlier_rows, with_server,
+  refusal, remove, signed, try_move, try_sign, with_earlier_rows, with_server,
 }
 
 with scenarios
@@ -22,7 +22,7 @@ test "a signed report prints with its figures, and the same way later" {
     _ = max.patch(path, `{"pitch_deg": 2}`)
     _ = max.put("{path}/fluids/oil", drained_oil)
     _ = max.put("{path}/fluids/fuel", fuel_aboard)
-    _ = try_sign(ida, path, finished(max, path))
+    _ = signed(max, ida, path)
 
     printed = max.get("{path}/report")
     expect printed.header("content-type").starts_with("text/html")
@@ -158,9 +158,9 @@ test "an unsigned report can't be printed" {
   with_server(() => {
     max = joined("max")
     path = complete_draft(max)
-    expect max.get("{path}/report").text_at("code") == "not_signed"
+    expect refusal(max.get("{path}/report")) == "409 not_signed"
     _ = finished(max, path)
-    expect max.get("{path}/report").text_at("code") == "not_signed"
+    expect refusal(max.get("{path}/report")) == "409 not_signed"
   })
 }
 
@@ -169,7 +169,7 @@ test "markup in a name is printed as text" {
     max = joined("max")
     path = complete_draft(max, "<script>N1")
     expect max.put("{path}/fluids/%3Cimg%3E", drained_oil).status() == 200
-    _ = try_sign(joined("ida", "inspector"), path, finished(max, path))
+    _ = signed(max, joined("ida", "inspector"), path)
     html = max.get("{path}/report").body
     expect html.contains("&lt;script&gt;N1")
       and not html.contains("<script")
@@ -192,7 +192,7 @@ test "a signed amendment prints with all that's needed to check it by hand" {
     _ = install(ann, path, "battery", "23.0", "-5")
     _ = remove(ann, path, "battery", "27.0", "-5")
     revision = finished(ann, path)
-    expect ann.get("{path}/report").text_at("code") == "not_signed"
+    expect refusal(ann.get("{path}/report")) == "409 not_signed"
     move_clock(day * 4)
     _ = try_sign(ivo, path, revision)
 

@@ -3,8 +3,9 @@ import keys
 import tasks
 import server/scenarios { anonymous }
 import ./scenes {
-  amend, complete_draft, current, drained_oil, finished, install, joined, listed, path_of, refusal,
-  remove, signed, signed_in, try_login, try_reject, try_sign, with_server,
+  Shop, account_path, amend, amend_with, complete_draft, current, drained_oil, finished, in_shop,
+  install, joined, listed, path_of, refusal, remove, signed, signed_in, try_reject, try_sign,
+  with_server,
 }
 
 with scenarios
@@ -17,7 +18,7 @@ test "a disabled mechanic's finished report is sent back, and is their draft onc
     draft = max.put("{path}/fluids/oil", drained_oil)
     _ = finished(max, path)
     seen = ida.get(path).int_at("revision")
-    account = "/accounts/{try_login("max", "the password of max").text_at("id")}"
+    account = account_path("max")
     expect admin.post("{account}/disable", "").status() == 204
 
     rejected = try_reject(ida, path)
@@ -58,11 +59,8 @@ test "a rejection leaves an amendment just as reopening it does, even if it's su
 }
 
 test "only an inspector rejects, and only a finished report" {
-  with_server(() => {
-    (max, ann, ida) = (joined("max"), joined("ann"), joined("ida", "inspector"))
-    a = signed(max, ida, complete_draft(max, "N100"))
-    (hers, draft) = (amend(ann, a), amend(ann, a))
-    _ = install(ann, hers, "ELT")
+  in_shop((Shop { max, ann, ida, a }) => {
+    (hers, draft) = (amend_with(ann, a), amend(ann, a))
     _ = finished(ann, hers)
     before = [a, hers, draft].map(path => ann.get(path).body)
 
@@ -91,8 +89,7 @@ test "when one inspector signs as another rejects, just one of them does" {
   with_server(() => {
     (ann, ida, ivo) = (joined("ann"), joined("ida", "inspector"), joined("ivo", "inspector"))
     a = signed(ann, ida, complete_draft(ann, "N100"))
-    hers = amend(ann, a)
-    _ = install(ann, hers, "ELT")
+    hers = amend_with(ann, a)
     revision = finished(ann, hers)
     replies = simulate(only: [], () => tasks.map_index(2, i => {
       if i == 0 { try_sign(ida, hers, revision) } else { try_reject(ivo, hers) }

@@ -3,8 +3,8 @@ import keys
 import tasks
 import server/scenarios { Reply, TestClient, anonymous, day, kill, start, wait }
 import ./scenes {
-  complete_draft, drained_oil, finished, fuel_aboard, joined, open_draft, set_drained, signed_in,
-  try_sign, weigh, weight_and_arm, with_server,
+  complete_draft, drained_oil, finished, fuel_aboard, joined, listed, open_draft, refusal,
+  set_drained, signed_in, try_edits, try_sign, weigh, weight_and_arm, with_server,
 }
 
 with scenarios
@@ -24,7 +24,7 @@ test "a draft is resumed from another device, days later and after a restart" {
     wait(day * 9)
     start([])
     desk = signed_in("max")
-    expect "/weighings/{desk.get("/weighings").int_at("items.0.id")}" == path
+    expect listed(desk, "") == [path]
     expect desk.get(path).body == saved.body and tablet.get(path).body == saved.body
   })
 }
@@ -72,14 +72,14 @@ test "a name that wouldn't print as it's written is refused" {
     for name in ["N\u{202e}54321", "\u{ad}", "N1\u{8}2"] {
       details = json.object().put("aircraft", name).put("tolerance_lb", 2).finish()
       for reply in [max.post("/weighings", details), max.patch(path, details)] {
-        expect reply.status() == 422 and reply.text_at("code") == "unprintable_name"
+        expect refusal(reply) == "422 unprintable_name"
       }
     }
 
     // With the override, the "(15.0 lb" that's printed after this name would read as 0.51.
     for name in ["oil\u{202e}", "\u{ad}"] {
       reply = max.put("{path}/fluids/{name.percent_encode()}", drained_oil)
-      expect reply.status() == 422 and reply.text_at("code") == "unprintable_name"
+      expect refusal(reply) == "422 unprintable_name"
     }
 
     expect max.get(path).int_at("revision") == 1 and max.get("/weighings").int_at("items.size") == 1
@@ -106,9 +106,9 @@ test "a rejected set of readings leaves the draft as it was" {
     expect accepted.json_at("scales.nose.readings.1.gross_lb") == "311.0"
 
     apart = weigh(max, path, "nose", "-10", ["310", "309", "311.1"])
-    expect apart.status() == 422 and apart.text_at("code") == "readings_disagree"
+    expect refusal(apart) == "422 readings_disagree"
     expect apart.contains("differ by 2.1 lb, and the tolerance is 2.0 lb")
-    expect weigh(max, path, "nose", "-10", ["9.9"]).text_at("code") == "negative_net"
+    expect refusal(weigh(max, path, "nose", "-10", ["9.9"])) == "422 negative_net"
     expect weigh(max, path, "nose", "-10", []).status() == 400
     expect weigh(max, path, "nose", "-10", ["310.05"]).status() == 400
     expect weigh(max, path, "tail", "-10", ["310"]).status() == 404
@@ -149,7 +149,7 @@ test "the tolerance can't be tightened past readings that are there" {
     path = open_draft(max)
     _ = weigh(max, path, "left_main", "55", ["600", "601"])
     expect max.patch(path, `{"tolerance_lb": 1}`).status() == 200
-    expect max.patch(path, `{"tolerance_lb": 0.9}`).text_at("code") == "readings_disagree"
+    expect refusal(max.patch(path, `{"tolerance_lb": 0.9}`)) == "422 readings_disagree"
 
     expect max.delete("{path}/scales/left_main").json_at("scales") == "\{}"
     expect max.patch(path, `{"tolerance_lb": 0.9}`).status() == 200
@@ -253,7 +253,7 @@ test "a fluid is corrected by its saved name, and isn't counted again under an a
     expect weight_and_arm(before) == "1515.0 at 41.45"
 
     refused = set_drained(max, path, "Oil", "13.5")
-    expect refused.status() == 422 and refused.text_at("code") == "similar_fluid"
+    expect refusal(refused) == "422 similar_fluid"
     expect refused.text_at("error").contains(`"oil"`)
     expect max.get(path).body == before.body
 
@@ -277,7 +277,7 @@ test "fluids are alike whatever their case, spacing, invisible characters or for
       ("O\u{308}l", "Öl"),
     ] {
       reply = set_drained(max, path, name)
-      expect reply.status() == 422 and reply.text_at("code") == "similar_fluid"
+      expect refusal(reply) == "422 similar_fluid"
       expect reply.text_at("error").contains("\"{saved}\"")
     }
 
@@ -321,15 +321,15 @@ test "the other refusals of a fluid come before that it's alike to another" {
     path = complete_draft(max)
     _ = set_drained(max, path, "oil")
     expect set_drained(max, path, "Oil", "-1").status() == 400
-    expect set_drained(max, path, "oil\u{200e}").text_at("code") == "unprintable_name"
+    expect refusal(set_drained(max, path, "oil\u{200e}")) == "422 unprintable_name"
 
     _ = finished(max, path)
     late = set_drained(max, path, "Oil")
-    expect late.status() == 409 and late.text_at("code") == "finished"
+    expect refusal(late) == "409 finished"
 
     _ = max.post("{path}/reopen", "")
     for n in 1..100 { expect set_drained(max, path, "fluid {n}").status() == 200 }
-    expect set_drained(max, path, "Oil").text_at("code") == "too_many_fluids"
+    expect refusal(set_drained(max, path, "Oil")) == "422 too_many_fluids"
   })
 }
 
@@ -364,30 +364,17 @@ test "a draft without figures says what's in the way" {
 
 // ## Finishing
 
-// Sends every request that edits a draft.
-fn try_edits(mechanic: TestClient, path: Str) -> List<Reply> {
-  [
-    mechanic.patch(path, `{"pitch_deg": 1}`),
-    weigh(mechanic, path, "nose", "-10", ["400"]),
-    mechanic.delete("{path}/scales/nose"),
-    mechanic.put("{path}/fluids/fuel", fuel_aboard),
-    mechanic.delete("{path}/fluids/oil"),
-    mechanic.post("{path}/finish", ""),
-    mechanic.delete(path),
-  ]
-}
-
 test "a draft without figures can't be finished" {
   with_server(() => {
     max = joined("max")
     refused = max.post("{open_draft(max)}/finish", "")
-    expect refused.status() == 422 and refused.text_at("code") == "needs_pitch"
+    expect refusal(refused) == "422 needs_pitch"
 
     path = complete_draft(max)
     _ = max.put("{path}/fluids/fuel", fuel_aboard.replace("48", "480"))
-    expect max.post("{path}/finish", "").text_at("code") == "arm_outside_reactions"
+    expect refusal(max.post("{path}/finish", "")) == "422 arm_outside_reactions"
     _ = max.delete("{path}/scales/right_main")
-    expect max.post("{path}/finish", "").text_at("code") == "needs_readings"
+    expect refusal(max.post("{path}/finish", "")) == "422 needs_readings"
     expect max.get(path).text_at("status") == "draft"
   })
 }
@@ -397,14 +384,12 @@ test "a finished report can't be edited until it's reopened" {
     max = joined("max")
     path = complete_draft(max)
     draft = max.put("{path}/fluids/oil", drained_oil)
-    expect max.post("{path}/reopen", "").text_at("code") == "not_finished"
+    expect refusal(max.post("{path}/reopen", "")) == "409 not_finished"
 
     report = max.post("{path}/finish", "")
     expect report.text_at("status") == "finished"
     expect report.json_at("figures") == draft.json_at("figures")
-    for reply in try_edits(max, path) {
-      expect reply.status() == 409 and reply.text_at("code") == "finished"
-    }
+    for reply in try_edits(max, path) { expect refusal(reply) == "409 finished" }
 
     expect max.get(path).body == report.body
 
@@ -458,8 +443,8 @@ test "another mechanic reads a report once it's signed, and can neither change i
     revision = finished(max, path)
     expect ann.get(path).status() == 404 and ann.get("{path}/report").status() == 404
 
-    signed = try_sign(joined("ida", "inspector"), path, revision)
-    expect ann.get(path).body == signed.body and ann.get("{path}/report").status() == 200
+    signing = try_sign(joined("ida", "inspector"), path, revision)
+    expect ann.get(path).body == signing.body and ann.get("{path}/report").status() == 200
     for reply in try_edits(ann, path) + [ann.post("{path}/reopen", "")] {
       expect reply.status() == 404
     }
@@ -482,8 +467,8 @@ test "only an inspector signs, and an inspector only signs" {
     expect ida.post("{path}/reopen", "").status() == 403
     expect ida.post("/weighings", `{"aircraft": "N1", "tolerance_lb": 2}`).status() == 403
 
-    signed = try_sign(ida, path, revision)
-    expect signed.text_at("status") == "signed" and signed.text_at("signature.inspector") == "ida"
+    signing = try_sign(ida, path, revision)
+    expect signing.text_at("status") == "signed" and signing.text_at("signature.inspector") == "ida"
   })
 }
 
@@ -492,8 +477,8 @@ test "a report can be signed with 0 lb on a scale" {
     max = joined("max")
     path = complete_draft(max)
     expect weigh(max, path, "nose", "-10", ["10"]).status() == 200
-    signed = try_sign(joined("ida", "inspector"), path, finished(max, path))
-    expect signed.text_at("status") == "signed" and weight_and_arm(signed) == "1200.0 at 55.00"
+    signing = try_sign(joined("ida", "inspector"), path, finished(max, path))
+    expect signing.text_at("status") == "signed" and weight_and_arm(signing) == "1200.0 at 55.00"
   })
 }
 
@@ -505,7 +490,7 @@ test "a report that changed after the inspector looked isn't signed" {
     _ = max.post("{path}/reopen", "")
     _ = max.put("{path}/fluids/oil", drained_oil)
     _ = finished(max, path)
-    expect try_sign(ida, path, seen).text_at("code") == "stale_revision"
+    expect refusal(try_sign(ida, path, seen)) == "409 stale_revision"
     expect try_sign(ida, path, ida.get(path).int_at("revision")).status() == 200
   })
 }
@@ -516,17 +501,17 @@ test "a signed report never changes" {
     path = complete_draft(max)
     _ = max.put("{path}/fluids/oil", drained_oil)
     revision = finished(max, path)
-    signed = try_sign(ida, path, revision)
+    signing = try_sign(ida, path, revision)
 
     for reply in try_edits(max, path)
         + [max.post("{path}/reopen", ""), try_sign(ivo, path, revision)] {
-      expect reply.status() == 409 and reply.text_at("code") == "signed"
+      expect refusal(reply) == "409 signed"
     }
 
-    _ = signed_in("admin").post("/accounts/{signed.text_at("signature.inspector_id")}/disable", "")
+    _ = signed_in("admin").post("/accounts/{signing.text_at("signature.inspector_id")}/disable", "")
     kill()
     start([])
-    expect max.get(path).body == signed.body
+    expect max.get(path).body == signing.body
   })
 }
 

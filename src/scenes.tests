@@ -122,6 +122,21 @@ pub fn set_drained(mechanic: TestClient, path: Str, name: Str, pounds: Str = "15
   mechanic.put("{path}/fluids/{name.percent_encode()}", drained_oil.replace("15", pounds))
 }
 
+// Sends every request that only a draft weighing takes. The second set of readings is a bad one.
+pub fn try_weighing_edits(mechanic: TestClient, path: Str) -> List<Reply> {
+  [
+    mechanic.patch(path, `{"aircraft": "N200"}`),
+    mechanic.patch(path, `{"pitch_deg": 1}`),
+    mechanic.patch(path, `{}`),
+    weigh(mechanic, path, "nose", "-10", ["400"]),
+    weigh(mechanic, path, "nose", "-10", ["9"]),
+    mechanic.delete("{path}/scales/nose"),
+    mechanic.put("{path}/fluids/fuel", fuel_aboard),
+    mechanic.put("{path}/fluids/oil", drained_oil),
+    mechanic.delete("{path}/fluids/oil"),
+  ]
+}
+
 // ## Amendments
 
 // Opens a draft amendment, and returns its path.
@@ -175,9 +190,26 @@ pub fn refit(mechanic: TestClient, path: Str) -> Reply {
   install(mechanic, path, "GPS", "6.5", "14.25")
 }
 
+// Sends every request that only a draft amendment takes.
+pub fn try_item_edits(mechanic: TestClient, path: Str) -> List<Reply> {
+  [
+    install(mechanic, path, "ELT"),
+    remove(mechanic, path, "ELT"),
+    mechanic.delete("{path}/installed/battery"),
+    mechanic.delete("{path}/removed/battery"),
+  ]
+}
+
 pub fn try_move(mechanic: TestClient, path: Str) -> Reply { mechanic.post("{path}/rebase", "") }
 
 // ## Either kind of report
+
+// Sends every request that only a draft takes.
+pub fn try_edits(mechanic: TestClient, path: Str) -> List<Reply> {
+  try_weighing_edits(mechanic, path)
+    + try_item_edits(mechanic, path)
+    + [mechanic.post("{path}/finish", ""), mechanic.delete(path)]
+}
 
 // Finishes a draft, and returns its revision.
 pub fn finished(mechanic: TestClient, path: Str) -> Int {
