@@ -1,10 +1,10 @@
+// An aircraft's list of reports, and which of them is current.
 import keys
 import sql
-import tasks
 import server/scenarios { anonymous, kill, move_clock, start }
 import ./scenes {
-  complete_draft, conflicts_with, current, earlier_weighing, finished, joined, listed, open_draft,
-  path_of, signed, signed_in, try_replace, try_sign, with_earlier_rows, with_server,
+  complete_draft, current, earlier_weighing, finished, joined, listed, open_draft, path_of, signed,
+  signed_in, try_replace, with_earlier_rows, with_server,
 }
 
 with scenarios
@@ -76,7 +76,6 @@ test "the current report is the one that was signed last, under any alike name" 
     _ = signed(max, ida, complete_draft(max, "N200"))
     expect path_of(current(ann, "N100")) == newer
 
-    expect conflicts_with(try_sign(ida, older, revision), "newer_report", newer)
     report = try_replace(ida, older, revision, newer)
     for client in [max, ann, ida] {
       for name in ["N100", "n100", " N100{" ".repeat(100)}"] {
@@ -106,25 +105,9 @@ test "the report that was signed last is current even if the clock went back, an
   })
 }
 
-test "when an aircraft's first two weighings are signed at once, one is, and the other is refused" {
-  with_server(() => {
-    (max, inspectors) = (joined("max"), [joined("ida", "inspector"), joined("ivo", "inspector")])
-    paths = [complete_draft(max, "N100"), complete_draft(max, "n100")]
-    revisions = paths.map(path => finished(max, path))
-    replies = simulate(
-      only: [],
-      () => tasks.map_index(2, i => try_sign(inspectors[i], paths[i], revisions[i])),
-    )
-
-    (won, lost) = if replies[0].status() == 200 { (0, 1) } else { (1, 0) }
-    expect current(max, "N100").body == replies[won].body
-      and conflicts_with(replies[lost], "newer_report", paths[won])
-  })
-}
-
 // 7002 was signed last of N200's, though its time isn't last as text. 7005 and 7006 were signed
 // together, by a clock that was far ahead.
-const five_signed_copies: Sql = """
+pub const five_signed_copies: Sql = """
   insert into weighing
     (id, mechanic_id, mechanic, opened_at, revision, aircraft, tolerance_lb, pitch_deg, status, figures, signature)
   select number, mechanic_id, mechanic, opened_at, revision, name, tolerance_lb, pitch_deg, 'signed', figures,
@@ -143,20 +126,7 @@ test "of the reports that an earlier release signed, the latest is current until
     for name in ["N200", "n200"] { expect current(ivo, name).int_at("id") == 7002 }
     expect current(ivo, "N4821K").int_at("id") == 7006
 
-    expect conflicts_with(try_sign(ivo, "/weighings/7001", 9), "newer_report", "/weighings/7006")
     expect try_replace(ivo, "/weighings/7001", 9, "/weighings/7006").status() == 200
     expect current(ivo, "N4821K").int_at("id") == 7001
-  })
-}
-
-test "a report is newer than a weighing only if it shows a later time, even by a microsecond" {
-  (opening, status) = each<(Sql, Int)>(
-    ("update weighing set opened_at = '2027-01-04T00:15:17.5Z' where id = 7001", 200),
-    ("update weighing set opened_at = '2027-01-04T00:15:17.499999Z' where id = 7001", 409),
-  )
-
-  renaming: Sql = "update weighing set aircraft = 'n200' where id = 7001"
-  with_earlier_rows([earlier_weighing, five_signed_copies, renaming, opening], () => {
-    expect try_sign(joined("ivo", "inspector"), "/weighings/7001", 9).status() == status
   })
 }

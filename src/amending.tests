@@ -1,13 +1,13 @@
-// Amendments, through the API.
+// A mechanic amends an aircraft's current report, and an inspector signs the amendment.
 import keys
 import sql
 import tasks
-import server/scenarios { Reply, TestClient, move_clock }
+import server/scenarios
 import ./scenes {
   Shop, amend, amend_with, complete_draft, conflicts_with, current, earlier_weighing, finished,
   in_shop, install, joined, listed, number_of, open_draft, path_of, refit, refusal, remove, signed,
-  signed_in, try_edits, try_item_edits, try_move, try_replace, try_sign, try_weighing_edits, weigh,
-  weight_and_arm, with_earlier_rows,
+  signed_in, try_edits, try_item_edits, try_sign, try_weighing_edits, weigh, weight_and_arm,
+  with_earlier_rows,
 }
 
 with scenarios
@@ -329,442 +329,5 @@ test "when two amendments of one report are signed at once, one is, and the othe
     expect mechanic.delete(paths[lost]).status() == 204
     again = amend_with(mechanic, paths[won], name, pounds, inches)
     expect weight_and_arm(mechanic.get(again)) == "1509.5 at 42.06"
-  })
-}
-
-test "when an amendment and a new weighing are signed at once, one is, and the other is refused" {
-  in_shop((Shop { max, ida, a, .. }) => {
-    inspectors = [ida, joined("ivo", "inspector")]
-    paths = [amend_with(max, a), complete_draft(max, "n100")]
-    revisions = paths.map(path => finished(max, path))
-    replies = simulate(
-      only: [],
-      () => tasks.map_index(2, i => try_sign(inspectors[i], paths[i], revisions[i])),
-    )
-
-    (won, lost) = if replies[0].status() == 200 { (0, 1) } else { (1, 0) }
-    expect replies[won].status() == 200 and current(max, "N100").body == replies[won].body
-    expect if lost == 0 {
-      conflicts_with(replies[0], "superseded", paths[1])
-    } else {
-      conflicts_with(replies[1], "newer_report", paths[0])
-    }
-
-    expect ida.get(paths[lost]).text_at("status") == "finished"
-  })
-}
-
-// ## Moving
-
-// Opens an amendment that installs a GPS, and returns its path. On A it's 1,506.5 lb at 41.88 in.
-fn amend_with_gps(mechanic: TestClient, base: Str) -> Text {
-  amend_with(mechanic, base, "GPS", "6.5", "14.25")
-}
-
-test "a superseded draft is moved onto the current report, and is signed from there" {
-  in_shop((Shop { max, ann, ida, a }) => {
-    g = amend_with_gps(ann, a)
-    before = ann.get(g)
-    b = signed(max, ida, amend_with(max, a))
-    move_clock(1h)
-
-    moved = try_move(ann, g)
-    expect moved.status() == 200 and moved.body == ann.get(g).body
-    for field in ["id", "status", "mechanic", "opened_at", "installed", "removed"] {
-      expect moved.json_at(field) == before.json_at(field)
-    }
-
-    expect moved.json_at("amends") == number_of(b)
-    expect moved.int_at("revision") == before.int_at("revision") + 1
-    expect moved.json_at("figures")
-      == `{"empty_weight_lb":1509.5,"moment_lb_in":63482.625,"arm_in":42.06}`
-    expect path_of(current(ann, "N100")) == b and ida.get(g).status() == 404
-
-    _ = signed(ann, ida, g)
-    expect path_of(current(ann, "N100")) == g
-  })
-}
-
-test "nothing moves by itself, and one move passes over every report that was signed in between" {
-  in_shop((Shop { max, ann, ida, a }) => {
-    g = amend_with_gps(ann, a)
-    c = amend(max, signed(max, ida, amend_with(max, a)))
-    _ = remove(max, c, "battery", "27.0", "-5")
-    _ = signed(max, ida, c)
-    expect ann.get(g).json_at("amends") == number_of(a)
-    expect weight_and_arm(ann.get(g)) == "1506.5 at 41.88"
-
-    moved = try_move(ann, g)
-    expect moved.json_at("amends") == number_of(c) and moved.json_at("removed") == "\{}"
-    expect moved.json_at("figures")
-      == `{"empty_weight_lb":1482.5,"moment_lb_in":63617.625,"arm_in":42.91}`
-    expect ann.get("/weighings").json_at("items.0.amends") == number_of(c)
-  })
-}
-
-test "an amendment is moved again onto a new weighing, and takes its aircraft as that's spelled" {
-  in_shop((Shop { max, ann, ida, a }) => {
-    g = amend_with_gps(ann, a)
-    b = signed(max, ida, amend_with(max, a))
-    expect try_move(ann, g).status() == 200
-
-    fresh = complete_draft(max, "n100")
-    _ = weigh(max, fresh, "nose", "-10", ["330"])
-    _ = signed(max, ida, fresh)
-    expect conflicts_with(ann.post("{g}/finish", ""), "superseded", fresh)
-
-    moved = try_move(ann, g)
-    expect moved.text_at("aircraft") == "n100" and moved.json_at("amends") == number_of(fresh)
-    expect moved.json_at("figures")
-      == `{"empty_weight_lb":1526.5,"moment_lb_in":62892.625,"arm_in":41.20}`
-    expect listed(ann, "aircraft=N100") == [fresh, b, g, a]
-  })
-}
-
-test "an amendment whose base is current isn't moved" {
-  is_finished = each(false, true)
-  in_shop((Shop { max, ann, ida, a }) => {
-    g = amend_with_gps(ann, a)
-    if is_finished { _ = finished(ann, g) }
-    before = ann.get(g).body
-    expect refusal(try_move(ann, g)) == "409 not_superseded" and ann.get(g).body == before
-
-    _ = signed(max, ida, amend_with(max, a))
-    moved = try_move(ann, g)
-    expect moved.status() == 200
-    expect refusal(try_move(ann, g)) == "409 not_superseded" and ann.get(g).body == moved.body
-  })
-}
-
-test "only its own mechanic moves an amendment, and never a weighing or a signed report" {
-  in_shop((Shop { max, ann, ida, a }) => {
-    g = amend_with_gps(ann, a)
-    b = signed(max, ida, amend_with(max, a))
-    before = [a, b, g].map(path => ann.get(path).body)
-
-    for path in [g, "/weighings/99"] { expect try_move(max, path).status() == 404 }
-    for client in [ida, signed_in("admin")] { expect try_move(client, g).status() == 403 }
-    for path in [a, b] {
-      expect refusal(try_move(max, path)) == "409 signed" and try_move(ann, path).status() == 404
-    }
-
-    // N200 has no current report.
-    for aircraft in ["N100", "N200"] {
-      weighing = complete_draft(ann, aircraft)
-      expect refusal(try_move(ann, weighing)) == "409 wrong_kind"
-      _ = finished(ann, weighing)
-      expect refusal(try_move(ann, weighing)) == "409 wrong_kind"
-    }
-
-    expect [a, b, g].map(path => ann.get(path).body) == before
-  })
-}
-
-test "a finished amendment stays finished as it's moved, and is signed once it's been read again" {
-  in_shop((Shop { max, ann, ida, a }) => {
-    g = amend(ann, a)
-    draft = refit(ann, g)
-    seen = finished(ann, g)
-    b = signed(max, ida, amend_with(max, a))
-    others = [a, "{a}/report", b, "{b}/report"]
-    before = others.map(path => ida.get(path).body)
-
-    moved = try_move(ann, g)
-    expect moved.text_at("status") == "finished" and moved.json_at("amends") == number_of(b)
-    for list in ["installed", "removed"] { expect moved.json_at(list) == draft.json_at(list) }
-    expect moved.json_at("figures")
-      == `{"empty_weight_lb":1505.5,"moment_lb_in":63502.625,"arm_in":42.18}`
-    expect ida.get("/weighings?status=finished").json_at("items.0.amends") == number_of(b)
-    expect refusal(try_sign(ida, g, seen)) == "409 stale_revision"
-
-    read = ida.get(g)
-    expect read.body == moved.body
-    report = try_sign(ida, g, read.int_at("revision"))
-    expect report.json_at("figures") == moved.json_at("figures")
-    expect current(ida, "N100").body == report.body
-    expect others.map(path => ida.get(path).body) == before
-  })
-}
-
-// Each item is fine on A, but not once the aircraft has been weighed with that on its nose.
-test "a finished amendment isn't moved to a base that leaves it no figures, but a draft is" {
-  (list, pounds, inches, nose_gross, obstacle) = each(
-    ("installed", "500", "94", "309", "arm_outside_reactions"),
-    ("installed", "998500", "42", "310.1", "too_heavy"),
-    ("removed", "1400", "42", "210", "no_weight"),
-  )
-
-  in_shop((Shop { max, ann, ida, a }) => {
-    hers = amend(ann, a)
-    _ = ann.put("{hers}/{list}/x", "\{\"weight_lb\": {pounds}, \"arm_in\": {inches}}")
-    before = ann.post("{hers}/finish", "")
-    expect before.status() == 200
-    fresh = complete_draft(max, "n100")
-    _ = weigh(max, fresh, "nose", "-10", [nose_gross])
-    _ = signed(max, ida, fresh)
-
-    refused = try_move(ann, hers)
-    expect refusal(refused) == "422 {obstacle}" and refused.text_at("error").contains("reopen")
-    expect ann.get(hers).body == before.body
-
-    _ = ann.post("{hers}/reopen", "")
-    moved = try_move(ann, hers)
-    expect moved.text_at("obstacle") == obstacle and not moved.contains("figures")
-    expect moved.json_at("amends") == number_of(fresh)
-      and moved.json_at(list) == before.json_at(list)
-  })
-}
-
-// Pitched up by 2°, the wheels are at −11.40 in and 53.60 in, and the aircraft is at 40.60 in.
-test "a moved amendment keeps to the corrected arms of its new chain, and not of its old one" {
-  in_shop((Shop { max, ann, ida, a }) => {
-    hers = amend(ann, a)
-    tilted = complete_draft(max, "N100")
-    _ = max.patch(tilted, `{"pitch_deg": 2}`)
-    _ = signed(max, ida, amend_with(max, signed(max, ida, tilted), "seat", "500", "40.60"))
-
-    expect try_move(ann, hers).text_at("obstacle") == "needs_items"
-    expect weight_and_arm(install(ann, hers, "ballast", "2000", "-63.40")) == "4000.0 at -11.40"
-    expect install(ann, hers, "ballast", "2000", "66.62").text_at("obstacle")
-      == "arm_outside_reactions"
-  })
-}
-
-test "a retry of a move gets the first reply, and doesn't move it onto a later report" {
-  in_shop((Shop { max, ann, ida, a }) => {
-    (g, retrying) = (amend_with_gps(ann, a), ann.with_header("idempotency-key", "k"))
-    b = signed(max, ida, amend_with(max, a))
-    moved = try_move(retrying, g)
-    _ = signed(max, ida, amend_with(max, b))
-    expect try_move(retrying, g).body == moved.body and ann.get(g).body == moved.body
-  })
-}
-
-test "when two devices move a draft as a third enters an item, it moves once and has that item" {
-  in_shop((Shop { max, ann, ida, a }) => {
-    g = amend_with_gps(ann, a)
-    _ = signed(max, ida, amend_with(max, a))
-    replies = simulate(only: [], () => tasks.map_index(3, i => {
-      if i < 2 { try_move(ann, g) } else { remove(ann, g, "battery", "27.0", "-5") }
-    }))
-
-    (won, lost) = if replies[0].status() == 200 { (0, 1) } else { (1, 0) }
-    expect replies[won].status() == 200 and refusal(replies[lost]) == "409 not_superseded"
-    expect replies[2].status() == 200 and weight_and_arm(ann.get(g)) == "1482.5 at 42.91"
-  })
-}
-
-test "when an inspector signs an amendment as it's moved, it isn't signed on a base they didn't see" {
-  in_shop((Shop { max, ann, ida, a }) => {
-    g = amend_with_gps(ann, a)
-    seen = finished(ann, g)
-    b = signed(max, ida, amend_with(max, a))
-    replies = simulate(only: [], () => tasks.map_index(2, i => {
-      if i == 0 { try_move(ann, g) } else { try_sign(ida, g, seen) }
-    }))
-
-    expect conflicts_with(replies[1], "superseded", b)
-      or refusal(replies[1]) == "409 stale_revision"
-    expect replies[0].text_at("status") == "finished" and ida.get(g).body == replies[0].body
-    expect path_of(current(ida, "N100")) == b
-  })
-}
-
-test "when another report is signed during a move, the amendment is signed only on top of that one" {
-  in_shop((Shop { max, ann, ida, a }) => {
-    g = amend_with_gps(ann, a)
-    _ = finished(ann, g)
-    b = signed(max, ida, amend_with(max, a))
-    c = amend(max, b)
-    _ = remove(max, c, "battery", "27.0", "-5")
-    revision = finished(max, c)
-    replies = simulate(only: [], () => tasks.map_index(2, i => {
-      if i == 0 { try_move(ann, g) } else { try_sign(ida, c, revision) }
-    }))
-
-    expect replies.all(reply => reply.status() == 200)
-    var moved = replies[0]
-    if moved.json_at("amends") == number_of(b) {
-      expect weight_and_arm(moved) == "1509.5 at 42.06"
-      expect conflicts_with(try_sign(ida, g, moved.int_at("revision")), "superseded", c)
-      moved = try_move(ann, g)
-    }
-
-    expect weight_and_arm(try_sign(ida, g, moved.int_at("revision"))) == "1482.5 at 42.91"
-  })
-}
-
-// ## A weighing that was opened before the current report was signed
-
-test "a weighing that waited doesn't replace a report that was signed in the meantime, unless it's named" {
-  in_shop((Shop { max, ann, ida, a }) => {
-    v = complete_draft(max, "N100")
-    revision = finished(max, v)
-    before = ida.get(v).body
-    b = signed(ann, ida, amend_with(ann, a, "ELT", "30.0", "130"))
-
-    expect conflicts_with(try_sign(ida, v, revision), "newer_report", b)
-    for other in [a, v] {
-      expect conflicts_with(try_replace(ida, v, revision, other), "newer_report", b)
-    }
-
-    for reply in [try_sign(ida, v, revision - 1), try_replace(ida, v, revision - 1, b)] {
-      expect refusal(reply) == "409 stale_revision"
-    }
-
-    expect ida.get(v).body == before and path_of(current(ida, "N100")) == b
-    expect weight_and_arm(current(ida, "N100")) == "1530.0 at 43.73"
-
-    report = try_replace(ida, v, revision, b)
-    expect report.status() == 200 and current(ida, "N100").body == report.body
-    expect refusal(try_sign(ida, v, revision)) == "409 signed"
-    _ = signed(max, ida, complete_draft(max, "N100"))
-  })
-}
-
-test "the report to be replaced is ignored where none has to be named" {
-  in_shop((Shop { max, ann, ida, a }) => {
-    late = amend_with(ann, a)
-    revision = finished(ann, late)
-    for path in [amend_with(max, a), complete_draft(max, "N200")] {
-      expect try_replace(ida, path, finished(max, path), "/weighings/99").status() == 200
-    }
-
-    (b, fresh) = (path_of(current(ida, "N100")), complete_draft(max, "N100"))
-    expect conflicts_with(try_replace(ida, late, revision, b), "superseded", b)
-    expect try_replace(ida, fresh, finished(max, fresh), a).status() == 200
-  })
-}
-
-test "a weighing counts from when it was opened, even if it's since been renamed or reopened" {
-  in_shop((Shop { max, ann, ida, a }) => {
-    v = complete_draft(max, "N200")
-    _ = finished(max, v)
-    b = signed(ann, ida, amend_with(ann, a))
-    _ = max.post("{v}/reopen", "")
-    _ = max.patch(v, `{"aircraft": "n100"}`)
-    expect conflicts_with(try_sign(ida, v, finished(max, v)), "newer_report", b)
-  })
-}
-
-test "when two weighings are signed at once to replace one report, only one does" {
-  in_shop((Shop { max, ann, ida, a }) => {
-    inspectors = [ida, joined("ivo", "inspector")]
-    paths = [complete_draft(max, "N100"), complete_draft(max, "n100")]
-    revisions = paths.map(path => finished(max, path))
-    b = signed(ann, ida, amend_with(ann, a))
-    replies = simulate(
-      only: [],
-      () => tasks.map_index(2, i => try_replace(inspectors[i], paths[i], revisions[i], b)),
-    )
-
-    (won, lost) = if replies[0].status() == 200 { (0, 1) } else { (1, 0) }
-    expect current(ida, "N100").body == replies[won].body
-      and conflicts_with(replies[lost], "newer_report", paths[won])
-  })
-}
-
-// ## A move that would count one change twice
-
-// Opens an amendment that removes a 27 lb battery, and returns its path. On A it's 1,473 lb.
-fn amend_without(mechanic: TestClient, base: Str, name: Str = "battery") -> Text {
-  path = amend(mechanic, base)
-  expect remove(mechanic, path, name, "27.0", "-5").status() == 200
-  path
-}
-
-// Whether it's refused, with that item's name and the number of the amendment at that path.
-fn repeats(reply: Reply, name: Str, amendment: Str) -> Bool {
-  refusal(reply) == "409 repeated_item"
-    and reply.text_at("error").contains("amendment {number_of(amendment)} ")
-    and reply.text_at("error").contains("\"{name}\"")
-}
-
-test "when two mechanics each remove the battery, it isn't taken off twice" {
-  in_shop((Shop { max, ann, ida, a }) => {
-    hers = amend_without(ann, a)
-    _ = finished(ann, hers)
-    before = ann.get(hers).body
-    his = signed(max, ida, amend_without(max, a))
-
-    expect repeats(try_move(ann, hers), "battery", his) and ann.get(hers).body == before
-    expect weight_and_arm(current(ida, "N100")) == "1473.0 at 42.86"
-  })
-}
-
-test "a repeated item is found behind a later amendment, and is cleared, moved and entered again" {
-  in_shop((Shop { max, ann, ida, a }) => {
-    g = amend_without(ann, a, "Battery")
-    _ = install(ann, g, "GPS", "6.5", "14.25")
-    before = ann.post("{g}/finish", "").body
-    b = signed(max, ida, amend_without(max, a))
-    c = signed(max, ida, amend_with(max, b))
-    expect repeats(try_move(ann, g), "Battery", b) and ann.get(g).body == before
-
-    _ = ann.post("{g}/reopen", "")
-    _ = ann.delete("{g}/removed/Battery")
-    moved = try_move(ann, g)
-    expect moved.json_at("amends") == number_of(c)
-    expect moved.json_at("figures")
-      == `{"empty_weight_lb":1482.5,"moment_lb_in":63617.625,"arm_in":42.91}`
-    expect remove(ann, g, "Battery", "27.0", "-5").status() == 200
-  })
-}
-
-test "an item is repeated past a new weighing, but not from the other list or from its own base" {
-  in_shop((Shop { max, ann, ida, a }) => {
-    (g, h) = (amend_with(ann, a, "battery", "23.0", "-5"), amend_without(ann, a))
-    b = signed(max, ida, amend_without(max, a))
-    expect weight_and_arm(try_move(ann, g)) == "1496.0 at 42.13"
-
-    k = amend_without(ann, b)
-    _ = signed(max, ida, complete_draft(max, "N100"))
-    expect repeats(try_move(ann, h), "battery", b)
-    expect weight_and_arm(try_move(ann, k)) == "1473.0 at 42.86"
-  })
-}
-
-test "a repeated item is refused after a move's other conflicts, and before an obstacle" {
-  in_shop((Shop { max, ann, ida, a }) => {
-    (hers, his) = (amend(ann, a), amend(max, a))
-    for (mechanic, path) in [(ann, hers), (max, his)] {
-      _ = remove(mechanic, path, "x", "800", "42")
-    }
-
-    _ = finished(ann, hers)
-    _ = signed(max, ida, his)
-    expect repeats(try_move(ann, hers), "x", his) and refusal(try_move(max, his)) == "409 signed"
-
-    // Now `his` shows a later time than the current report does.
-    move_clock(-1h)
-    again = amend(ann, signed(max, ida, amend_with(max, his)))
-    _ = remove(ann, again, "x")
-    expect refusal(try_move(ann, again)) == "409 not_superseded"
-  })
-}
-
-test "a repeated item's name is given as it was typed, whatever it looks like" {
-  in_shop((Shop { max, ann, ida, a }) => {
-    name = ` {number} "{name}" \ <b>`
-    hers = amend_with(ann, a, name)
-    his = signed(max, ida, amend_with(max, a, name.upper_ascii()))
-    expect repeats(try_move(ann, hers), name, his)
-  })
-}
-
-test "when the same change is signed during a move, it's still not counted twice" {
-  in_shop((Shop { max, ann, ida, a }) => {
-    g = amend_without(ann, a)
-    _ = finished(ann, g)
-    c = amend_without(max, signed(max, ida, amend_with(max, a)))
-    revision = finished(max, c)
-    replies = simulate(only: [], () => tasks.map_index(2, i => {
-      if i == 0 { try_move(ann, g) } else { try_sign(ida, c, revision) }
-    }))
-
-    expect replies[1].status() == 200
-    expect replies[0].status() == 200 or repeats(replies[0], "battery", c)
-    expect conflicts_with(try_sign(ida, g, ida.get(g).int_at("revision")), "superseded", c)
-    expect repeats(try_move(ann, g), "battery", c)
   })
 }
