@@ -27,6 +27,19 @@ test "an invitation works once, and gives its role" {
   })
 }
 
+test "inviting someone again before they've joined replaces their code and their role" {
+  with_server(() => {
+    admin = signed_in("admin")
+    (first, second) = (try_invite(admin, "eve", "mechanic"), try_invite(admin, "eve", "inspector"))
+    expect first.status() == 201 and second.status() == 201
+    expect first.text_at("id") == second.text_at("id")
+    expect try_join(first.text_at("code"), "the password of eve").status() == 403
+
+    accepted = try_join(second.text_at("code"), "the password of eve")
+    expect accepted.status() == 200 and accepted.text_at("role") == "inspector"
+  })
+}
+
 test "an invitation lasts seven days" {
   with_server(() => {
     codes =

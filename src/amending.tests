@@ -164,6 +164,28 @@ test "an item isn't counted again under an alike name in the same list" {
   })
 }
 
+test "a refusal of an alike item, or of one too many, is in an item's words" {
+  in_shop((Shop { ann, a, .. }) => {
+    hers = amend_with(ann, a, "oil")
+    alike = install(ann, hers, "Oil")
+    expect refusal(alike) == "422 similar_item"
+    expect alike.text_at("error")
+      == `that list already has an item named "oil", so set or clear it by that name`
+
+    for n in 1..100 { expect install(ann, hers, "item {n}").status() == 200 }
+    extra = install(ann, hers, "Oil")
+    expect refusal(extra) == "422 too_many_items"
+    expect extra.text_at("error") == "a list can have 100 items"
+  })
+}
+
+test "an item's name can't have a slash" {
+  in_shop((Shop { ann, a, .. }) => {
+    expect refusal(ann.put("{amend(ann, a)}/installed/NAV%2FCOM", `{"weight_lb": 3, "arm_in": 9}`))
+      == "400 odd_path"
+  })
+}
+
 test "each list has the fluids' limits, and its other refusals come before that a name is alike" {
   (list, other) = each(("installed", "removed"), ("removed", "installed"))
   in_shop((Shop { ann, a, .. }) => {

@@ -48,6 +48,31 @@ test "nobody else can see or change a draft" {
   })
 }
 
+test "a patch changes only the details that it gives, and a null clears the pitch" {
+  with_server(() => {
+    max = joined("max")
+    path = complete_draft(max, "N100")
+    before = max.get(path)
+    replies = [`{"pitch_deg": null}`, `{"tolerance_lb": 3}`, `{"pitch_deg": 0}`].map(
+      patch => max.patch(path, patch)
+    )
+
+    for at, reply in replies {
+      expect reply.status() == 200
+        and reply.int_at("revision") == before.int_at("revision") + at + 1
+      for field in ["aircraft", "scales"] { expect reply.json_at(field) == before.json_at(field) }
+    }
+
+    expect replies.map(reply => reply.json_at("tolerance_lb")) == ["2.0", "3.0", "3.0"]
+    for reply in replies[..2] {
+      expect reply.text_at("obstacle") == "needs_pitch"
+      expect not reply.contains("pitch_deg") and not reply.contains("figures")
+    }
+
+    expect weight_and_arm(replies[2]) == "1500.0 at 42.00"
+  })
+}
+
 test "details that are out of range or too precise are refused" {
   with_server(() => {
     max = joined("max")
@@ -256,7 +281,8 @@ test "a fluid is corrected by its saved name, and isn't counted again under an a
 
     refused = set_drained(max, path, "Oil", "13.5")
     expect refusal(refused) == "422 similar_fluid"
-    expect refused.text_at("error").contains(`"oil"`)
+    expect refused.text_at("error")
+      == `the draft already has a fluid named "oil", so set or remove it by that name`
     expect max.get(path).body == before.body
 
     corrected = set_drained(max, path, "oil", "13.5")
@@ -331,7 +357,9 @@ test "the other refusals of a fluid come before that it's alike to another" {
 
     _ = max.post("{path}/reopen", "")
     for n in 1..100 { expect set_drained(max, path, "fluid {n}").status() == 200 }
-    expect refusal(set_drained(max, path, "Oil")) == "422 too_many_fluids"
+    extra = set_drained(max, path, "Oil")
+    expect refusal(extra) == "422 too_many_fluids"
+    expect extra.text_at("error") == "a weighing can have 100 fluids"
   })
 }
 

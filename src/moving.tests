@@ -313,6 +313,23 @@ test "an item is repeated past a new weighing, but not from the other list or fr
   })
 }
 
+test "of several amendments that repeat an item, the error gives the one with the lowest number" {
+  in_shop((Shop { max, ann, ida, a }) => {
+    g = amend_without(ann, a, "Battery")
+    _ = install(ann, g, "gps", "2.0", "10")
+    (b, c) = (amend_with_gps(max, a), amend_without(max, a))
+    _ = signed(max, ida, c)
+    expect try_move(max, b).status() == 200
+    undoing = amend(max, signed(max, ida, b))
+    _ = remove(max, undoing, "GPS", "6.5", "14.25")
+    expect weight_and_arm(max.get(signed(max, ida, undoing))) == "1473.0 at 42.86"
+
+    expect repeats(try_move(ann, g), "gps", b)
+    _ = ann.delete("{g}/installed/gps")
+    expect repeats(try_move(ann, g), "Battery", c)
+  })
+}
+
 test "a repeated item is refused after a move's other conflicts, and before an obstacle" {
   in_shop((Shop { max, ann, ida, a }) => {
     (hers, his) = (amend(ann, a), amend(max, a))

@@ -4,7 +4,7 @@ import sql
 import server/scenarios { anonymous, day, kill, move_clock, start, wait }
 import ./scenes {
   amend, complete_draft, drained_oil, earlier_weighing, finished, fuel_aboard, install, joined,
-  refusal, remove, signed, try_move, try_sign, with_earlier_rows, with_server,
+  refusal, remove, set_drained, signed, try_move, try_sign, with_earlier_rows, with_server,
 }
 
 with scenarios
@@ -174,6 +174,34 @@ test "markup in a name is printed as text" {
     expect html.contains("&lt;script&gt;N1")
       and not html.contains("<script")
       and not html.contains("<img")
+  })
+}
+
+// Returns those that the text has, in the order that it has them.
+fn in_order_of(text: Str, parts: [Str]) -> List<Text> {
+  parts.filter_map(part => (try text.find_bytes(part), copy part)).sorted().map(found => found.1)
+}
+
+test "fluids and items each have an order of their own, in the JSON and on the page" {
+  with_server(() => {
+    (max, ida, entered) = (joined("max"), joined("ida", "inspector"), ["oil", "Öl", "TKS"])
+    weighing = complete_draft(max)
+    for name in entered { _ = set_drained(max, weighing, name) }
+    amendment = amend(max, signed(max, ida, weighing))
+    for name in entered {
+      _ = install(max, amendment, name)
+      _ = remove(max, amendment, name)
+    }
+
+    expect in_order_of(max.get(weighing).json_at("fluids"), entered) == ["TKS", "oil", "Öl"]
+    expect in_order_of(max.get("{weighing}/report").body, entered) == ["TKS", "oil", "Öl"]
+
+    page = max.get("{signed(max, ida, amendment)}/report").body
+    for list in ["installed", "removed"] {
+      expect in_order_of(max.get(amendment).json_at(list), entered) == ["oil", "TKS", "Öl"]
+      expect in_order_of(page, ["oil ({list})", "Öl ({list})", "TKS ({list})"])
+        == ["oil ({list})", "TKS ({list})", "Öl ({list})"]
+    }
   })
 }
 

@@ -56,6 +56,19 @@ test "the report to be replaced is ignored where none has to be named" {
   })
 }
 
+test "the report to be replaced has to be a whole number or null, even where it's ignored" {
+  in_shop((Shop { ann, ida, a, .. }) => {
+    hers = amend_with(ann, a, "ELT", "3.0", "130")
+    revision = finished(ann, hers)
+    replies = [`"7"`, "1.5", "null"].map(
+      replaces => ida.post("{hers}/sign", "\{\"revision\": {revision}, \"replaces\": {replaces}}")
+    )
+
+    expect replies.map(reply => reply.status()) == [400, 400, 200]
+    expect weight_and_arm(replies[2]) == "1503.0 at 42.18"
+  })
+}
+
 test "a weighing counts from when it was opened, even if it's since been renamed or reopened" {
   in_shop((Shop { max, ann, ida, a }) => {
     v = complete_draft(max, "N200")

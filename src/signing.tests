@@ -3,8 +3,8 @@ import keys
 import tasks
 import server/scenarios { anonymous, kill, start }
 import ./scenes {
-  complete_draft, drained_oil, finished, fuel_aboard, joined, open_draft, refusal, signed_in,
-  try_edits, try_sign, weigh, weight_and_arm, with_server,
+  Shop, amend, complete_draft, drained_oil, finished, fuel_aboard, in_shop, joined, open_draft,
+  refusal, remove, signed_in, try_edits, try_sign, weigh, weight_and_arm, with_server,
 }
 
 with scenarios
@@ -24,6 +24,35 @@ test "a draft without figures can't be finished" {
     _ = max.delete("{path}/scales/right_main")
     expect refusal(max.post("{path}/finish", "")) == "422 needs_readings"
     expect max.get(path).text_at("status") == "draft"
+  })
+}
+
+test "an obstacle that both kinds of report have is explained in each one's words" {
+  (pounds, inches, code, of_weighing, of_amendment) = each(
+    (
+      "1500.0",
+      "42",
+      "no_weight",
+      "nothing is left of the weight on the scales once fluids are taken out",
+      "nothing is left of the base's empty weight once items are removed",
+    ),
+    (
+      "240.0",
+      "480",
+      "arm_outside_reactions",
+      "the fluids put the balance point outside the three reactions",
+      "the items put the balance point outside the three reactions",
+    ),
+  )
+
+  in_shop((Shop { max, a, .. }) => {
+    (weighing, amendment) = (complete_draft(max, "N100"), amend(max, a))
+    _ = max.put("{weighing}/fluids/fuel", fuel_aboard.replace("48", inches).replace("240", pounds))
+    _ = remove(max, amendment, "fuel", pounds, inches)
+    for (path, explanation) in [(weighing, of_weighing), (amendment, of_amendment)] {
+      refused = max.post("{path}/finish", "")
+      expect refusal(refused) == "422 {code}" and refused.text_at("error") == explanation
+    }
   })
 }
 
