@@ -5,7 +5,7 @@ limits src/main.stet
   may listen on ($HOST or 127.0.0.1):($PORT or 8080)
   may connect to $DATABASE_URL
 
-  // One file says whose weighings a statement can reach.
+  // One file says whose reports a statement can reach.
   only src/store may use server/tables, server/db_group
   only src/store may use owned.Whole.any_owner_read, owned.owner_by_row_in
   only src/access may use members_sql.member_names

@@ -3,8 +3,8 @@
 import json { Json }
 import ./names
 import ./readings { is_half_even }
-import ./reduction { Figures, moment }
-import ./units { Arm, Inches, PoundInches, Pounds, Weight }
+import ./reduction { Totals, moment }
+import ./units { Arm, Inches, Pounds, Weight }
 
 pub data Item is Json { weight_lb: Weight, arm_in: Arm }
 
@@ -53,19 +53,6 @@ fn first_shared(own: [Text], others: [Text]) -> Text? {
   own.first_where(name => keys.has(names.likeness_key(name)))
 }
 
-// An amendment's figures.
-pub data Totals { empty_weight_lb: Pounds, moment_lb_in: PoundInches, arm_in: Inches }
-pub Totals is Json { is_saved = true }
-
-pub fn totals_of(figures: Figures) -> Totals {
-  claim result.empty_weight_lb == figures.empty_weight_lb
-    and result.moment_lb_in == figures.moment_lb_in
-    and result.arm_in == figures.arm_in
-
-  Figures { empty_weight_lb, moment_lb_in, arm_in, .. } = figures
-  Totals { empty_weight_lb, moment_lb_in, arm_in }
-}
-
 // What an amendment needs of the report that it amends. That never changes, so this copy can't get
 // out of date.
 pub data Base {
@@ -98,16 +85,17 @@ spec fn Base.moment_after(self, installed: [Item], removed: [Item]) -> Int {
     - removed.sum(item => item.weight_lb.units * item.arm_in.units)
 }
 
-// Whether these are exactly the base's, plus what's installed, less what's removed.
-pub spec fn Totals.are_of(self, base: Base, installed: [Item], removed: [Item]) -> Bool {
-  @empty_weight_lb.units == base.weight_after(installed, removed)
-    and @moment_lb_in.units == base.moment_after(installed, removed)
-    and is_half_even(@arm_in.units, @moment_lb_in.units, @empty_weight_lb.units)
+// Whether those totals are exactly its own, plus what's installed, less what's removed.
+pub spec fn Base.leads_to(self, totals: Totals, installed: [Item], removed: [Item]) -> Bool {
+  totals.empty_weight_lb.units == @weight_after(installed, removed)
+    and totals.moment_lb_in.units == @moment_after(installed, removed)
+    and is_half_even(totals.arm_in.units, totals.moment_lb_in.units, totals.empty_weight_lb.units)
 }
 
-// Whether they're of an aircraft that weighs something, and that balances between its wheels.
-pub spec fn Totals.are_balanced(self, base: Base) -> Bool {
-  @empty_weight_lb > 0 and base.foremost_in <= @arm_in <= base.aftmost_in
+// Whether those totals are of an aircraft that weighs something, and that balances between its
+// wheels.
+pub spec fn Base.balances(self, totals: Totals) -> Bool {
+  totals.empty_weight_lb > 0 and @foremost_in <= totals.arm_in <= @aftmost_in
 }
 
 // The first reason that these items give no figures, or none if they do.
@@ -125,7 +113,7 @@ pub spec fn problem_in(base: Base, installed: [Item], removed: [Item]) -> Amendm
 
 pub fn compute(base: Base, installed: [Item], removed: [Item]) -> Totals {
   claim if succeeds {
-    result.are_of(base, installed, removed) and result.are_balanced(base)
+    base.leads_to(result, installed, removed) and base.balances(result)
   }
 
   claim if problem_in(base, installed, removed) is some(problem) { fails problem } else { succeeds }

@@ -10,7 +10,7 @@ import ./store
 
 pub type Migrations {}
 
-// Conditions on a row that's part of a weighing. Steps that have run use them, so never edit them.
+// Conditions on a row that's part of a report. Steps that have run use them, so never edit them.
 const new_is_unsigned: Literal =
   "not exists (select 1 from weighing where id = new.weighing_id and status = 'signed')"
 

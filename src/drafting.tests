@@ -3,7 +3,7 @@ import json
 import keys
 import tasks
 import server/scenarios { anonymous, day, kill, start, wait }
-import ./weighing { Scale }
+import ./report { Scale }
 import ./scenes {
   complete_draft, drained_oil, finished, fuel_aboard, joined, listed, open_draft, refusal,
   set_drained, signed_in, weigh, weight_and_arm, with_server,

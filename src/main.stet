@@ -22,9 +22,9 @@ import ./names
 import ./routes
 import ./store
 
-// Every write to a weighing goes through the store's rules. Whatever is listed here is let off with
+// Every write to a report goes through the store's rules. Whatever is listed here is let off with
 // all that it calls. So list only the library's functions, which run no statement of ours, and
-// those of src/aircraft.stet, whose statements can't name a weighing's tables.
+// those of src/aircraft.stet, whose statements can't name a report's tables.
 claim never uses Db.write except [
   aircraft.add_names,
   aircraft.make_current,

@@ -2,11 +2,11 @@
 import error
 import markup
 import time
-import ./amendment { Base, Equipment, ItemList, Totals }
+import ./amendment { Base, Equipment, ItemList }
 import ./direction { isolated }
-import ./reduction { Figures, Fluid, Load, Reaction, missing_from_scales }
+import ./reduction { Figures, Fluid, Load, Reaction, Totals, missing_from_scales }
 import ./units { Pounds }
-import ./weighing { Scale, Sheet, Signature, Weighing }
+import ./report { Report, Scale, Sheet, Signature }
 
 const style: Html = embed "printout_style.html"
 
@@ -41,11 +41,11 @@ fn heading(first: Str, numbers: [Str]) -> Html {
   "<thead><tr><th>{first}</th>{cells}</tr></thead>"
 }
 
-fn reaction_at(report: Weighing, scale: Scale) -> Reaction {
+fn reaction_at(report: Report, scale: Scale) -> Reaction {
   report.reaction(scale) else panic("a signed report has all three reactions")
 }
 
-fn readings_table(report: Weighing) -> Html {
+fn readings_table(report: Report) -> Html {
   var rows = List<Html>()
   for scale in Scale.all {
     for reading in reaction_at(report, scale).readings {
@@ -58,7 +58,7 @@ fn readings_table(report: Weighing) -> Html {
   "<table>{heading("Scale", ["Gross (lb)", "Tare (lb)", "Net (lb)"])}{rows}</table>"
 }
 
-fn attitude_table(report: Weighing, figures: Figures) -> Html {
+fn attitude_table(report: Report, figures: Figures) -> Html {
   var rows = List<Html>()
   for scale in Scale.all {
     (measured, corrected) = (reaction_at(report, scale), load_at(figures, scale).arm_in)
@@ -92,7 +92,7 @@ fn fluid_item(name: Str, fluid: Fluid) -> Item {
 }
 
 // The rows above the total. The fluids' rows are worked out afresh, and the total is a saved one.
-fn balance_items(report: Weighing, figures: Figures) -> List<Item> {
+fn balance_items(report: Report, figures: Figures) -> List<Item> {
   // Someone who checks the page by hand gets its total.
   claim if report.comes_to(figures) {
     result.sum(item => item.load.weight_lb.units) == figures.empty_weight_lb.units
@@ -184,7 +184,7 @@ fn equipment_items(equipment: Equipment, list: ItemList) -> List<Item> {
 fn amendment_items(base: Base, equipment: Equipment) -> List<Item> {
   // Someone who checks the page by hand gets its total.
   claim every totals: Totals {
-    if totals.are_of(base, equipment.installed.values(), equipment.removed.values()) {
+    if base.leads_to(totals, equipment.installed.values(), equipment.removed.values()) {
       result.sum(item => item.load.weight_lb.units) == totals.empty_weight_lb.units
         and result.sum(item => item.load.moment_lb_in.units) == totals.moment_lb_in.units
     }
@@ -231,8 +231,8 @@ fn summary(title: Str, sheet: Sheet, signature: Signature, totals: Totals) -> Ht
 }
 
 // Fails with 409 unless it's signed, so that no printout can be taken for a signed one.
-pub fn render(id: Int, report: Weighing) -> Html {
-  sheet = report.sheet else panic("a weighing that's shown exists")
+pub fn render(id: Int, report: Report) -> Html {
+  sheet = report.sheet else panic("a report that's shown exists")
   signature = sheet.signature?.value
     else fail error.conflict("only a signed report can be printed", code: "not_signed")
   match sheet.outcome() else panic("a signed report has figures") {
@@ -243,14 +243,14 @@ pub fn render(id: Int, report: Weighing) -> Html {
 
 fn weighing_page(
   id: Int,
-  report: Weighing,
+  report: Report,
   sheet: Sheet,
   signature: Signature,
   figures: Figures,
 ) -> Html {
   tolerance = sheet.tolerance_lb else panic("a weighing has a tolerance")
   pitch = sheet.pitch_deg else panic("a signed weighing has a pitch")
-  totals = amendment.totals_of(figures)
+  totals = figures.totals()
   """
     {summary("Weighing report {id}", sheet, signature, totals)}
     <h2>Readings</h2>

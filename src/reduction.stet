@@ -24,6 +24,7 @@ pub data Fluid is Json, sql.Row {
 // A reaction's average net weight, at its corrected arm.
 pub data Load is Json { weight_lb: Pounds, arm_in: Inches, moment_lb_in: PoundInches }
 
+// A weighing's figures.
 pub data Figures {
   nose: Load,
   left_main: Load,
@@ -36,6 +37,18 @@ pub data Figures {
 }
 
 pub Figures is Json { is_saved = true }
+
+// What either kind of report comes to. An amendment has no other figures.
+pub data Totals { empty_weight_lb: Pounds, moment_lb_in: PoundInches, arm_in: Inches }
+pub Totals is Json { is_saved = true }
+
+pub fn Figures.totals(self) -> Totals {
+  claim result.empty_weight_lb == @empty_weight_lb
+    and result.moment_lb_in == @moment_lb_in
+    and result.arm_in == @arm_in
+
+  Totals { empty_weight_lb: @empty_weight_lb, moment_lb_in: @moment_lb_in, arm_in: @arm_in }
+}
 
 pub type ReductionProblem = no_weight | arm_outside_reactions
 

@@ -10,9 +10,9 @@ import ./access { Inspector, Mechanic, Reader }
 import ./amendment { Item }
 import ./printout
 import ./reduction { Fluid, Reaction }
-import ./store { Summary, WeighingId }
+import ./store { Summary, ReportId }
 import ./view { View }
-import ./weighing { Details, Name, Scale, Status }
+import ./report { Details, Name, Scale, Status }
 
 pub fn add_routes(edit router: http.Router<Text>) {
   router.query("GET /weighings", list)
@@ -49,12 +49,12 @@ fn open(mechanic: Mechanic, edit tx: Tx, details: Details) -> Created<View> {
   Created(View(id, store.update(edit tx, mechanic, id, draft => draft.open(details, name, now))))
 }
 
-fn amend(mechanic: Mechanic, edit tx: Tx, id: WeighingId) -> Created<View> {
+fn amend(mechanic: Mechanic, edit tx: Tx, id: ReportId) -> Created<View> {
   (new_id, draft) = store.amend(edit tx, mechanic, id)
   Created(View(new_id, draft))
 }
 
-fn show(reader: Reader, edit tx: Tx, id: WeighingId) -> View {
+fn show(reader: Reader, edit tx: Tx, id: ReportId) -> View {
   View(id, store.load(edit tx, reader, id))
 }
 
@@ -68,7 +68,7 @@ fn show_current(reader: Reader, edit tx: Tx, wanted: OfAircraft) -> View {
 fn change_details(
   mechanic: Mechanic,
   edit tx: Tx,
-  id: WeighingId,
+  id: ReportId,
   patch: http.Patch<Details>,
 ) -> View {
   View(id, store.update(edit tx, mechanic, id, draft => {
@@ -76,70 +76,68 @@ fn change_details(
   }))
 }
 
-fn discard(mechanic: Mechanic, edit tx: Tx, id: WeighingId) {
+fn discard(mechanic: Mechanic, edit tx: Tx, id: ReportId) {
   _ = store.update(edit tx, mechanic, id, draft => draft.discard())
 }
 
 fn set_reaction(
   mechanic: Mechanic,
   edit tx: Tx,
-  id: WeighingId,
+  id: ReportId,
   scale: Scale,
   reaction: Reaction,
 ) -> View {
   View(id, store.update(edit tx, mechanic, id, draft => draft.set_reaction(scale, reaction)))
 }
 
-fn clear_reaction(mechanic: Mechanic, edit tx: Tx, id: WeighingId, scale: Scale) -> View {
+fn clear_reaction(mechanic: Mechanic, edit tx: Tx, id: ReportId, scale: Scale) -> View {
   View(id, store.update(edit tx, mechanic, id, draft => draft.clear_reaction(scale)))
 }
 
-fn set_fluid(mechanic: Mechanic, edit tx: Tx, id: WeighingId, name: Name, fluid: Fluid) -> View {
+fn set_fluid(mechanic: Mechanic, edit tx: Tx, id: ReportId, name: Name, fluid: Fluid) -> View {
   View(id, store.update(edit tx, mechanic, id, draft => draft.set_fluid(name, fluid)))
 }
 
-fn remove_fluid(mechanic: Mechanic, edit tx: Tx, id: WeighingId, name: Name) -> View {
+fn remove_fluid(mechanic: Mechanic, edit tx: Tx, id: ReportId, name: Name) -> View {
   View(id, store.update(edit tx, mechanic, id, draft => draft.remove_fluid(name)))
 }
 
-fn set_installed(mechanic: Mechanic, edit tx: Tx, id: WeighingId, name: Name, item: Item) -> View {
+fn set_installed(mechanic: Mechanic, edit tx: Tx, id: ReportId, name: Name, item: Item) -> View {
   View(id, store.update(edit tx, mechanic, id, draft => draft.set_item(:installed, name, item)))
 }
 
-fn clear_installed(mechanic: Mechanic, edit tx: Tx, id: WeighingId, name: Name) -> View {
+fn clear_installed(mechanic: Mechanic, edit tx: Tx, id: ReportId, name: Name) -> View {
   View(id, store.update(edit tx, mechanic, id, draft => draft.clear_item(:installed, name)))
 }
 
-fn set_removed(mechanic: Mechanic, edit tx: Tx, id: WeighingId, name: Name, item: Item) -> View {
+fn set_removed(mechanic: Mechanic, edit tx: Tx, id: ReportId, name: Name, item: Item) -> View {
   View(id, store.update(edit tx, mechanic, id, draft => draft.set_item(:removed, name, item)))
 }
 
-fn clear_removed(mechanic: Mechanic, edit tx: Tx, id: WeighingId, name: Name) -> View {
+fn clear_removed(mechanic: Mechanic, edit tx: Tx, id: ReportId, name: Name) -> View {
   View(id, store.update(edit tx, mechanic, id, draft => draft.clear_item(:removed, name)))
 }
 
-fn rebase(mechanic: Mechanic, edit tx: Tx, id: WeighingId) -> View {
+fn rebase(mechanic: Mechanic, edit tx: Tx, id: ReportId) -> View {
   View(id, store.rebase(edit tx, mechanic, id))
 }
 
-fn finish(mechanic: Mechanic, edit tx: Tx, id: WeighingId) -> View {
+fn finish(mechanic: Mechanic, edit tx: Tx, id: ReportId) -> View {
   View(id, store.finish(edit tx, mechanic, id))
 }
 
-fn reopen(mechanic: Mechanic, edit tx: Tx, id: WeighingId) -> View {
+fn reopen(mechanic: Mechanic, edit tx: Tx, id: ReportId) -> View {
   View(id, store.update(edit tx, mechanic, id, report => report.reopen()))
 }
 
 data Seen is Json { revision: Int, replaces: Int? = none }
 
-fn sign(inspector: Inspector, edit tx: Tx, id: WeighingId, seen: Seen) -> View {
+fn sign(inspector: Inspector, edit tx: Tx, id: ReportId, seen: Seen) -> View {
   View(id, store.sign(edit tx, inspector, id, seen.revision, seen.replaces))
 }
 
-fn reject(inspector: Inspector, edit tx: Tx, id: WeighingId) {
-  store.reject(edit tx, inspector, id)
-}
+fn reject(inspector: Inspector, edit tx: Tx, id: ReportId) { store.reject(edit tx, inspector, id) }
 
-fn print_report(reader: Reader, edit tx: Tx, id: WeighingId) -> http.Response {
+fn print_report(reader: Reader, edit tx: Tx, id: ReportId) -> http.Response {
   page.html(200, printout.render(id.value, store.load(edit tx, reader, id)))
 }

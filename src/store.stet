@@ -1,5 +1,5 @@
-// Loads and saves weighings. Only this module can name their tables, and each function takes the
-// caller whose weighings it may reach.
+// Loads and saves reports. Only this module can name their tables, and each function takes the
+// caller whose reports it may reach.
 import error
 import json { Json }
 import sql { Row }
@@ -14,8 +14,9 @@ import ./aircraft
 import ./amendment { Base, Equipment, ItemList }
 import ./names
 import ./reduction { Fluid }
-import ./weighing { ReactionRow, Sheet, Signature, Status, Weighing }
+import ./report { ReactionRow, Report, Sheet, Signature, Status }
 
+// The table is older than amendments, but like the /weighings routes, it has both kinds of report.
 pub type Sheets {}
 
 Sheets is tables.OfMember {
@@ -28,7 +29,7 @@ pub Sheets is row_ids.Table {
   fn column() -> row_ids.Column { Sheets.whole().ids_in("id") }
 }
 
-pub type WeighingId = Id<Sheets>
+pub type ReportId = Id<Sheets>
 
 type Reactions {}
 
@@ -49,7 +50,7 @@ pub const plain_tables = tables.plain(["aircraft_name", "current_report"])
 
 // The columns that a list is made from.
 data Listed is Row {
-  id: WeighingId,
+  id: ReportId,
   aircraft: Text,
   mechanic: Text,
   opened_at: Moment,
@@ -66,20 +67,20 @@ fn signed_reports() -> sql.Rows<Listed> {
 }
 
 // Fails with 404 unless that report is `among` those that the caller may reach.
-fn owner_of_report(edit tx: Tx, id: WeighingId, among: sql.Rows<Listed>) -> auth.Owner {
+fn owner_of_report(edit tx: Tx, id: ReportId, among: sql.Rows<Listed>) -> auth.Owner {
   _ = error.found(tx.find<Listed>(among, id))
   error.found(owned.owner_by_row_in(edit tx, Sheets.whole(), "id", id))
 }
 
 // ## Writing
 
-fn group_tables(edit group: Weighing, edit stored: db_group.Tables) {
+fn group_tables(edit group: Report, edit stored: db_group.Tables) {
   stored.row("weighing (mechanic_id, id)", edit group.sheet)
   stored.rows_by_text("reaction (mechanic_id, weighing_id, scale)", edit group.reactions)
   stored.rows_by_text("fluid (mechanic_id, weighing_id, name)", edit group.fluids)
 }
 
-fn group_key(owner: auth.Owner, id: WeighingId) -> db_group.Key {
+fn group_key(owner: auth.Owner, id: ReportId) -> db_group.Key {
   db_group.owned_tables(Sheets.writable(owner))
     .with_table(Reactions.writable(owner))
     .with_table(Fluids.writable(owner))
@@ -87,7 +88,7 @@ fn group_key(owner: auth.Owner, id: WeighingId) -> db_group.Key {
 }
 
 // Every write goes through here, so these claims are proved for every route.
-fn keep_rules(edit group: Weighing, change: pure fn(edit Weighing) fails error.Error) {
+fn keep_rules(edit group: Report, change: pure fn(edit Report) fails error.Error) {
   // A signed report never changes.
   claim if succeeds and (old group).sheet is some(before) and before.status == :signed {
     identical(group, old group)
@@ -190,27 +191,27 @@ fn keep_rules(edit group: Weighing, change: pure fn(edit Weighing) fails error.E
   }
 
   // A new table won't compile until it's listed here. Decide what its rules are then.
-  Weighing { sheet: _, reactions: _, fluids: _ } = group
+  Report { sheet: _, reactions: _, fluids: _ } = group
   change(edit group)
 }
 
-pub fn new_id(edit tx: Tx) -> WeighingId { WeighingId(db_group.next_id(edit tx, "weighing (id)")) }
+pub fn new_id(edit tx: Tx) -> ReportId { ReportId(db_group.next_id(edit tx, "weighing (id)")) }
 
-// Locks a weighing, edits it, and returns it as it's now stored.
+// Locks a report, edits it, and returns it as it's now stored.
 fn update_owned(
   edit tx: Tx,
   owner: auth.Owner,
-  id: WeighingId,
-  change: pure fn(edit Weighing) fails error.Error,
-) -> Weighing {
+  id: ReportId,
+  change: pure fn(edit Report) fails error.Error,
+) -> Report {
   claim if succeeds { keep_rules returned _ }
 
   (has_new_name, saved) = db_group.update(
     edit tx,
     group_key(owner, id),
-    Weighing {},
+    Report {},
     group_tables,
-    Weighing.readings_agree,
+    Report.readings_agree,
     group => {
       before = copy group.sheet?.aircraft
       keep_rules(edit group, change)
@@ -223,7 +224,7 @@ fn update_owned(
   saved
 }
 
-fn edit_as_mechanic(edit group: Weighing, change: pure fn(edit Weighing) fails error.Error) {
+fn edit_as_mechanic(edit group: Report, change: pure fn(edit Report) fails error.Error) {
   // No edit leaves a report signed.
   claim if succeeds and group.sheet is some(after) { after.status != :signed }
 
@@ -238,9 +239,9 @@ fn edit_as_mechanic(edit group: Weighing, change: pure fn(edit Weighing) fails e
 pub fn update(
   edit tx: Tx,
   mechanic: Mechanic,
-  id: WeighingId,
-  change: pure fn(edit Weighing) fails error.Error,
-) -> Weighing {
+  id: ReportId,
+  change: pure fn(edit Report) fails error.Error,
+) -> Report {
   claim if succeeds { edit_as_mechanic returned _ }
 
   update_owned(edit tx, mechanic.owner, id, group => edit_as_mechanic(edit group, change))
@@ -263,10 +264,10 @@ fn check_is_current(edit tx: Tx, aircraft_name: Str, id: Int) {
 }
 
 // Opens a draft amendment of a report that the mechanic may read.
-pub fn amend(edit tx: Tx, mechanic: Mechanic, base_id: WeighingId) -> (WeighingId, Weighing) {
+pub fn amend(edit tx: Tx, mechanic: Mechanic, base_id: ReportId) -> (ReportId, Report) {
   // It starts from the report that was asked for, exactly as that was signed, and only if it's
   // current.
-  claim before Weighing.open_amendment(_, base, aircraft_name, _, _) {
+  claim before Report.open_amendment(_, base, aircraft_name, _, _) {
     base.id == base_id.value
       and (any load_as_mechanic(_, _, loaded_id) returned loaded {
         loaded_id == base_id
@@ -291,7 +292,7 @@ pub fn amend(edit tx: Tx, mechanic: Mechanic, base_id: WeighingId) -> (WeighingI
 }
 
 data SignedAmendment is Row {
-  id: WeighingId,
+  id: ReportId,
   aircraft: Text,
   signature: json.AsText<Signature>?,
   equipment: json.AsText<Equipment>,
@@ -303,7 +304,7 @@ fn check_nothing_repeats(edit tx: Tx, mover: Sheet, base: Base) {
   amendments =
     Sheets.whole().any_owner_read<SignedAmendment>("status = 'signed' and base is not null")
   key = names.likeness_key(mover.aircraft)
-  later = tx.all<WeighingId>("""
+  later = tx.all<ReportId>("""
     select id from {amendments} amendment
     where aircraft in (select known.name from aircraft_name known where known.aircraft_key = {key})
       and (signature ->> 'signed_at')::timestamptz > {base.signed_at}
@@ -323,9 +324,9 @@ fn check_nothing_repeats(edit tx: Tx, mover: Sheet, base: Base) {
 }
 
 // Moves the mechanic's own amendment onto its aircraft's current report.
-pub fn rebase(edit tx: Tx, mechanic: Mechanic, id: WeighingId) -> Weighing {
+pub fn rebase(edit tx: Tx, mechanic: Mechanic, id: ReportId) -> Report {
   // Its new base is the report that was found to be current, exactly as that was signed.
-  claim before Weighing.rebase(_, base, aircraft_name) {
+  claim before Report.rebase(_, base, aircraft_name) {
     (any load_among(_, _, loaded_id) returned loaded {
       loaded_id.value == base.id
         and loaded.is_copied_in(base)
@@ -340,7 +341,7 @@ pub fn rebase(edit tx: Tx, mechanic: Mechanic, id: WeighingId) -> Weighing {
 
   // It updates no other report, and leaves signing to an inspector.
   claim before update_owned(_, _, updated_id, _) { updated_id == id }
-  claim Weighing.sign never called
+  claim Report.sign never called
 
   own = error.found(load_sheet(edit tx, mechanic.owner, id))
   left = own.base_to_leave()  // A weighing's aircraft may have no current report to look up.
@@ -348,7 +349,7 @@ pub fn rebase(edit tx: Tx, mechanic: Mechanic, id: WeighingId) -> Weighing {
   base_id = current_number(edit tx, own.aircraft)
   if left.id != base_id { check_nothing_repeats(edit tx, own, left) }
 
-  report = load_among(edit tx, signed_reports(), WeighingId(base_id))
+  report = load_among(edit tx, signed_reports(), ReportId(base_id))
   base = report.as_base(base_id)
   sheet = report.sheet else panic("a report that was loaded exists")
   update_owned(edit tx, mechanic.owner, id, superseded => superseded.rebase(base, sheet.aircraft))
@@ -360,7 +361,7 @@ fn check_base_is_current(edit tx: Tx, sheet: Sheet) {
   if sheet.base is some(base) { check_is_current(edit tx, sheet.aircraft, base.value.id) }
 }
 
-pub fn finish(edit tx: Tx, mechanic: Mechanic, id: WeighingId) -> Weighing {
+pub fn finish(edit tx: Tx, mechanic: Mechanic, id: ReportId) -> Report {
   claim if succeeds and result.sheet is some(sheet) and sheet.base is some(base) {
     any aircraft.current_report(_, asked) returned current {
       asked == sheet.aircraft and current == some(base.value.id)
@@ -377,7 +378,7 @@ pub fn finish(edit tx: Tx, mechanic: Mechanic, id: WeighingId) -> Weighing {
 fn check_nothing_newer(edit tx: Tx, sheet: Sheet, replaces: Int?) {
   number = aircraft.current_report(edit tx, sheet.aircraft) else return
   if replaces == some(number) { return }
-  current = load_among(edit tx, signed_reports(), WeighingId(number))
+  current = load_among(edit tx, signed_reports(), ReportId(number))
   signature = current.sheet?.signature?.value else panic("a current report is signed")
   if signature.signed_at <= sheet.opened_at { return }
   fail error.conflict(
@@ -399,12 +400,12 @@ spec fn was_signed_by(number: Int?, time: Moment) -> Bool {
 pub fn sign(
   edit tx: Tx,
   inspector: Inspector,
-  id: WeighingId,
+  id: ReportId,
   revision: Int,
   replaces: Int?,
-) -> Weighing {
+) -> Report {
   // It's signed in the caller's own name, and only at the revision that they gave.
-  claim before Weighing.sign(_, signed_revision, signature) {
+  claim before Report.sign(_, signed_revision, signature) {
     signed_revision == revision
       and signature.inspector_id == inspector.id
       and any access.name_of(_, member_id) returned name {
@@ -454,9 +455,9 @@ pub fn sign(
 }
 
 // Sends a finished report back to its mechanic, whether or not they can still sign in.
-pub fn reject(edit tx: Tx, _inspector: Inspector, id: WeighingId) {
+pub fn reject(edit tx: Tx, _inspector: Inspector, id: ReportId) {
   // It reopens that report as its mechanic would, so it neither signs it nor changes its base.
-  claim if succeeds { Weighing.reopen returned _ and edit_as_mechanic returned _ }
+  claim if succeeds { Report.reopen returned _ and edit_as_mechanic returned _ }
   claim before update_owned(_, _, updated_id, _) { updated_id == id }
 
   owner = owner_of_report(edit tx, id, among: reports())
@@ -489,45 +490,45 @@ pub fn index_earlier_reports(edit tx: Tx) {
 data NamedReaction is Row { scale: Text, row: ReactionRow }
 data NamedFluid is Row { name: Text, fluid: Fluid }
 
-fn load_sheet(edit tx: Tx, owner: auth.Owner, id: WeighingId) -> Sheet? {
+fn load_sheet(edit tx: Tx, owner: auth.Owner, id: ReportId) -> Sheet? {
   tx.one<Sheet>("select * from {Sheets.readable(owner)} where id = {id}")
 }
 
-fn load_owned(edit tx: Tx, owner: auth.Owner, id: WeighingId) -> Weighing? {
+fn load_owned(edit tx: Tx, owner: auth.Owner, id: ReportId) -> Report? {
   sheet = try load_sheet(edit tx, owner, id)
   reactions =
     tx.all<NamedReaction>("select * from {Reactions.readable(owner)} where weighing_id = {id}")
   fluids = tx.all<NamedFluid>("select * from {Fluids.readable(owner)} where weighing_id = {id}")
-  Weighing {
+  Report {
     sheet,
     reactions: Map.of(reactions, named => (named.scale, named.row)),
     fluids: Map.of(fluids, named => (named.name, named.fluid)),
   }
 }
 
-fn load_among(edit tx: Tx, among: sql.Rows<Listed>, id: WeighingId) -> Weighing {
+fn load_among(edit tx: Tx, among: sql.Rows<Listed>, id: ReportId) -> Report {
   owner = owner_of_report(edit tx, id, among)
   error.found(load_owned(edit tx, owner, id))
 }
 
-fn load_as_mechanic(edit tx: Tx, mechanic: auth.Owner, id: WeighingId) -> Weighing {
+fn load_as_mechanic(edit tx: Tx, mechanic: auth.Owner, id: ReportId) -> Report {
   load_owned(edit tx, mechanic, id) else load_among(edit tx, signed_reports(), id)
 }
 
 // One that the reader may not see gets 404, as if it didn't exist.
-pub fn load(edit tx: Tx, reader: Reader, id: WeighingId) -> Weighing {
+pub fn load(edit tx: Tx, reader: Reader, id: ReportId) -> Report {
   mechanic = reader.mechanic else return load_among(edit tx, reports(), id)
   load_as_mechanic(edit tx, mechanic, id)
 }
 
 // Any reader may see it, since it's signed.
-pub fn load_current(edit tx: Tx, _reader: Reader, aircraft_name: Str) -> (WeighingId, Weighing) {
-  id = WeighingId(error.found(aircraft.current_report(edit tx, aircraft_name)))
+pub fn load_current(edit tx: Tx, _reader: Reader, aircraft_name: Str) -> (ReportId, Report) {
+  id = ReportId(error.found(aircraft.current_report(edit tx, aircraft_name)))
   (id, load_among(edit tx, signed_reports(), id))
 }
 
 pub data Summary is Json, Row {
-  id: WeighingId,
+  id: ReportId,
   aircraft: Text,
   mechanic: Text,
   opened_at: Moment,

@@ -1,4 +1,4 @@
-// The quantities that a weighing is made of. Each is exact, and the ranges are far beyond any
+// The quantities that a report is made of. Each is exact, and the ranges are far beyond any
 // aircraft's.
 
 pub type Pounds = Decimal(1)

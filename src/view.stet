@@ -3,14 +3,14 @@ import json { Json }
 import server/row_ids
 import ./amendment { Item }
 import ./reduction { Fluid, Reaction }
-import ./store { WeighingId }
+import ./store { ReportId }
 import ./units { Pitch, Weight }
-import ./weighing { Obstacle, Outcome, Signature, Status, Weighing }
+import ./report { Obstacle, Outcome, Report, Signature, Status }
 
 pub data Scales is Json { nose: Reaction?, left_main: Reaction?, right_main: Reaction? }
 
 pub data View is Json {
-  id: WeighingId,
+  id: ReportId,
   status: Status,
   revision: Int,
   aircraft: Text,
@@ -35,7 +35,7 @@ pub data View is Json {
   signature: Signature?,
 }
 
-// These are part of the weighing, and have no ids of their own.
+// These are part of the report, and have no ids of their own.
 pub View is row_ids.Searchable {
   skip fluids
   skip installed
@@ -44,7 +44,7 @@ pub View is row_ids.Searchable {
   skip signature
 }
 
-pub fn View.new(id: WeighingId, found: Weighing) -> View {
+pub fn View.new(id: ReportId, found: Report) -> View {
   // A draft shows what its entries come to, or else what's in the way.
   claim if found.has_status(:draft) and found.figures_match_entries() {
     result.obstacle == found.obstacle()
@@ -60,7 +60,7 @@ pub fn View.new(id: WeighingId, found: Weighing) -> View {
     result.figures == saved.outcome() and result.obstacle is none
   }
 
-  sheet = found.sheet else panic("a weighing that's shown exists")
+  sheet = found.sheet else panic("a report that's shown exists")
   var figures = sheet.outcome(), obstacle: Obstacle? = none
   if sheet.status == :draft {
     { figures = found.work_out() } catch reason { obstacle = reason }

@@ -1,12 +1,12 @@
-// One report as a plain value, and each way that it can change. An amendment is numbered, finished
-// and signed just as a weighing is, so `Weighing` stands for either.
+// One report as a plain value, and each way that it can change. A report is either a weighing or an
+// amendment, and both kinds are numbered, finished and signed alike.
 import error
 import json { Json }
 import sql { Row }
-import ./amendment { Base, Equipment, Item, ItemList, Totals }
+import ./amendment { Base, Equipment, Item, ItemList }
 import ./names
 import ./readings
-import ./reduction { Figures, Fluid, Reaction }
+import ./reduction { Figures, Fluid, Reaction, Totals }
 import ./units { Pitch, Weight }
 
 pub type Name = Text
@@ -71,38 +71,38 @@ pub data ReactionRow is Row { measured: json.AsText<Reaction> }
 const max_fluids = 100
 const max_items = max_fluids  // In each list.
 
-pub data Weighing {
-  sheet: Sheet? = none,                       // A weighing that doesn't exist has none.
+pub data Report {
+  sheet: Sheet? = none,                       // A report that doesn't exist has none.
   reactions: Map<Text, ReactionRow> = Map(),  // By the name of their Scale.
   fluids: Map<Text, Fluid> = Map(),           // By name.
 }
 
-pub spec fn Weighing.has_status(self, status: Status) -> Bool {
+pub spec fn Report.has_status(self, status: Status) -> Bool {
   @sheet is some(sheet) and sheet.status == status
 }
 
-pub spec fn Weighing.is_draft_of(self, kind: Kind) -> Bool {
+pub spec fn Report.is_draft_of(self, kind: Kind) -> Bool {
   @sheet is some(sheet) and sheet.status == :draft and sheet.kind() == kind
 }
 
-pub fn Weighing.reaction(self, scale: Scale) -> Reaction? {
+pub fn Report.reaction(self, scale: Scale) -> Reaction? {
   claim result == @reactions.get(scale.name)?.measured.value
 
   (try @reactions.get(scale.name)).measured.value
 }
 
-pub fn Weighing.fluids_by_name(self) -> List<(Text, Fluid)> {
+pub fn Report.fluids_by_name(self) -> List<(Text, Fluid)> {
   claim is_permutation(result.map(named => named.1), @fluids.values())
 
   @fluids.map((name, fluid) => (copy name, fluid)).sorted_by(named => named.0[..])
 }
 
-pub spec fn Weighing.items(self, list: ItemList) -> Map<Text, Item> {
+pub spec fn Report.items(self, list: ItemList) -> Map<Text, Item> {
   sheet = @sheet else return Map()
   sheet.equipment.value.items(list)
 }
 
-pub fn Weighing.readings_agree(self) -> Bool {
+pub fn Report.readings_agree(self) -> Bool {
   claim result == every _, row in @reactions {
     @sheet?.tolerance_lb is some(allowed)
       and readings.are_acceptable(row.measured.value.readings, allowed)
@@ -114,16 +114,16 @@ pub fn Weighing.readings_agree(self) -> Bool {
 
 // Whether any figures that it has saved are of an aircraft that weighs something, and that balances
 // between its wheels.
-pub spec fn Weighing.is_balanced(self) -> Bool {
+pub spec fn Report.is_balanced(self) -> Bool {
   sheet = @sheet else return true
   saved = sheet.outcome() else return true
   match saved {
     :weighed(figures) => figures.empty_weight_lb > 0 and figures.balances_between_reactions()
-    :computed(totals) => sheet.base is some(base) and totals.are_balanced(base.value)
+    :computed(totals) => sheet.base is some(base) and base.value.balances(totals)
   }
 }
 
-pub spec fn Weighing.signature_matches_status(self) -> Bool {
+pub spec fn Report.signature_matches_status(self) -> Bool {
   sheet = @sheet else return true
   (sheet.signature is not none) == (sheet.status == :signed)
 }
@@ -161,7 +161,7 @@ table obstacle_of(problem: amendment.AmendmentProblem) -> Obstacle {
 claim every problem: amendment.AmendmentProblem { obstacle_of(problem).name == problem.name }
 
 // Whether these are the figures of its pitch, its readings and its fluids.
-pub spec fn Weighing.comes_to(self, figures: Figures) -> Bool {
+pub spec fn Report.comes_to(self, figures: Figures) -> Bool {
   @sheet is some(sheet)
     and sheet.pitch_deg is some(pitch)
     and (@reaction(:nose) is some(nose) and figures.nose.is_of(nose, pitch))
@@ -171,7 +171,7 @@ pub spec fn Weighing.comes_to(self, figures: Figures) -> Bool {
 }
 
 // What's in the way of its figures, or none if nothing is.
-pub spec fn Weighing.obstacle(self) -> Obstacle? {
+pub spec fn Report.obstacle(self) -> Obstacle? {
   sheet = @sheet else return :needs_pitch
   if sheet.base is some(base) {
     return obstacle_of(
@@ -189,13 +189,13 @@ pub spec fn Weighing.obstacle(self) -> Obstacle? {
 }
 
 // Whether it has saved figures just when it's past being a draft, and they're those of its entries.
-pub spec fn Weighing.figures_match_entries(self) -> Bool {
+pub spec fn Report.figures_match_entries(self) -> Bool {
   sheet = @sheet else return true
   saved = sheet.outcome() else return sheet.status == :draft
   sheet.status != :draft and @has_outcome(saved)
 }
 
-fn Weighing.reduce(self) -> Figures {
+fn Report.reduce(self) -> Figures {
   require @sheet?.base is none
   claim if succeeds { @comes_to(result) }
   claim if succeeds {
@@ -217,9 +217,9 @@ fn Weighing.reduce(self) -> Figures {
 }
 
 // Whether these are the figures of its base and its items.
-pub spec fn Weighing.adds_up_to(self, totals: Totals) -> Bool {
+pub spec fn Report.adds_up_to(self, totals: Totals) -> Bool {
   @sheet?.base is some(base)
-    and totals.are_of(base.value, @items(:installed).values(), @items(:removed).values())
+    and base.value.leads_to(totals, @items(:installed).values(), @items(:removed).values())
 }
 
 fn compute(base: Base, equipment: Equipment) -> Totals {
@@ -255,19 +255,19 @@ pub fn Sheet.outcome(self) -> Outcome? {
   if @figures is some(saved) { :weighed(saved.value) } else { :computed((try @totals).value) }
 }
 
-pub spec fn Weighing.has_outcome(self, outcome: Outcome) -> Bool {
+pub spec fn Report.has_outcome(self, outcome: Outcome) -> Bool {
   match outcome {
     :weighed(figures) => @sheet?.base is none and @comes_to(figures)
     :computed(totals) => @adds_up_to(totals)
   }
 }
 
-pub fn Weighing.work_out(self) -> Outcome {
+pub fn Report.work_out(self) -> Outcome {
   claim if succeeds { @has_outcome(result) }
   claim if succeeds {
     match result {
       :weighed(figures) => figures.empty_weight_lb > 0 and figures.balances_between_reactions()
-      :computed(totals) => @sheet?.base is some(base) and totals.are_balanced(base.value)
+      :computed(totals) => @sheet?.base is some(base) and base.value.balances(totals)
     }
   }
 
@@ -304,14 +304,14 @@ fn check_name(name: Str, of: Literal) {
 }
 
 // Whether the sheet is as it was in `before`, but for being its next revision.
-spec fn Weighing.is_next_revision_of(self, before: Weighing) -> Bool {
+spec fn Report.is_next_revision_of(self, before: Report) -> Bool {
   before.sheet is some(earlier)
     and @sheet is some(sheet)
     and sheet.revision == earlier.revision + 1
     and earlier == Sheet { ..sheet, revision: earlier.revision }
 }
 
-pub fn Weighing.open(edit self, details: Details, mechanic: Str, now: Moment) {
+pub fn Report.open(edit self, details: Details, mechanic: Str, now: Moment) {
   claim succeeds == ((old @sheet) is none and names.prints_as_written(details.aircraft))
   spec opened = Sheet {
     aircraft: details.aircraft,
@@ -330,7 +330,7 @@ pub fn Weighing.open(edit self, details: Details, mechanic: Str, now: Moment) {
 }
 
 // Whether `base` has this report's own date and saved figures, and its chain's outermost arms.
-pub spec fn Weighing.is_copied_in(self, base: Base) -> Bool {
+pub spec fn Report.is_copied_in(self, base: Base) -> Bool {
   sheet = @sheet else return false
   if sheet.signature?.value.signed_at != some(base.signed_at) { return false }
   saved = sheet.outcome() else return false
@@ -352,7 +352,7 @@ pub spec fn Weighing.is_copied_in(self, base: Base) -> Bool {
 }
 
 // What an amendment of this report starts from. `id` is this one's number.
-pub fn Weighing.as_base(self, id: Int) -> Base {
+pub fn Report.as_base(self, id: Int) -> Base {
   claim succeeds == (@sheet?.signature is not none)
   claim if succeeds { result.id == id and @is_copied_in(result) }
 
@@ -366,7 +366,7 @@ pub fn Weighing.as_base(self, id: Int) -> Base {
       Base {
         id,
         signed_at,
-        totals: amendment.totals_of(figures),
+        totals: figures.totals(),
         foremost_in: min(nose.arm_in, min(left_main.arm_in, right_main.arm_in)),
         aftmost_in: max(nose.arm_in, max(left_main.arm_in, right_main.arm_in)),
       }
@@ -380,7 +380,7 @@ pub fn Weighing.as_base(self, id: Int) -> Base {
 
 // `aircraft` is the base's. It isn't checked, since a signed report can be amended whatever it's
 // named.
-pub fn Weighing.open_amendment(edit self, base: Base, aircraft: Name, mechanic: Str, now: Moment) {
+pub fn Report.open_amendment(edit self, base: Base, aircraft: Name, mechanic: Str, now: Moment) {
   claim succeeds == ((old @sheet) is none)
   claim if succeeds {
     @sheet == some(Sheet { aircraft, mechanic, opened_at: now, base: json.AsText(base) })
@@ -403,7 +403,7 @@ fn check_status(status: Status, needed: Status) {
 }
 
 // Every edit of a draft starts with this.
-fn Weighing.begin_edit(edit self) {
+fn Report.begin_edit(edit self) {
   edit sheet = @sheet else fail error.not_found()
   check_status(sheet.status, needed: :draft)
   sheet.revision += 1
@@ -419,20 +419,20 @@ fn wrong_kind(needed: Kind) -> error.Error {
 }
 
 // For an edit that only one kind of draft can have.
-fn Weighing.begin_edit_of(edit self, needed: Kind) {
+fn Report.begin_edit_of(edit self, needed: Kind) {
   @begin_edit()
   if @sheet?.kind() != some(needed) { fail wrong_kind(needed) }
 }
 
 // What a PATCH is applied to. An amendment is refused as it would be for any other edit.
-pub fn Weighing.details_to_patch(self) -> Details {
+pub fn Report.details_to_patch(self) -> Details {
   sheet = @sheet else fail error.not_found()
   if sheet.details() is some(details) { return details }
   check_status(sheet.status, needed: :draft)
   fail wrong_kind(needed: :weighing)
 }
 
-pub fn Weighing.set_details(edit self, details: Details) {
+pub fn Report.set_details(edit self, details: Details) {
   claim succeeds
     == ((old self).is_draft_of(:weighing)
       and names.prints_as_written(details.aircraft)
@@ -453,7 +453,7 @@ pub fn Weighing.set_details(edit self, details: Details) {
 }
 
 // Replaces whatever that scale had.
-pub fn Weighing.set_reaction(edit self, scale: Scale, reaction: Reaction) {
+pub fn Report.set_reaction(edit self, scale: Scale, reaction: Reaction) {
   claim if (old @sheet) is some(before) and before.status == :draft {
     succeeds
       == (before.tolerance_lb is some(allowed)
@@ -475,7 +475,7 @@ pub fn Weighing.set_reaction(edit self, scale: Scale, reaction: Reaction) {
   @reactions[scale.name] = ReactionRow { measured: json.AsText(reaction) }
 }
 
-pub fn Weighing.clear_reaction(edit self, scale: Scale) {
+pub fn Report.clear_reaction(edit self, scale: Scale) {
   claim succeeds == ((old self).is_draft_of(:weighing) and (old self).reaction(scale) is not none)
   claim if succeeds { @reaction(scale) is none and @is_next_revision_of(old self) }
   claim every other: Scale {
@@ -493,7 +493,7 @@ fn first_alike(saved_names: [Text], name: Str) -> Text? {
   saved_names.filter(saved => names.are_alike(saved, name)).min()
 }
 
-fn Weighing.check_new_fluid(self, name: Str) {
+fn Report.check_new_fluid(self, name: Str) {
   if @fluids.size >= max_fluids {
     fail error.new(422, "a weighing can have {max_fluids} fluids", code: "too_many_fluids")
   }
@@ -508,7 +508,7 @@ fn Weighing.check_new_fluid(self, name: Str) {
 
 // Replaces any fluid of exactly that name, and refuses a new one whose name is alike to a saved
 // one's, so that entering one twice doesn't count it twice.
-pub fn Weighing.set_fluid(edit self, name: Name, fluid: Fluid) {
+pub fn Report.set_fluid(edit self, name: Name, fluid: Fluid) {
   claim succeeds
     == ((old self).is_draft_of(:weighing)
       and names.prints_as_written(name)
@@ -531,7 +531,7 @@ pub fn Weighing.set_fluid(edit self, name: Name, fluid: Fluid) {
   @fluids[name] = fluid
 }
 
-pub fn Weighing.remove_fluid(edit self, name: Str) {
+pub fn Report.remove_fluid(edit self, name: Str) {
   claim succeeds == ((old self).is_draft_of(:weighing) and (old @fluids).has(name))
   claim if succeeds { not @fluids.has(name) and @is_next_revision_of(old self) }
   claim every other: Text {
@@ -558,7 +558,7 @@ fn check_new_item(items: Map<Text, Item>, name: Str) {
 }
 
 // Each list follows the rules of `set_fluid`, whatever the other one has.
-pub fn Weighing.set_item(edit self, list: ItemList, name: Name, item: Item) {
+pub fn Report.set_item(edit self, list: ItemList, name: Name, item: Item) {
   spec before = (old self).items(list)
   claim succeeds
     == ((old self).is_draft_of(:amendment)
@@ -580,7 +580,7 @@ pub fn Weighing.set_item(edit self, list: ItemList, name: Name, item: Item) {
   items[name] = item
 }
 
-pub fn Weighing.clear_item(edit self, list: ItemList, name: Str) {
+pub fn Report.clear_item(edit self, list: ItemList, name: Str) {
   claim succeeds == ((old self).is_draft_of(:amendment) and (old self).items(list).has(name))
   claim if succeeds { not @items(list).has(name) and @has_status(:draft) }
 
@@ -594,12 +594,12 @@ pub fn Weighing.clear_item(edit self, list: ItemList, name: Str) {
   _ = error.found(sheet.equipment.value.items(list).swap_remove(name))
 }
 
-pub fn Weighing.discard(edit self) {
+pub fn Report.discard(edit self) {
   claim succeeds == (old self).has_status(:draft)
-  claim if succeeds { self == Weighing {} }
+  claim if succeeds { self == Report {} }
 
   @begin_edit()
-  self = Weighing {}
+  self = Report {}
 }
 
 // Fails unless it's an amendment that can still be moved.
@@ -609,7 +609,7 @@ pub fn Sheet.base_to_leave(self) -> Base {
 }
 
 // Whether its items would come to any figures on that base.
-spec fn Weighing.has_figures_on(self, base: Base) -> Bool {
+spec fn Report.has_figures_on(self, base: Base) -> Bool {
   amendment.problem_in(base, @items(:installed).values(), @items(:removed).values()) is none
 }
 
@@ -625,7 +625,7 @@ fn totals_after_move(base: Base, equipment: Equipment) -> Totals {
 }
 
 // Moves an amendment onto its aircraft's current report, which `base` and `aircraft` are from.
-pub fn Weighing.rebase(edit self, base: Base, aircraft: Name) {
+pub fn Report.rebase(edit self, base: Base, aircraft: Name) {
   claim succeeds
     == ((old @sheet) is some(before)
       and before.status != :signed
@@ -661,7 +661,7 @@ pub fn Weighing.rebase(edit self, base: Base, aircraft: Name) {
 }
 
 // The mechanic's word that everything has been entered.
-pub fn Weighing.finish(edit self) {
+pub fn Report.finish(edit self) {
   claim if succeeds {
     @sheet is some(after) and after.outcome() == some((old self).work_out())
   }
@@ -685,7 +685,7 @@ pub fn Weighing.finish(edit self) {
   sheet.totals = if outcome is :computed(totals) { json.AsText(totals) } else { none }
 }
 
-pub fn Weighing.reopen(edit self) {
+pub fn Report.reopen(edit self) {
   claim succeeds == (old self).has_status(:finished)
   claim if succeeds { @has_status(:draft) }
 
@@ -705,7 +705,7 @@ pub fn Weighing.reopen(edit self) {
 }
 
 // `revision` is the one that the inspector looked at.
-pub fn Weighing.sign(edit self, revision: Int, signature: Signature) {
+pub fn Report.sign(edit self, revision: Int, signature: Signature) {
   claim succeeds
     == ((old @sheet) is some(before) and before.status == :finished and before.revision == revision)
   claim if succeeds {
