@@ -319,7 +319,7 @@ test "a fluid's name is saved as it was typed, and is given like that when an al
   with_server(() => {
     max = joined("max")
     path = open_draft(max)
-    for name in [" O\u{308}l\u{200b}\u{a0} ", `"{name}" \ <b>`, "A" + "🛢".repeat(99)] {
+    for name in [" O\u{308}l\u{200b}\u{a0} ", `"{name}" {typed_name} \ <b>`, "A" + "🛢".repeat(99)] {
       saved = set_drained(max, path, name)
       expect json.parse(saved.body).at("fluids").at(name).at("state").text() == "drained"
       expect set_drained(max, path, name.replace("O", "o").replace("A", "a").replace("b", "B"))

@@ -2,8 +2,6 @@
 // copies can share the database. NOTES.md lists the rules that must always hold.
 
 import cores
-import error
-import json
 import settings
 import system
 import server/config
@@ -18,6 +16,7 @@ import ./access { Role }
 import ./accounts
 import ./aircraft
 import ./database
+import ./errors
 import ./names
 import ./routes
 import ./store
@@ -65,21 +64,6 @@ fn add_routes(edit router: http.Router<Text>) {
   router.health("/healthz", () => true)
 }
 
-// An error's own message may be logged, so it can't have a name that someone typed. A refusal that
-// gives one has a sentence, which is filled in here. The name is its last value, since a name may
-// look like a placeholder.
-fn error_reply(request: http.Request, failure: error.Error) -> http.Response {
-  if failure.client_code() is "similar_fluid" | "similar_item" | "repeated_item"
-      and failure.sentence() is some((sentence, values)) {
-    var message = "{sentence}"
-    for (placeholder, value) in values { message = message.replace("\{{placeholder}}", value) }
-    body = json.object().put("error", message).put("code", failure.client_code())
-    return http.json(failure.status, body.finish())
-  }
-
-  http.json_errors(request, failure)
-}
-
 // HOSTS lists the names that the server answers to, and DATABASE_URL names the database.
 // ADMIN_NAME and ADMIN_PASSWORD add an admin, who is the only one that manages other admins.
 pub fn main() {
@@ -100,7 +84,7 @@ pub fn main() {
     db.transaction(tx => store.index_earlier_reports(edit tx))
     with settings.Given = settings.give(accounts.find_named_admin()) {
       cores.each(config.core_count(port), _ => {
-        http.serve(host, port, http_config, access.sign_in, error_reply, add_routes)
+        http.serve(host, port, http_config, access.sign_in, errors.reply, add_routes)
       })
     }
   }

@@ -351,7 +351,7 @@ test "a repeated item is refused after a move's other conflicts, and before an o
 
 test "a repeated item's name is given as it was typed, whatever it looks like" {
   in_shop((Shop { max, ann, ida, a }) => {
-    name = ` {number} "{name}" \ <b>`
+    name = ` {number} "{name}" {typed_name} \ <b>`
     hers = amend_with(ann, a, name)
     his = signed(max, ida, amend_with(max, a, name.upper_ascii()))
     expect repeats(try_move(ann, hers), name, his)

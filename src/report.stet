@@ -1,11 +1,13 @@
 // One report as a plain value. A report is either a weighing or an amendment, and both kinds are
 // numbered, finished and signed alike. The parts have each way that it can change.
-part report/sheet, report/figures, report/weighing_edits, report/amendment_edits, report/status
+part report/sheet, report/figures, report/status
+part report/weighing_edits, report/amendment_edits, report/naming
 
 import error
 import json { Json }
 import sql { Row }
 import ./amendment { Base, Equipment, Item, ItemList }
+import ./errors
 import ./names
 import ./readings
 import ./reduction { Figures, Fluid, Reaction, Totals }
@@ -16,9 +18,6 @@ pub Scale is Json
 
 // A scale's readings are accepted or rejected together, so they're stored together.
 pub data ReactionRow is Row { measured: json.AsText<Reaction> }
-
-const max_fluids = 100
-const max_items = max_fluids  // In each list.
 
 pub data Report {
   sheet: Sheet? = none,                       // A report that doesn't exist has none.
@@ -91,20 +90,4 @@ spec fn Report.is_next_revision_of(self, before: Report) -> Bool {
     and @sheet is some(sheet)
     and sheet.revision == earlier.revision + 1
     and earlier == Sheet { ..sheet, revision: earlier.revision }
-}
-
-// This isn't part of `Name`, which saved rows have to fit too. A signed report has to go on
-// loading, whatever names it has.
-fn check_name(name: Str, of: Literal) {
-  if names.prints_as_written(name) { return }
-  fail error.new(
-    422,
-    "the {of}'s name has to be visible, with no control characters or direction marks",
-    code: "unprintable_name",
-  )
-}
-
-// An older weighing may have several alike fluids, and then the error names the first that's shown.
-fn first_alike(saved_names: [Text], name: Str) -> Text? {
-  saved_names.filter(saved => names.are_alike(saved, name)).min()
 }

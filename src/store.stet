@@ -12,6 +12,7 @@ import server/tables
 import ./access { Inspector, Mechanic, Reader }
 import ./aircraft
 import ./amendment { Base, Equipment, ItemList }
+import ./errors
 import ./names
 import ./reduction { Fluid }
 import ./report { ReactionRow, Report, Sheet, Signature, Status }
@@ -315,10 +316,11 @@ fn check_nothing_repeats(edit tx: Tx, mover: Sheet, base: Base) {
   for id in later {
     other = tx.find<SignedAmendment>(amendments, id) else panic("a signed report is never removed")
     name = mover.equipment.value.item_also_in(other.equipment.value) else continue
-    fail error.with_sentence(
+    fail errors.giving_name(
       error.conflict(code: "repeated_item"),
-      `amendment {number} was signed after its base and has the same item, so clear "{name}" first`,
-      [("number", "{id.value}"), ("name", name)],
+      `amendment {number} was signed after its base and has the same item, so clear "{typed_name}" first`,
+      name,
+      others: [("number", "{id.value}")],
     )
   }
 }

@@ -66,20 +66,7 @@ pub fn Report.open_amendment(edit self, base: Base, aircraft: Name, mechanic: St
 
 // ## Items
 
-fn check_new_item(items: Map<Text, Item>, name: Str) {
-  if items.size >= max_items {
-    fail error.new(422, "a list can have {max_items} items", code: "too_many_items")
-  }
-
-  alike = first_alike(items.keys(), name) else return
-  fail error.with_sentence(
-    error.new(422, code: "similar_item"),
-    `that list already has an item named "{name}", so set or clear it by that name`,
-    [("name", alike)],
-  )
-}
-
-// Each list follows the rules of `set_fluid`, whatever the other one has.
+// Replaces any item of exactly that name in that list, whatever the other list has.
 pub fn Report.set_item(edit self, list: ItemList, name: Name, item: Item) {
   spec before = (old self).items(list)
   claim succeeds
@@ -95,10 +82,9 @@ pub fn Report.set_item(edit self, list: ItemList, name: Name, item: Item) {
   }
 
   @begin_edit_of(:amendment)
-  check_name(name, of: "item")
   edit sheet = @sheet else fail error.not_found()
   edit items = sheet.equipment.value.items(list)
-  if not items.has(name) { check_new_item(items, name) }
+  check_entry_name(items, name, :item)
   items[name] = item
 }
 

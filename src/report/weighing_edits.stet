@@ -101,21 +101,7 @@ pub fn Report.clear_reaction(edit self, scale: Scale) {
 
 // ## Fluids
 
-fn Report.check_new_fluid(self, name: Str) {
-  if @fluids.size >= max_fluids {
-    fail error.new(422, "a weighing can have {max_fluids} fluids", code: "too_many_fluids")
-  }
-
-  alike = first_alike(@fluids.keys(), name) else return
-  fail error.with_sentence(
-    error.new(422, code: "similar_fluid"),
-    `the draft already has a fluid named "{name}", so set or remove it by that name`,
-    [("name", alike)],
-  )
-}
-
-// Replaces any fluid of exactly that name, and refuses a new one whose name is alike to a saved
-// one's, so that entering one twice doesn't count it twice.
+// Replaces any fluid of exactly that name.
 pub fn Report.set_fluid(edit self, name: Name, fluid: Fluid) {
   claim succeeds
     == ((old self).is_draft_of(:weighing)
@@ -134,8 +120,7 @@ pub fn Report.set_fluid(edit self, name: Name, fluid: Fluid) {
   claim @reactions == old @reactions
 
   @begin_edit_of(:weighing)
-  check_name(name, of: "fluid")
-  if not @fluids.has(name) { @check_new_fluid(name) }
+  check_entry_name(@fluids, name, :fluid)
   @fluids[name] = fluid
 }
 
