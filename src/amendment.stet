@@ -21,7 +21,8 @@ pub fn Equipment.items(self, list: ItemList) -> edit Map<Text, Item> {
   }
 }
 
-// A signed page has its rows in this order, so it mustn't depend on Unicode's version.
+// With A to Z taken as lower case, as in "oil", "TKS", "Öl". Signed pages have their rows in this
+// order, so it mustn't depend on Unicode's version, or change to match the fluids'.
 pub fn Equipment.by_name(self, list: ItemList) -> List<(Text, Item)> {
   claim is_permutation(result.map(named => named.1), @items(list).values())
 

@@ -2,10 +2,10 @@
 import error
 import markup
 import time
-import ./amendment { Base, Equipment, ItemList }
+import ./amendment { Base, Equipment, Item, ItemList }
 import ./direction { isolated }
 import ./reduction { Figures, Fluid, Load, Reaction, Totals, missing_from_scales }
-import ./units { Pounds }
+import ./units { Inches, Pounds }
 import ./report { Report, Scale, Sheet, Signature }
 
 const style: Html = embed "printout_style.html"
@@ -70,46 +70,53 @@ fn attitude_table(report: Report, figures: Figures) -> Html {
   "<table>{heading("Reaction", ["Arm (in)", "CG height (in)", "Corrected arm (in)"])}{rows}</table>"
 }
 
-fn balance_row(item: Html, load: Load, class: Str = "") -> Html {
-  "<tr class='{class}'><td>{item}</td>{number(load.weight_lb)}{number(load.arm_in)}{number(load.moment_lb_in)}</tr>"
+// A row of the weight and balance table.
+data BalanceRow { title: Html, load: Load }
+
+fn BalanceRow.html(self, class: Str = "") -> Html {
+  "<tr class='{class}'><td>{@title}</td>{number(@load.weight_lb)}{number(@load.arm_in)}{number(@load.moment_lb_in)}</tr>"
 }
 
-data Item { title: Html, load: Load }
-
-fn scale_item(figures: Figures, scale: Scale) -> Item {
-  Item { title: "{title_of(scale)} (average net)", load: load_at(figures, scale) }
-}
-
-fn fluid_item(name: Str, fluid: Fluid) -> Item {
-  claim result.load.weight_lb.units == missing_from_scales(fluid)
-  claim result.load.moment_lb_in.units == missing_from_scales(fluid) * fluid.arm_in.units
-
-  (weight_lb, arm_in) = (fluid.adjustment(), fluid.arm_in)
-  Item {
-    title: "{isolated(name)} ({fluid.weight_lb.text().with_commas()} lb {treatment_of(fluid)})",
+// The row of a fluid or an item. Its weight is negative if it comes off the aircraft.
+fn entry_row(name: Str, note: Html, weight_lb: Pounds, arm_in: Inches) -> BalanceRow {
+  BalanceRow {
+    title: "{isolated(name)} ({note})",
     load: Load { weight_lb, arm_in, moment_lb_in: reduction.moment(weight_lb, arm_in) },
   }
 }
 
-// The rows above the total. The fluids' rows are worked out afresh, and the total is a saved one.
-fn balance_items(report: Report, figures: Figures) -> List<Item> {
+fn scale_row(figures: Figures, scale: Scale) -> BalanceRow {
+  BalanceRow { title: "{title_of(scale)} (average net)", load: load_at(figures, scale) }
+}
+
+fn fluid_row(name: Str, fluid: Fluid) -> BalanceRow {
+  claim result.load.weight_lb.units == missing_from_scales(fluid)
+  claim result.load.moment_lb_in.units == missing_from_scales(fluid) * fluid.arm_in.units
+
+  note: Html = "{fluid.weight_lb.text().with_commas()} lb {treatment_of(fluid)}"
+  entry_row(name, note, fluid.adjustment(), fluid.arm_in)
+}
+
+// The rows above a weighing's total. The fluids' rows are worked out afresh, and the total is a
+// saved one.
+fn weighing_rows(report: Report, figures: Figures) -> List<BalanceRow> {
   // Someone who checks the page by hand gets its total.
   claim if report.comes_to(figures) {
-    result.sum(item => item.load.weight_lb.units) == figures.empty_weight_lb.units
-      and result.sum(item => item.load.moment_lb_in.units) == figures.moment_lb_in.units
+    result.sum(row => row.load.weight_lb.units) == figures.empty_weight_lb.units
+      and result.sum(row => row.load.moment_lb_in.units) == figures.moment_lb_in.units
   }
 
   claim if report.comes_to(figures) {
-    every item in result {
-      item.load.moment_lb_in.units == item.load.weight_lb.units * item.load.arm_in.units
+    every row in result {
+      row.load.moment_lb_in.units == row.load.weight_lb.units * row.load.arm_in.units
     }
   }
 
   claim result.size == 3 + report.fluids.size
 
-  scales = Scale.all.map(scale => scale_item(figures, scale))
+  scales = Scale.all.map(scale => scale_row(figures, scale))
   named = report.fluids_by_name()
-  fluids = named.map(((name, fluid)) => fluid_item(name, fluid))
+  fluids = named.map(((name, fluid)) => fluid_row(name, fluid))
 
   spec sorted = named.map(pair => pair.1)
   proof permutation_sum(sorted, report.fluids.values(), fluid => missing_from_scales(fluid))
@@ -118,16 +125,16 @@ fn balance_items(report: Report, figures: Figures) -> List<Item> {
     report.fluids.values(),
     fluid => missing_from_scales(fluid) * fluid.arm_in.units,
   )
-  prove fluids.sum(item => item.load.weight_lb.units)
+  prove fluids.sum(row => row.load.weight_lb.units)
     == sorted.sum(fluid => missing_from_scales(fluid))
-  prove fluids.sum(item => item.load.moment_lb_in.units)
+  prove fluids.sum(row => row.load.moment_lb_in.units)
     == sorted.sum(fluid => missing_from_scales(fluid) * fluid.arm_in.units)
-  prove scales.map(item => item.load) == [figures.nose, figures.left_main, figures.right_main]
-  prove scales.sum(item => item.load.weight_lb.units)
+  prove scales.map(row => row.load) == [figures.nose, figures.left_main, figures.right_main]
+  prove scales.sum(row => row.load.weight_lb.units)
     == figures.nose.weight_lb.units
       + figures.left_main.weight_lb.units
       + figures.right_main.weight_lb.units
-  prove scales.sum(item => item.load.moment_lb_in.units)
+  prove scales.sum(row => row.load.moment_lb_in.units)
     == figures.nose.moment_lb_in.units
       + figures.left_main.moment_lb_in.units
       + figures.right_main.moment_lb_in.units
@@ -142,7 +149,7 @@ fn load_of(totals: Totals) -> Load {
   }
 }
 
-fn equipment_item(list: ItemList, name: Str, item: amendment.Item) -> Item {
+fn item_row(list: ItemList, name: Str, item: Item) -> BalanceRow {
   claim result.load.weight_lb.units == added_by(item, list)
   claim result.load.moment_lb_in.units == added_by(item, list) * item.arm_in.units
 
@@ -151,19 +158,15 @@ fn equipment_item(list: ItemList, name: Str, item: amendment.Item) -> Item {
     :removed => -Pounds(item.weight_lb)
   }
 
-  arm_in = item.arm_in
-  Item {
-    title: "{isolated(name)} ({list.name})",
-    load: Load { weight_lb, arm_in, moment_lb_in: reduction.moment(weight_lb, arm_in) },
-  }
+  entry_row(name, "{list.name}", weight_lb, item.arm_in)
 }
 
 // What an item in that list adds to the aircraft, in tenths of a pound.
-spec fn added_by(item: amendment.Item, list: ItemList) -> Int {
+spec fn added_by(item: Item, list: ItemList) -> Int {
   if list == :installed { item.weight_lb.units } else { -item.weight_lb.units }
 }
 
-fn equipment_items(equipment: Equipment, list: ItemList) -> List<Item> {
+fn item_rows(equipment: Equipment, list: ItemList) -> List<BalanceRow> {
   spec items = equipment.items(list).values()
   claim result.size == items.size
   claim result.sum(row => row.load.weight_lb.units) == items.sum(item => added_by(item, list))
@@ -171,7 +174,7 @@ fn equipment_items(equipment: Equipment, list: ItemList) -> List<Item> {
     == items.sum(item => added_by(item, list) * item.arm_in.units)
 
   named = equipment.by_name(list)
-  rows = named.map(((name, item)) => equipment_item(list, name, item))
+  rows = named.map(((name, item)) => item_row(list, name, item))
 
   spec sorted = named.map(pair => pair.1)
   prove rows.sum(row => row.load.weight_lb.units) == sorted.sum(item => added_by(item, list))
@@ -181,12 +184,12 @@ fn equipment_items(equipment: Equipment, list: ItemList) -> List<Item> {
 }
 
 // The rows above an amendment's total.
-fn amendment_items(base: Base, equipment: Equipment) -> List<Item> {
+fn amendment_rows(base: Base, equipment: Equipment) -> List<BalanceRow> {
   // Someone who checks the page by hand gets its total.
   claim every totals: Totals {
     if base.leads_to(totals, equipment.installed.values(), equipment.removed.values()) {
-      result.sum(item => item.load.weight_lb.units) == totals.empty_weight_lb.units
-        and result.sum(item => item.load.moment_lb_in.units) == totals.moment_lb_in.units
+      result.sum(row => row.load.weight_lb.units) == totals.empty_weight_lb.units
+        and result.sum(row => row.load.moment_lb_in.units) == totals.moment_lb_in.units
     }
   }
 
@@ -199,13 +202,15 @@ fn amendment_items(base: Base, equipment: Equipment) -> List<Item> {
   prove removed.sum(item => added_by(item, :removed) * item.arm_in.units)
     == -removed.sum(item => item.weight_lb.units * item.arm_in.units)
 
-  first: List<Item> = [Item { title: "Base (report {base.id})", load: load_of(base.totals) }]
-  first + equipment_items(equipment, :removed) + equipment_items(equipment, :installed)
+  first: List<BalanceRow> = [
+    BalanceRow { title: "Base (report {base.id})", load: load_of(base.totals) },
+  ]
+  first + item_rows(equipment, :removed) + item_rows(equipment, :installed)
 }
 
-fn balance_table(items: [Item], totals: Totals) -> Html {
-  var rows = items.map(item => balance_row(item.title, item.load))
-  rows.push(balance_row("Empty aircraft", load_of(totals), class: "total"))
+fn balance_table(above_total: [BalanceRow], totals: Totals) -> Html {
+  var rows = above_total.map(row => row.html())
+  rows.push(BalanceRow { title: "Empty aircraft", load: load_of(totals) }.html(class: "total"))
   "<table>{heading("Item", ["Weight (lb)", "Arm (in)", "Moment (lb·in)"])}{rows}</table>"
 }
 
@@ -260,7 +265,7 @@ fn weighing_page(
     {attitude_table(report, figures)}
     <p class="note">Pitch {pitch}°, where nose up is positive. Corrected arm = arm − CG height × tan(pitch).</p>
     <h2>Weight and balance</h2>
-    {balance_table(balance_items(report, figures), totals)}
+    {balance_table(weighing_rows(report, figures), totals)}
     <p class="note">Arms are aft of the datum. Averages and arms are rounded half to even.</p>
     </html>
     """
@@ -272,7 +277,7 @@ fn amendment_page(id: Int, sheet: Sheet, signature: Signature, totals: Totals) -
     {summary("Computed amendment {id}", sheet, signature, totals)}
     <p>This is a computed amendment of report {base.id}, signed {time.date(base.signed_at)} (UTC). The aircraft wasn't weighed again.</p>
     <h2>Weight and balance</h2>
-    {balance_table(amendment_items(base, sheet.equipment.value), totals)}
+    {balance_table(amendment_rows(base, sheet.equipment.value), totals)}
     <p class="note">Arms are aft of the datum. The base's moment is its exact one, and not its weight × its rounded arm.
     The new arm is the total moment ÷ the total weight, rounded half to even.</p>
     </html>

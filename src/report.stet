@@ -39,6 +39,8 @@ pub fn Report.reaction(self, scale: Scale) -> Reaction? {
   (try @reactions.get(scale.name)).measured.value
 }
 
+// In the order of their bytes, as in "TKS", "oil", "Öl". Signed pages have their rows in this
+// order, so it can never change, even to match the items'.
 pub fn Report.fluids_by_name(self) -> List<(Text, Fluid)> {
   claim is_permutation(result.map(named => named.1), @fluids.values())
 
