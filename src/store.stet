@@ -97,28 +97,37 @@ fn keep_rules(edit group: Report, change: pure fn(edit Report) fails error.Error
 
   claim if succeeds and (old group).readings_agree() { group.readings_agree() }
 
-  // Only a draft is edited. So a report's figures stay beside what they were worked out from, and
-  // only change with its base.
+  // Only a draft is edited. So a report's figures stay beside what they were worked out from.
   claim if succeeds and (old group).sheet is some(before) and before.status != :draft {
     group.sheet is some(after)
       and after.tolerance_lb == before.tolerance_lb
       and after.pitch_deg == before.pitch_deg
-      and (after.aircraft == before.aircraft or after.base != before.base)
-      and (after.status == :draft
-        or (after.figures == before.figures
-          and (after.totals == before.totals or after.base != before.base)))
+      and (after.status == :draft or after.figures == before.figures)
       and identical(group.reactions, (old group).reactions)
       and identical(group.fluids, (old group).fluids)
       and identical(after.equipment, before.equipment)
   }
 
-  // A revision always stands for the same entries and base, so an inspector signs what they looked
-  // at.
+  // A change of base is a move, and this is all that it changes. So it never loses, adds or alters
+  // an item, a draft stays a draft, and a finished amendment stays finished.
+  claim if succeeds and (old group).sheet is some(before) and group.sheet is some(after) {
+    if after.base != before.base {
+      Sheet { base, aircraft: name, totals, revision, .. } = after
+      identical(after, Sheet { ..before, base, aircraft: name, totals, revision })
+        and revision > before.revision
+        and identical(group.reactions, (old group).reactions)
+        and identical(group.fluids, (old group).fluids)
+    } else {
+      // Otherwise only a draft weighing's aircraft changes, and finished totals stay as they are.
+      (after.aircraft == before.aircraft or (old group).is_draft_of(:weighing))
+        and (after.totals == before.totals or before.status == :draft or after.status == :draft)
+    }
+  }
+
+  // A revision always stands for the same entries, so an inspector signs what they looked at.
   claim if succeeds and (old group).sheet is some(before) and group.sheet is some(after) {
     after.revision > before.revision
-      or (after.revision == before.revision
-        and before.status != :draft
-        and after.base == before.base)
+      or (after.revision == before.revision and before.status != :draft)
   }
 
   claim if succeeds and (old group).is_balanced() { group.is_balanced() }
@@ -127,9 +136,11 @@ fn keep_rules(edit group: Report, change: pure fn(edit Report) fails error.Error
   // an amendment's base and items.
   claim if succeeds and (old group).figures_match_entries() { group.figures_match_entries() }
 
-  // It always names the mechanic who opened it, and the time that they did.
+  // It stays the kind that it was opened as, and always names who opened it, and when.
   claim if succeeds and (old group).sheet is some(before) and group.sheet is some(after) {
-    after.mechanic == before.mechanic and after.opened_at == before.opened_at
+    after.kind() == before.kind()
+      and after.mechanic == before.mechanic
+      and after.opened_at == before.opened_at
   }
 
   // Only a finished report is signed, and that changes nothing but its status and its signature.
@@ -141,19 +152,6 @@ fn keep_rules(edit group: Report, change: pure fn(edit Report) fails error.Error
 
   // The page prints whatever has a signature, so nothing has one unless it's signed.
   claim if succeeds and (old group).signature_matches_status() { group.signature_matches_status() }
-
-  // A report stays the kind that it was opened as, and an amendment's aircraft only changes with
-  // its base.
-  claim if succeeds and (old group).sheet is some(before) and group.sheet is some(after) {
-    after.kind() == before.kind()
-      and (before.base is none or after.aircraft == before.aircraft or after.base != before.base)
-  }
-
-  // A move never loses, adds or alters an item. A draft stays a draft, and a finished one finished.
-  claim if succeeds and (old group).sheet is some(before) and group.sheet is some(after) {
-    after.base == before.base
-      or (identical(after.equipment, before.equipment) and after.status == before.status)
-  }
 
   // No route enters a name that would print as something else. One that's already saved may stay,
   // and an amendment is given its base's.
