@@ -15,6 +15,14 @@ pub fn add_names(edit tx: Tx, spellings: [Text]) {
     """)
 }
 
+pub data Spelling is sql.Row { name: Text }
+
+// Every saved name that's alike to this one.
+pub fn spellings_of(name: Str) -> sql.Rows<Spelling> {
+  key = names.likeness_key(name)
+  "select known.name from aircraft_name known where known.aircraft_key = {key}"
+}
+
 // Returns the number of the report that was signed last.
 pub fn current_report(edit tx: Tx, name: Str) -> Int? {
   key = names.likeness_key(name)

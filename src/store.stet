@@ -269,25 +269,18 @@ pub fn amend(edit tx: Tx, mechanic: Mechanic, base_id: ReportId) -> (ReportId, R
   claim before Report.open_amendment(_, base, aircraft_name, _, _) {
     base.id == base_id.value
       and (any load_as_mechanic(_, _, loaded_id) returned loaded {
-        loaded_id == base_id
-          and loaded.is_copied_in(base)
-          and loaded.sheet?.aircraft == some(aircraft_name)
+        loaded_id == base_id and loaded.is_copied_in(base, aircraft_name)
       })
       and any aircraft.current_report(_, asked) returned current {
         asked == aircraft_name and current == some(base.id)
       }
   }
 
-  report = load_as_mechanic(edit tx, mechanic.owner, base_id)
-  base = report.as_base(base_id.value)
-  sheet = report.sheet else panic("a report that was loaded exists")
-  check_is_current(edit tx, sheet.aircraft, base.id)
+  (base, of_aircraft) = load_as_mechanic(edit tx, mechanic.owner, base_id).as_base(base_id.value)
+  check_is_current(edit tx, of_aircraft, base.id)
 
   (id, name, now) = (new_id(edit tx), access.name_of(edit tx, mechanic.id), Clock.now())
-  (
-    id,
-    update(edit tx, mechanic, id, draft => draft.open_amendment(base, sheet.aircraft, name, now)),
-  )
+  (id, update(edit tx, mechanic, id, draft => draft.open_amendment(base, of_aircraft, name, now)))
 }
 
 data SignedAmendment is Row {
@@ -302,10 +295,9 @@ data SignedAmendment is Row {
 fn check_nothing_repeats(edit tx: Tx, mover: Sheet, base: Base) {
   amendments =
     Sheets.whole().any_owner_read<SignedAmendment>("status = 'signed' and base is not null")
-  key = names.likeness_key(mover.aircraft)
   later = tx.all<ReportId>("""
     select id from {amendments} amendment
-    where aircraft in (select known.name from aircraft_name known where known.aircraft_key = {key})
+    where aircraft in (select name from {aircraft.spellings_of(mover.aircraft)} alike)
       and (signature ->> 'signed_at')::timestamptz > {base.signed_at}
     order by id
     """)
@@ -328,9 +320,7 @@ pub fn rebase(edit tx: Tx, mechanic: Mechanic, id: ReportId) -> Report {
   // Its new base is the report that was found to be current, exactly as that was signed.
   claim before Report.rebase(_, base, aircraft_name) {
     (any load_among(_, _, loaded_id) returned loaded {
-      loaded_id.value == base.id
-        and loaded.is_copied_in(base)
-        and loaded.sheet?.aircraft == some(aircraft_name)
+      loaded_id.value == base.id and loaded.is_copied_in(base, aircraft_name)
     })
       and any aircraft.current_report(_, asked) returned current {
         current == some(base.id) and any load_sheet(_, _, own_id) returned found {
@@ -345,14 +335,16 @@ pub fn rebase(edit tx: Tx, mechanic: Mechanic, id: ReportId) -> Report {
 
   own = error.found(load_sheet(edit tx, mechanic.owner, id))
   left = own.base_to_leave()  // A weighing's aircraft may have no current report to look up.
-
   base_id = current_number(edit tx, own.aircraft)
-  if left.id != base_id { check_nothing_repeats(edit tx, own, left) }
 
-  report = load_among(edit tx, signed_reports(), ReportId(base_id))
-  base = report.as_base(base_id)
-  sheet = report.sheet else panic("a report that was loaded exists")
-  update_owned(edit tx, mechanic.owner, id, superseded => superseded.rebase(base, sheet.aircraft))
+  // `Report.rebase` refuses an amendment whose base is current, and that has to come before
+  // `repeated_item`. Both can apply, since once a clock has been put back, an older amendment can
+  // show a later time than the current report does.
+  is_superseded = left.id != base_id
+  if is_superseded { check_nothing_repeats(edit tx, own, left) }
+
+  (base, of_aircraft) = load_among(edit tx, signed_reports(), ReportId(base_id)).as_base(base_id)
+  update_owned(edit tx, mechanic.owner, id, superseded => superseded.rebase(base, of_aircraft))
 }
 
 // A refusal here undoes the edit that came before it, along with the rest of the transaction.
@@ -553,10 +545,7 @@ pub fn list(
 ) -> db.Page<Summary> {
   var rows = listed_for(reader, is_of_one_aircraft: aircraft_name is not none)
   if aircraft_name is some(name) {
-    key = names.likeness_key(name)
-    rows = rows.where(
-      "aircraft in (select known.name from aircraft_name known where known.aircraft_key = {key})"
-    )
+    rows = rows.where("aircraft in (select name from {aircraft.spellings_of(name)} alike)")
   }
 
   if status is some(only) { rows = rows.where("status = {only}") }

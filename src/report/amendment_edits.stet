@@ -3,9 +3,11 @@ part of report
 
 // ## Opening
 
-// Whether `base` has this report's own date and saved figures, and its chain's outermost arms.
-pub spec fn Report.is_copied_in(self, base: Base) -> Bool {
+// Whether those have this report's own aircraft, date and saved figures, and its chain's outermost
+// arms.
+pub spec fn Report.is_copied_in(self, base: Base, aircraft: Text) -> Bool {
   sheet = @sheet else return false
+  if sheet.aircraft != aircraft { return false }
   if sheet.signature?.value.signed_at != some(base.signed_at) { return false }
   saved = sheet.outcome() else return false
   match saved {
@@ -25,16 +27,17 @@ pub spec fn Report.is_copied_in(self, base: Base) -> Bool {
   }
 }
 
-// What an amendment of this report starts from. `id` is this one's number.
-pub fn Report.as_base(self, id: Int) -> Base {
+// Returns the base and the aircraft that an amendment takes from this report, as it's opened or
+// moved. `id` is this one's number.
+pub fn Report.as_base(self, id: Int) -> (Base, Name) {
   claim succeeds == (@sheet?.signature is not none)
-  claim if succeeds { result.id == id and @is_copied_in(result) }
+  claim if succeeds { result.0.id == id and @is_copied_in(result.0, result.1) }
 
   sheet = @sheet else fail error.not_found()
   signature = sheet.signature?.value
     else fail error.conflict("only a signed report can be amended", code: "not_signed")
   signed_at = signature.signed_at
-  match sheet.outcome() else panic("a signed report has figures") {
+  base = match sheet.outcome() else panic("a signed report has figures") {
     :weighed(figures) => {
       Figures { nose, left_main, right_main, .. } = figures
       Base {
@@ -50,6 +53,8 @@ pub fn Report.as_base(self, id: Int) -> Base {
       Base { ..earlier, id, signed_at, totals }
     }
   }
+
+  (base, sheet.aircraft)
 }
 
 // `aircraft` is the base's. It isn't checked, since a signed report can be amended whatever it's
