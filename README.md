@@ -277,7 +277,7 @@ Only tested:
   printed rows with exact fractions, up to the largest weighing and amendment allowed.
 - Which report is current and which are an aircraft's, including those that an earlier release saved.
   That an amendment of the current report isn't refused as superseded, and that only one of several
-  that are signed at once succeeds. test/service.py races those, moves and rejections on two copies of
+  that are signed at once succeeds. test/races.py races those, moves and rejections on two copies of
   the server.
 - That a refused signing or rejection changes nothing, which rests on its transaction being undone.
 - That no name reorders the text around it. test/direction.py lays out pages with ICU, with every

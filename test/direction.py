@@ -11,7 +11,8 @@ import shutil
 import subprocess
 import sys
 
-from harness import PORTS, call, joined, log_in, start, stop_all
+from harness import PORTS, joined, start, stop_all
+from shop import Shop, level_weighing
 
 LIBRARY = ctypes.util.find_library("icuuc")
 if not LIBRARY or not shutil.which("psql"):
@@ -63,30 +64,8 @@ def lines_of(page):
     return [text for text in texts if text.strip(" ")]
 
 
-def finished_weighing(mechanic, aircraft):
-    path = f"/weighings/{call(mechanic, 'POST', '/weighings', {'aircraft': aircraft, 'tolerance_lb': 2, 'pitch_deg': 0}, 201)['id']}"
-    for scale, arm, net in [("nose", -10, 300), ("left_main", 55, 600), ("right_main", 55, 600)]:
-        call(mechanic, "PUT", f"{path}/scales/{scale}", {"arm_in": arm, "cg_height_in": 40, "readings": [{"gross_lb": net, "tare_lb": 0}]})
-    call(mechanic, "POST", f"{path}/finish")
-    return path
-
-
-def finished_amendment(mechanic, base):
-    path = f"/weighings/{call(mechanic, 'POST', f'{base}/amend', status=201)['id']}"
-    call(mechanic, "PUT", f"{path}/installed/ELT", {"weight_lb": 0, "arm_in": 9})
-    call(mechanic, "POST", f"{path}/finish")
-    return path
-
-
-def sign(inspector, path):
-    """Returns its JSON and its page."""
-    report = call(inspector, "POST", f"{path}/sign", {"revision": call(inspector, "GET", path)["revision"]})
-    return report, call(inspector, "GET", f"{path}/report")
-
-
-def check_line_of_signing(inspector, path):
-    report, page = sign(inspector, path)
-    lines = lines_of(page)
+def check_line_of_signing(shop, report):
+    lines = lines_of(shop.page(report))
     line = lines[lines.index("Signed by inspector") + 1]
     shown = re.sub("[\u2068\u2069]", "", "".join(line[at] for at in visual_order(line)))
     signature = report["signature"]
@@ -111,8 +90,8 @@ def check_name(line, before, name, after):
         assert printed == re.sub("[\r\n]", " ", name), ascii((printed, name))
 
 
-def check_names(report, page):
-    lines, signature = lines_of(page), report["signature"]
+def check_names(shop, report):
+    lines, signature = lines_of(shop.page(report)), report["signature"]
     for line in lines[:2]:
         check_name(line, f"{'Computed amendment' if 'amends' in report else 'Weighing report'} {report['id']}: ", report["aircraft"], "")
     check_name(lines[lines.index("Mechanic") + 1], "", report["mechanic"], f", opened {report['opened_at'][:10]} (UTC)")
@@ -132,13 +111,13 @@ def jsonb(value):
     return f"$json${json.dumps(value)}$json$::jsonb"
 
 
-def weighing_with_fluids(mechanic, names):
-    path = finished_weighing(mechanic, "N100")
+def weighing_with_fluids(shop, names):
+    report = shop.finished_weighing(level_weighing("N100"))
     save_directly(f"""
         insert into fluid (mechanic_id, weighing_id, name, state, counts_in_empty_weight, weight_lb, arm_in)
         select distinct mechanic_id, id, name, 'aboard', true, 15, 9
-        from weighing, jsonb_array_elements_text({jsonb(names)}) name where id = {path.split('/')[-1]}""")
-    return path
+        from weighing, jsonb_array_elements_text({jsonb(names)}) name where id = {report['id']}""")
+    return report
 
 
 def random_name(rng):
@@ -149,47 +128,49 @@ def random_name(rng):
     return name if name.strip() else random_name(rng)
 
 
-def check_random_names(rng, mechanic, inspector):
+def check_random_names(shop, rng):
     def names():
         return [random_name(rng) for _ in range(100)]
 
     def text():
         return f"({jsonb(random_name(rng))} #>> '{{}}')"
 
-    base = weighing_with_fluids(mechanic, names())
+    base = weighing_with_fluids(shop, names())
     save_directly(f"""
         update weighing set aircraft = {text()}, mechanic = {text()} where status = 'finished';
         update st_member set name = {text()} where login_name = 'ida'""")
-    check_names(*sign(inspector, base))
+    check_names(shop, shop.sign(base))
 
-    path = finished_amendment(mechanic, base)
+    amendment = shop.finished_amendment(base, "ELT", 0, 9)
     equipment = {side: {name: {"weight_lb": 0, "arm_in": 9} for name in names()} for side in ["installed", "removed"]}
     save_directly(f"update weighing set equipment = {jsonb(equipment)}, mechanic = {text()} where status = 'finished'")
-    check_names(*sign(inspector, path))
+    check_names(shop, shop.sign(amendment))
 
 
-def check_every_character(mechanic, inspector):
+def check_every_character(shop):
     """Each one that's right to left is a name by itself, and the rest are put together."""
     chars = [chr(code) for code in range(1, 0x110000) if is_in_unicode_15(code)]
     others = "".join(char for char in chars if not is_right_to_left(char))
     names = [char for char in chars if is_right_to_left(char)] + [others[at:at + 100] for at in range(0, len(others), 100)]
     for at in range(0, len(names), 100):
-        check_names(*sign(inspector, weighing_with_fluids(mechanic, names[at:at + 100])))
+        check_names(shop, shop.sign(weighing_with_fluids(shop, names[at:at + 100])))
+
+
+def main():
+    start(PORTS[0])
+    shop, rng = Shop(), random.Random(1)
+    arabic, hebrew = joined(shop.admin, "سارة", "inspector"), joined(shop.admin, "שרה", "inspector")
+    check_every_character(shop)
+    for _ in range(30):
+        check_random_names(shop, rng)
+
+    base = shop.sign(shop.finished_weighing(level_weighing("N100")), arabic)
+    check_line_of_signing(shop, base)
+    check_line_of_signing(shop, shop.sign(shop.finished_amendment(base, "ELT", 0, 9), arabic))
+    check_line_of_signing(shop, shop.sign(shop.finished_weighing(level_weighing("N100")), hebrew))
 
 
 try:
-    start(PORTS[0])
-    admin = log_in("admin")
-    mechanic, arabic, hebrew = joined(admin, "max", "mechanic"), joined(admin, "سارة", "inspector"), joined(admin, "שרה", "inspector")
-
-    rng, inspector = random.Random(1), joined(admin, "ida", "inspector")
-    check_every_character(mechanic, inspector)
-    for _ in range(30):
-        check_random_names(rng, mechanic, inspector)
-
-    base = finished_weighing(mechanic, "N100")
-    check_line_of_signing(arabic, base)
-    check_line_of_signing(arabic, finished_amendment(mechanic, base))
-    check_line_of_signing(hebrew, finished_weighing(mechanic, "N100"))
+    main()
 finally:
     stop_all()

@@ -6,7 +6,6 @@ import random
 import re
 from concurrent.futures import ThreadPoolExecutor
 from fractions import Fraction
-from threading import Barrier
 from urllib.parse import quote
 
 from exact import SCALES, expected_amendment, expected_amendment_rows, expected_figures, expected_rows
@@ -218,97 +217,6 @@ def check_largest_amendment():
     assert move_and_sign(aircraft, installed, removed, True, lambda: amend_first(renamed(installed), renamed(removed))) == (True, "signed")
 
 
-def race_to_sign(aircraft, inspectors):
-    """Has each inspector sign an amendment of the current report at the same moment, on both copies."""
-    base = current(aircraft)
-    rivals = [draft_amendment(base, {"ELT": {"weight_lb": 3, "arm_in": 40}}, {}) for _ in inspectors]
-    seen = [{"revision": call(mechanic, "POST", f"{path}/finish")["revision"]} for path in rivals]
-    together = Barrier(len(inspectors))
-
-    def sign(i):
-        together.wait()
-        return call(inspectors[i], "POST", f"{rivals[i]}/sign", seen[i], [200, 409], copy=i % 2)
-
-    with ThreadPoolExecutor(len(inspectors)) as pool:
-        replies = list(pool.map(sign, range(len(inspectors))))
-    winner = current(aircraft)
-    assert replies.count(winner) == 1, replies
-    for path, reply in zip(rivals, replies):
-        if reply != winner:
-            assert reply["code"] == "superseded" and reply["error"].endswith(f" {winner['id']}"), reply
-            assert call(mechanic, "GET", path)["status"] == "finished"
-
-
-def race_to_replace(aircraft, inspectors):
-    """Has each inspector sign a weighing at the same moment, on both copies, until all are signed. In each round
-    they all name the report that's current, so only one may replace it."""
-    scales = random_weighing(rng)[2]
-    waiting = [finished_weighing(aircraft, 0, scales, {}) for _ in inspectors]
-    named = {}
-    while waiting:
-        together = Barrier(len(waiting))
-
-        def sign(i):
-            path, revision = waiting[i]
-            together.wait()
-            return call(inspectors[i], "POST", f"{path}/sign", {"revision": revision, **named}, [200, 409], copy=i % 2)
-
-        with ThreadPoolExecutor(len(waiting)) as pool:
-            replies = list(pool.map(sign, range(len(waiting))))
-        winner = current(aircraft)
-        del waiting[replies.index(winner)]
-        replies.remove(winner)
-        for reply in replies:
-            assert reply.get("code") == "newer_report" and reply["error"].endswith(f" {winner['id']}"), reply
-        named = {"replaces": winner["id"]}
-
-
-def race_to_reject(aircraft, inspectors):
-    """One inspector signs an amendment as another rejects it, on the other copy."""
-    base = current(aircraft)
-    path = draft_amendment(base, {"ELT": {"weight_lb": 3, "arm_in": 40}}, {})
-    before = call(mechanic, "POST", f"{path}/finish")
-    requests = [(f"{path}/sign", {"revision": before["revision"]}, [200, 404]), (f"{path}/reject", None, [204, 409])]
-    together = Barrier(2)
-
-    def send(i):
-        together.wait()
-        return call(inspectors[i], "POST", *requests[i], copy=i)
-
-    with ThreadPoolExecutor(2) as pool:
-        signing, rejection = pool.map(send, range(2))
-    if rejection:
-        assert rejection["code"] == "signed" and current(aircraft) == signing, (signing, rejection)
-    else:
-        assert "error" in signing and current(aircraft) == base, signing
-        assert call(mechanic, "GET", path) == {**before, "status": "draft"}
-
-
-def race_to_move_and_sign(aircraft, count):
-    """Each of several rivals is moved and signed, on both copies at once, until all are. No item may be lost."""
-    base = current(aircraft)
-    rivals = [draft_amendment(base, {f"ELT {i}": {"weight_lb": 2**i, "arm_in": 40}}, {}) for i in range(count)]
-    seen = [call(mechanic, "POST", f"{path}/finish")["revision"] for path in rivals]
-    together = Barrier(count)
-
-    def land(i):
-        together.wait()
-        revision = seen[i]
-        for _ in range(count):  # Each of the others can supersede it only once.
-            reply = call(inspector, "POST", f"{rivals[i]}/sign", {"revision": revision}, [200, 409], copy=i % 2)
-            if "code" not in reply:
-                return
-            assert reply["code"] == "superseded", reply
-            revision = call(mechanic, "POST", f"{rivals[i]}/rebase", copy=(i + 1) % 2)["revision"]
-        raise AssertionError(f"{rivals[i]} was never signed")
-
-    with ThreadPoolExecutor(count) as pool:
-        list(pool.map(land, range(count)))
-    before, after, added = base["figures"], current(aircraft)["figures"], 2**count - 1
-    assert after["empty_weight_lb"] == before["empty_weight_lb"] + added, after
-    assert after["moment_lb_in"] == before["moment_lb_in"] + added * 40, after
-
-
 try:
     for port in PORTS:
         start(port)
@@ -328,13 +236,6 @@ try:
     check_random_moves(rng)
     check_largest_amendment()
     check_largest_rejection()
-
-    inspectors = [inspector, joined(admin, "ivo", "inspector")]
-    for n, rivals in enumerate([2, 6] * 10):
-        race_to_replace(f"N8 {n // 3}", inspectors * (rivals // 2))
-        race_to_sign("N12345", inspectors * (rivals // 2))
-        race_to_move_and_sign("N12345", rivals)
-        race_to_reject("N12345", inspectors)
 
     pages = [call(inspector, "GET", f"{path}/report") for path in paths]
 
