@@ -1,17 +1,16 @@
 #!/usr/bin/env python3
 # Runs two copies of the built server on one database, and compares their reports with exact
-# fractions.
+# fractions. It tries drawn reports, and the largest that are allowed.
 import html
 import random
 import re
-from concurrent.futures import ThreadPoolExecutor
 from fractions import Fraction
-from urllib.parse import quote
 
 from exact import SCALES, expected_amendment, expected_amendment_rows, expected_figures, expected_rows
-from harness import PORTS, call, joined, log_in, start, stop_all
+from harness import PORTS, call, start, stop_all
+from shop import Shop, Weighing, path_of
 
-amendments = []  # Those that amend_and_sign has signed, in order.
+# ## Checking one report
 
 
 def printed_rows(page):
@@ -19,37 +18,97 @@ def printed_rows(page):
     return [[html.unescape(row[0])] + [Fraction(cell.replace(",", "")) for cell in row[1:]] for row in rows if row]
 
 
-def finished_weighing(aircraft, pitch, scales, fluids):
-    """Enters a weighing through both copies at once, and returns its path and its revision."""
-    details = {"aircraft": aircraft, "tolerance_lb": 2, "pitch_deg": pitch}
-    path = f"/weighings/{call(mechanic, 'POST', '/weighings', details, 201)['id']}"
-    entries = [(f"{path}/scales/{name}", scale) for name, scale in zip(SCALES, scales)]
-    entries += [(f"{path}/fluids/{quote(name)}", fluid) for name, fluid in fluids.items()]
-    with ThreadPoolExecutor(4) as pool:
-        list(pool.map(lambda i: call(mechanic, "PUT", *entries[i], copy=i % 2), range(len(entries))))
-    if len(fluids) == 100:
-        assert call(mechanic, "PUT", f"{path}/fluids/extra", entries[-1][1], 422)["code"] == "too_many_fluids"
+def weigh_and_sign(shop, weighing):
+    """Checks its JSON and its page, and returns its JSON."""
+    aircraft, pitch, scales, fluids = weighing
+    report = shop.sign(shop.finished_weighing(weighing), copy=1)
+    expected = {"aircraft": aircraft, "tolerance_lb": 2, "pitch_deg": pitch, "mechanic": "max",
+                "scales": dict(zip(SCALES, scales)), "fluids": fluids, "figures": expected_figures(pitch, scales, fluids)}
+    assert {name: report[name] for name in expected} == expected, report
 
-    revision = call(mechanic, "POST", f"{path}/finish")["revision"]
-    assert revision == len(entries) + 2
-    return path, revision
-
-
-def weigh_and_sign(aircraft, pitch, scales, fluids):
-    """Checks its JSON and its page, and returns its path."""
-    path, revision = finished_weighing(aircraft, pitch, scales, fluids)
-    report = call(inspector, "POST", f"{path}/sign", {"revision": revision}, copy=1)
-    entered = {"aircraft": aircraft, "tolerance_lb": 2, "pitch_deg": pitch, "mechanic": "max",
-               "scales": dict(zip(SCALES, scales)), "fluids": fluids}
-    assert {name: report[name] for name in entered} == entered, report
-    assert report["figures"] == expected_figures(pitch, scales, fluids), report
-
-    page = call(mechanic, "GET", f"{path}/report")
+    page = shop.page(report)
     assert printed_rows(page) == expected_rows(pitch, scales, fluids), page
-    return path
+    return report
 
 
-def random_weighing(rng):
+def corrected_arms(weighing):
+    return [weighing["figures"][scale]["arm_in"] for scale in SCALES]
+
+
+def sign_amendment(shop, finished, base, installed, removed, figures, copy):
+    """Checks its JSON and its page, and that it becomes current. Returns its status."""
+    report = shop.sign(finished, copy=copy)
+    expected = {"aircraft": base["aircraft"], "amends": base["id"], "installed": installed, "removed": removed, "figures": figures}
+    assert {name: report[name] for name in expected} == expected, report
+    assert shop.current(base["aircraft"]) == report
+
+    page = shop.page(report)
+    assert printed_rows(page) == expected_amendment_rows(base, installed, removed, figures), page
+    return report["status"]
+
+
+def amend_and_sign(shop, weighing, installed, removed):
+    """Amends the current report, whose chain began with `weighing`. Returns its status or its obstacle."""
+    base = shop.current(weighing["aircraft"])
+    expected = expected_amendment(base["figures"], corrected_arms(weighing), installed, removed)
+    draft = shop.draft_amendment(base, installed, removed)
+    assert (draft.get("figures") or draft["obstacle"]) == expected, (draft, expected)
+    if "obstacle" in draft:
+        assert shop.finish(draft, status=422)["code"] == expected
+        return expected
+    return sign_amendment(shop, shop.finish(draft), base, installed, removed, expected, copy=1)
+
+
+def refused_move(shop, amendment, status):
+    """Checks that it changes nothing, and returns the refusal."""
+    refusal = shop.move(amendment, status)
+    assert shop.show(amendment) == amendment
+    return refusal
+
+
+def move_and_sign(shop, aircraft, installed, removed, is_finished, supersede):
+    """Opens an amendment, has `supersede` sign later reports, and moves it. `supersede` returns the weighing
+    that their chain began with. Returns whether it was finished, and its status, its obstacle or its refusal."""
+    draft = shop.draft_amendment(shop.current(aircraft), installed, removed)
+    if is_finished:
+        shop.finish(draft, status=[200, 422])
+    before = shop.show(draft)
+    is_finished = before["status"] == "finished"
+
+    earlier = len(shop.signed)
+    weighing = supersede()
+    repeats = [(name, other["id"]) for other in shop.signed[earlier:] for side in ["installed", "removed"]
+               for name in before[side] if name in other.get(side, {})]
+    if repeats:
+        refusal = refused_move(shop, before, 409)
+        assert any(f'"{name}"' in refusal["error"] and f" {id} " in refusal["error"] for name, id in repeats), refusal
+        return is_finished, refusal["code"]
+
+    base = shop.current(aircraft)
+    expected = expected_amendment(base["figures"], corrected_arms(weighing), installed, removed)
+    has_figures = isinstance(expected, dict)
+    if is_finished and not has_figures:
+        assert refused_move(shop, before, 422)["code"] == expected
+        return is_finished, expected
+
+    moved = shop.move(before, copy=1)
+    kept = {name: before[name] for name in ["id", "status", "mechanic", "opened_at"]}
+    assert moved == shop.show(before) == {
+        **kept, "installed": installed, "removed": removed, "revision": before["revision"] + 1,
+        "aircraft": base["aircraft"], "amends": base["id"], "figures" if has_figures else "obstacle": expected,
+    }, (moved, expected)
+    assert shop.current(aircraft) == base
+    if not has_figures:
+        return is_finished, expected
+
+    finished = moved if is_finished else shop.finish(moved)
+    return is_finished, sign_amendment(shop, finished, base, installed, removed, expected, copy=0)
+
+
+# ## Drawn reports
+
+
+def random_weighing(rng, aircraft):
     def between(low, high, steps):
         return Fraction(rng.randint(low * steps, high * steps), steps)
 
@@ -63,119 +122,7 @@ def random_weighing(rng):
                 "weight_lb": between(0, 40, 10), "arm_in": between(-20, 60, 100)}
 
     fluids = {f"fluid {n}": fluid() for n in range(rng.randint(0, 4))}
-    return "N12345", between(-10, 10, 100), [scale(400, -30), scale(600, 55), scale(600, 55)], fluids
-
-
-def largest_weighing():
-    readings = [{"gross_lb": 1_000_000, "tare_lb": Fraction(n % 21, 10)} for n in range(100)]
-    scales = [{"arm_in": arm, "cg_height_in": 1_000, "readings": readings} for arm in [-10_000, 10_000, 10_000]]
-    fluid = {"state": "drained", "counts_in_empty_weight": True, "weight_lb": 1_000_000, "arm_in": 10_000}
-    return "🛩" * 100, -45, scales, {f"{n:02}" + "🛢" * 98: fluid for n in range(100)}
-
-
-def check_largest_rejection():
-    path, _ = finished_weighing(*largest_weighing())
-    before = call(inspector, "GET", path)
-    call(inspector, "POST", f"{path}/reject", status=204)
-    assert call(mechanic, "GET", path) == {**before, "status": "draft"}
-
-
-def current(aircraft):
-    return call(mechanic, "GET", f"/current?aircraft={quote(aircraft)}")
-
-
-def draft_amendment(base, installed, removed):
-    """Enters the items through both copies at once, and returns its path."""
-    amendment = call(mechanic, "POST", f"/weighings/{base['id']}/amend", status=201)
-    path = f"/weighings/{amendment['id']}"
-    entries = [(f"{path}/installed/{quote(name)}", item) for name, item in installed.items()]
-    entries += [(f"{path}/removed/{quote(name)}", item) for name, item in removed.items()]
-    with ThreadPoolExecutor(4) as pool:
-        list(pool.map(lambda i: call(mechanic, "PUT", *entries[i], copy=i % 2), range(len(entries))))
-    return path
-
-
-def amend_and_sign(weighing, installed, removed):
-    """Amends that aircraft's current report, checks its JSON and its page, and returns its status or its obstacle."""
-    base = current(weighing["aircraft"])
-    arms = [weighing["figures"][scale]["arm_in"] for scale in SCALES]
-    expected = expected_amendment(base["figures"], arms, installed, removed)
-    path = draft_amendment(base, installed, removed)
-    draft = call(mechanic, "GET", path)
-    assert (draft.get("figures") or draft["obstacle"]) == expected, (draft, expected)
-    if "obstacle" in draft:
-        assert call(mechanic, "POST", f"{path}/finish", status=422)["code"] == expected
-        return expected
-
-    revision = call(mechanic, "POST", f"{path}/finish")["revision"]
-    report = call(inspector, "POST", f"{path}/sign", {"revision": revision}, copy=1)
-    entered = {"aircraft": base["aircraft"], "amends": base["id"], "installed": installed, "removed": removed}
-    assert {name: report[name] for name in entered} == entered and report["figures"] == expected, report
-    assert current(weighing["aircraft"]) == report
-
-    page = call(mechanic, "GET", f"{path}/report")
-    assert printed_rows(page) == expected_amendment_rows(base, installed, removed, expected), page
-    paths.append(path)
-    amendments.append(report)
-    return report["status"]
-
-
-def move_and_sign(aircraft, installed, removed, is_finished, supersede):
-    """Opens an amendment, has `supersede` sign later reports, and moves it. `supersede` returns the weighing
-    that their chain began with. Returns whether it was finished, and its status, its obstacle or its refusal."""
-    path = draft_amendment(current(aircraft), installed, removed)
-    if is_finished:
-        call(mechanic, "POST", f"{path}/finish", status=[200, 422])
-    before = call(mechanic, "GET", path)
-    is_finished = before["status"] == "finished"
-    earlier = len(amendments)
-    weighing = supersede()
-    repeats = [(name, other["id"]) for other in amendments[earlier:] for side in ["installed", "removed"]
-               for name in before[side] if name in other[side]]
-    if repeats:
-        refusal = call(mechanic, "POST", f"{path}/rebase", status=409)
-        assert any(f'"{name}"' in refusal["error"] and f" {id} " in refusal["error"] for name, id in repeats), refusal
-        assert call(mechanic, "GET", path) == before
-        return is_finished, refusal["code"]
-
-    base = current(aircraft)
-    arms = [weighing["figures"][scale]["arm_in"] for scale in SCALES]
-    expected = expected_amendment(base["figures"], arms, installed, removed)
-    has_figures = isinstance(expected, dict)
-    if is_finished and not has_figures:
-        assert call(mechanic, "POST", f"{path}/rebase", status=422)["code"] == expected
-        assert call(mechanic, "GET", path) == before
-        return is_finished, expected
-
-    moved = call(mechanic, "POST", f"{path}/rebase", copy=1)
-    kept = {name: before[name] for name in ["id", "status", "mechanic", "opened_at"]}
-    assert moved == call(mechanic, "GET", path) == {
-        **kept, "installed": installed, "removed": removed, "revision": before["revision"] + 1,
-        "aircraft": base["aircraft"], "amends": base["id"], "figures" if has_figures else "obstacle": expected,
-    }, (moved, expected)
-    assert current(aircraft) == base
-    if not has_figures:
-        return is_finished, expected
-
-    revision = (moved if is_finished else call(mechanic, "POST", f"{path}/finish"))["revision"]
-    report = call(inspector, "POST", f"{path}/sign", {"revision": revision})
-    page = call(mechanic, "GET", f"{path}/report")
-    assert printed_rows(page) == expected_amendment_rows(base, installed, removed, expected), page
-    paths.append(path)
-    return is_finished, report["status"]
-
-
-def check_random_moves(rng):
-    def supersede():
-        weighing = call(mechanic, "GET", weigh_and_sign(rng.choice(["N7 x", "n7  X "]), *random_weighing(rng)[1:]))
-        for _ in range(rng.randint(0, 2)):
-            amend_and_sign(weighing, random_items(rng), random_items(rng))
-        return weighing
-
-    supersede()
-    outcomes = {move_and_sign("N7 x", random_items(rng), random_items(rng), n % 2, supersede) for n in range(40)}
-    assert outcomes >= {(True, "signed"), (False, "signed"), (False, "arm_outside_reactions"),
-                        (True, "repeated_item"), (False, "repeated_item")}, outcomes
+    return Weighing(aircraft, between(-10, 10, 100), [scale(400, -30), scale(600, 55), scale(600, 55)], fluids)
 
 
 def random_items(rng):
@@ -186,62 +133,117 @@ def random_items(rng):
     return {f"item {n}": item() for n in rng.sample(range(8), rng.randint(0, 3))}
 
 
-def check_largest_amendment():
-    """No amendment can take enough off the largest weighing, so one with three fewer fluids is amended too."""
-    def items(weight, arm):
-        return {f"{n:02}" + "📻" * 98: {"weight_lb": weight, "arm_in": arm} for n in range(100)}
-
-    assert amend_and_sign(current("🛩" * 100), items(1_000_000, -10_000), items(1_000_000, 10_000)) == "too_heavy"
-    aircraft, pitch, scales, fluids = largest_weighing()
-    weigh_and_sign(aircraft, pitch, scales, dict(list(fluids.items())[:97]))
-    installed, removed = items(1_000, -10_000), items(995_000, 9_850)
-    assert amend_and_sign(current(aircraft), installed, removed) == "signed"
-
-    def weigh_with(fluid_count):
-        return call(mechanic, "GET", weigh_and_sign(aircraft, pitch, scales, dict(list(fluids.items())[:fluid_count])))
-
-    weigh_with(97)
-    assert move_and_sign(aircraft, installed, removed, True, lambda: weigh_with(100)) == (True, "too_heavy")
-    weigh_with(97)
-    assert move_and_sign(aircraft, installed, removed, True, lambda: weigh_with(97)) == (True, "signed")
-
-    def amend_first(other_installed, other_removed):
-        assert amend_and_sign(weigh_with(97), other_installed, other_removed) == "signed"
-        return weigh_with(97)
-
-    def renamed(items):
-        return {name.replace("📻", "🔋"): item for name, item in items.items()}
-
-    weigh_with(97)
-    assert move_and_sign(aircraft, installed, removed, True, lambda: amend_first(renamed(installed), removed)) == (True, "repeated_item")
-    assert move_and_sign(aircraft, installed, removed, True, lambda: amend_first(renamed(installed), renamed(removed))) == (True, "signed")
+def check_random_weighings(shop, rng):
+    for _ in range(40):
+        weigh_and_sign(shop, random_weighing(rng, "N12345"))
 
 
-try:
-    for port in PORTS:
-        start(port)
-    admin = log_in("admin")
-    mechanic, inspector = joined(admin, "max", "mechanic"), joined(admin, "ida", "inspector")
-
-    rng = random.Random(1)
-    paths = [weigh_and_sign(*random_weighing(rng)) for _ in range(40)] + [weigh_and_sign(*largest_weighing())]
-
+def check_random_amendments(shop, rng):
     outcomes = set()
     for chain in range(10):
         aircraft = f'N{chain}, "NULL" {{\\}}'  # These mean something in an array of Postgres's.
-        weigh_and_sign(aircraft, *random_weighing(rng)[1:])
-        weighing = current(aircraft.lower())
-        outcomes |= {amend_and_sign(weighing, random_items(rng), random_items(rng)) for _ in range(12)}
+        weighing = weigh_and_sign(shop, random_weighing(rng, aircraft))
+        assert shop.current(aircraft.lower()) == weighing
+        outcomes |= {amend_and_sign(shop, weighing, random_items(rng), random_items(rng)) for _ in range(12)}
     assert outcomes == {"signed", "needs_items", "no_weight", "too_heavy", "arm_outside_reactions"}, outcomes
-    check_random_moves(rng)
-    check_largest_amendment()
-    check_largest_rejection()
 
-    pages = [call(inspector, "GET", f"{path}/report") for path in paths]
 
-    # The sessions and the reports outlast both copies.
+def check_random_moves(shop, rng):
+    def supersede():
+        weighing = weigh_and_sign(shop, random_weighing(rng, rng.choice(["N7 x", "n7  X "])))
+        for _ in range(rng.randint(0, 2)):
+            amend_and_sign(shop, weighing, random_items(rng), random_items(rng))
+        return weighing
+
+    supersede()
+    outcomes = {move_and_sign(shop, "N7 x", random_items(rng), random_items(rng), n % 2, supersede) for n in range(40)}
+    assert outcomes >= {(True, "signed"), (False, "signed"), (False, "arm_outside_reactions"),
+                        (True, "repeated_item"), (False, "repeated_item")}, outcomes
+
+
+# ## The largest reports
+
+LONGEST_AIRCRAFT = "🛩" * 100
+
+# No amendment can take enough off a weighing with all 100 of the heaviest fluids.
+AMENDABLE_FLUIDS = 97
+
+
+def largest_weighing(fluid_count=100):
+    readings = [{"gross_lb": 1_000_000, "tare_lb": Fraction(n % 21, 10)} for n in range(100)]
+    scales = [{"arm_in": arm, "cg_height_in": 1_000, "readings": readings} for arm in [-10_000, 10_000, 10_000]]
+    fluid = {"state": "drained", "counts_in_empty_weight": True, "weight_lb": 1_000_000, "arm_in": 10_000}
+    return Weighing(LONGEST_AIRCRAFT, -45, scales, {f"{n:02}" + "🛢" * 98: fluid for n in range(fluid_count)})
+
+
+def most_items(weight, arm, letter="📻"):
+    return {f"{n:02}" + letter * 98: {"weight_lb": weight, "arm_in": arm} for n in range(100)}
+
+
+def largest_refit(installed_letter="📻", removed_letter="📻"):
+    """Returns what's installed and what's removed, which leave figures on a weighing with AMENDABLE_FLUIDS."""
+    return most_items(1_000, -10_000, installed_letter), most_items(995_000, 9_850, removed_letter)
+
+
+def check_largest_amendments(shop):
+    heaviest = weigh_and_sign(shop, largest_weighing())
+    assert amend_and_sign(shop, heaviest, most_items(1_000_000, -10_000), most_items(1_000_000, 10_000)) == "too_heavy"
+    amendable = weigh_and_sign(shop, largest_weighing(AMENDABLE_FLUIDS))
+    assert amend_and_sign(shop, amendable, *largest_refit()) == "signed"
+
+
+def check_largest_moves(shop):
+    def weigh(fluid_count=AMENDABLE_FLUIDS):
+        return weigh_and_sign(shop, largest_weighing(fluid_count))
+
+    def amend_and_weigh(installed, removed):
+        assert amend_and_sign(shop, weigh(), installed, removed) == "signed"
+        return weigh()
+
+    def move_past(supersede):
+        return move_and_sign(shop, LONGEST_AIRCRAFT, *largest_refit(), True, supersede)
+
+    weigh()
+    assert move_past(lambda: weigh(100)) == (True, "too_heavy")
+    weigh()
+    assert move_past(weigh) == (True, "signed")
+    weigh()
+    assert move_past(lambda: amend_and_weigh(*largest_refit("🔋"))) == (True, "repeated_item")
+    assert move_past(lambda: amend_and_weigh(*largest_refit("🔋", "🔋"))) == (True, "signed")
+
+
+def check_largest_rejection(shop):
+    path = path_of(shop.finished_weighing(largest_weighing()))
+    before = call(shop.inspector, "GET", path)
+    call(shop.inspector, "POST", f"{path}/reject", status=204)
+    assert shop.show(before) == {**before, "status": "draft"}
+
+
+# ## The whole run
+
+
+def check_restart(shop):
+    """The sessions and the reports outlast both copies."""
+    pages = [call(shop.inspector, "GET", f"{path_of(report)}/report") for report in shop.signed]
     stop_all()
     start(PORTS[0])
-    assert [call(mechanic, "GET", f"{path}/report") for path in paths] == pages
+    assert [shop.page(report) for report in shop.signed] == pages
+
+
+def main():
+    for port in PORTS:
+        start(port)
+    shop, rng = Shop(), random.Random(1)
+    check_random_weighings(shop, rng)
+    check_random_amendments(shop, rng)
+    check_random_moves(shop, rng)
+    check_largest_amendments(shop)
+    check_largest_moves(shop)
+    check_largest_rejection(shop)
+    check_restart(shop)
+
+
+try:
+    main()
 finally:
     stop_all()
