@@ -74,7 +74,6 @@ Those that are marked "(owner)" were open questions, which the owner decided.
 
 ### Names
 
-- A fluid's or an item's name can't have a slash.
 - An aircraft's, a fluid's or an item's name has to show something, and can't have a control character
   or a mark that changes the text's direction. One that's already saved stays until its mechanic
   changes it, and an amendment takes its base's aircraft just as that's spelled.
@@ -88,8 +87,9 @@ Those that are marked "(owner)" were open questions, which the owner decided.
   but with A to Z taken as lower case, as in "oil", "TKS", "Öl". An amendment's page lists what was
   removed and then what was installed.
 - A right-to-left character is one of Unicode 15's classes R and AL, or a mark that begins right-to-left
-  text. Arabic digits aren't. In an older name that has one, a control that ends a paragraph is printed
-  as a space, and the marks that begin and end an isolate are made to pair up.
+  text. Arabic digits aren't. A name that has none is printed just as it's saved. In an older name that
+  has one, a control that ends a paragraph is printed as a space, and the marks that begin and end an
+  isolate are made to pair up.
 
 ### Signing, moving and rejecting
 

@@ -1,33 +1,60 @@
 # Weighing Report Service
 
-An HTTP service, on Postgres, for three-point aircraft weighings. A mechanic enters scale readings,
-pitch and fluids in a draft, which the service reduces to an empty weight and the arm of its centre
-of gravity. An inspector signs the finished report, which can then be printed and never changes.
-When equipment changes, a mechanic amends the aircraft's current report without weighing it again.
+This service keeps the record of what an aircraft weighs when it's empty, and where it balances. It's
+an HTTP API, and it keeps its data in Postgres.
+
+A mechanic stands the aircraft on three scales, one under the nose and one under each main wheel, and
+enters the readings in a draft. The service works out the empty weight and the arm of the centre of
+gravity. An inspector then signs the finished report, which can be printed and never changes. When
+equipment is installed or removed later, a mechanic amends that report without weighing again.
+
+## The words that it uses
+
+- The **datum** is a fixed point on the aircraft, chosen by its maker, that distances are measured from.
+- An **arm** is a distance behind the datum, in inches, and is negative in front of it. The arm of the
+  centre of gravity is where the aircraft balances.
+- A **moment** is a weight times its arm. The total moment over the total weight is the aircraft's arm.
+- A **reading** has a gross weight, which is what the scale showed, and a **tare**, which is the weight
+  of whatever was on the scale besides the aircraft, such as chocks. The gross less the tare is its net.
+- The **tolerance** is the most that repeat readings at one scale may differ by.
+- A **reaction** is the weight that one wheel bears, at that wheel's arm.
+- The **pitch** is how far the nose pointed up on the scales. The wheels' arms are corrected for it.
+- The **empty weight** has some fluids, such as oil, and not others, such as usable fuel. One that counts
+  but was drained is added back, and one that doesn't count but was aboard is taken out.
+- A **report** is either a **weighing** or an **amendment**. An amendment lists the **items** that were
+  installed and removed since an earlier report, which is its **base**.
 
 ## Running it
 
-Build it with `stet build`, which writes tmp/main. It needs Postgres 14 or later, and makes its own
-tables, which no other program should write to.
+The service needs an empty database in Postgres 14 or later. It makes its own tables, which no other
+program should write to. Put your database's address in the second line:
 
-    export DATABASE_URL=postgres://app:secret@localhost/weighings
-    ADMIN_NAME=admin ADMIN_PASSWORD='choose a long one' tmp/main
+```sh
+stet build
+export DATABASE_URL=postgres://app:secret@localhost/weighings
+ADMIN_NAME=admin ADMIN_PASSWORD='choose a long one' tmp/main
+```
 
 It listens on 127.0.0.1:8080, unless HOST and PORT say otherwise. HOSTS lists the names that it
-answers to. Any number of copies can share the database. This goes from no accounts to a printout:
+answers to. Any number of copies can share the database.
+
+This example goes from no accounts to a printed report and an amendment. Run it in bash, in another
+terminal. It needs Python 3, and curl 7.82 or later.
 
 ```sh
 api() { curl -s -X "$2" "127.0.0.1:8080$3" -H "Authorization: Bearer $1" ${4:+--json "$4"}; echo; }
 field() { python3 -c "import json, sys; print(json.load(sys.stdin)['$1'])"; }
 login() { curl -s 127.0.0.1:8080/login --json "{\"name\": \"$1\", \"password\": \"$2\"}" | field token; }
 
+# The admin invites a mechanic and an inspector, who each choose a password.
 admin=$(login admin 'choose a long one')
 for person in max:mechanic ida:inspector; do
   code=$(api $admin POST /accounts "{\"name\": \"${person%:*}\", \"role\": \"${person#*:}\"}" | field code)
-  curl -s 127.0.0.1:8080/join --json "{\"code\": \"$code\", \"password\": \"three level scales\"}"
+  api '' POST /join "{\"code\": \"$code\", \"password\": \"three level scales\"}"
 done
 max=$(login max 'three level scales'); ida=$(login ida 'three level scales')
 
+# The mechanic weighs the aircraft, with its oil drained.
 w=/weighings/$(api $max POST /weighings '{"aircraft": "N12345", "tolerance_lb": 2, "pitch_deg": 2}' | field id)
 api $max PUT $w/scales/nose '{"arm_in": -10, "cg_height_in": 40, "readings":
   [{"gross_lb": 310.0, "tare_lb": 10}, {"gross_lb": 310.1, "tare_lb": 10}]}'
@@ -37,17 +64,46 @@ done
 api $max PUT $w/fluids/oil '{"state": "drained", "counts_in_empty_weight": true, "weight_lb": 15, "arm_in": -14}'
 api $max POST $w/finish
 
+# The inspector reads it, and signs the revision that they read.
 revision=$(api $ida GET $w | field revision)
 api $ida POST $w/sign "{\"revision\": $revision}"
-api $ida GET $w/report > report.html  # 1,515.0 lb at 40.06 in
+api $ida GET $w/report > report.html
 
+# Later, the mechanic installs an emergency beacon, and starts an amendment.
 base=/weighings/$(api $max GET '/current?aircraft=n12345' | field id)
 a=/weighings/$(api $max POST $base/amend | field id)
-api $max PUT $a/installed/ELT '{"weight_lb": 3, "arm_in": 130}'  # 1,518.0 lb at 40.24 in
+api $max PUT $a/installed/ELT '{"weight_lb": 3, "arm_in": 130}' | field figures
 ```
 
-To upgrade from a build without amendments, stop every copy first. The new build finds each
-aircraft's current report as it starts, and the old one then can't start or sign.
+Open report.html to print the weighing, which comes to 1,515.0 lb at 40.06 in. The last line prints the
+amendment's figures, and it's finished and signed just as the weighing was:
+
+    {'empty_weight_lb': 1518.0, 'moment_lb_in': 61080.0, 'arm_in': 40.24}
+
+### Upgrading
+
+Stop every copy of the old build before you start the new one, which updates the database by itself.
+An older copy that's left running goes by its own rules, so it skips any newer refusal, such as
+`newer_report` or `repeated_item`, and nothing warns you. Only a build from before amendments is shut
+out, and can neither start nor sign on the updated database.
+
+### Restoring a backup
+
+Back up the database with Postgres's own tools, such as `pg_dump`. A restored database has forgotten
+all that happened since. So it would give out report numbers that are already on printouts, and
+sessions that have ended would work again. Before you start any copy on it, run these two statements:
+
+```sql
+update public.st_origin set is_copy = true;
+select setval('weighing_id_seq', greatest(100000, last_value)) from weighing_id_seq;
+```
+
+The first has the next start end every session and invitation. The second has new reports numbered
+after 100,000. In its place, put a number that's well above any that the lost database gave out.
+
+Then do again what was lost. Disable the accounts that had been disabled since the backup, and have
+people change the passwords that they had changed, since the old ones work again. Enter and sign the
+lost reports again, in order, or `/current` will give an aircraft's older figures.
 
 ## The API
 
@@ -81,9 +137,13 @@ of gravity is above that wheel's contact point, and a corrected arm is
 
 A report is a weighing or an amendment, and its `status` is `draft`, `finished` or `signed`.
 Inspectors don't see drafts. A mechanic reads their own reports and anyone's signed ones, but lists
-only their own unless they give an `aircraft`. A refusal has an `error`, and these have a `code` too:
+only their own unless they give an `aircraft`. The /weighings routes are for both kinds of report.
+
+A refusal has an `error`, and these have a `code` too:
 
 - 400 for an invitation: `bad_name`, as when a name has both a Latin letter and a Cyrillic or Greek one.
+- 400 for a path: `odd_path`. A fluid's or an item's name can't have a slash, even as `%2F`, so write
+  "NAV/COM" another way, such as "NAV-COM".
 - 403 for disabling or enabling an admin: `outranked`.
 - 422 for an entry: `negative_net`, `readings_disagree`, `too_many_fluids`, `unprintable_name`,
   `similar_fluid`, `too_many_items`, `similar_item`.
@@ -98,12 +158,16 @@ the saved name. Names are alike if they differ only in case, in white space at t
 kind or amount of it between words, in invisible characters, or in whether an accented letter is one
 character or two. A weighing that already has two alike names keeps and counts both.
 
-A write to a weighing that's sent again with the same `idempotency-key` header isn't done twice.
+A write to a report that's sent again with the same `idempotency-key` header isn't done twice.
 
 ## Amendments and the current report
 
 Reports are of the same aircraft if their aircraft's names are alike, and its current report is the
-one that was signed last. So a new weighing replaces everything before it, once it's signed.
+one that was signed last. So a new weighing replaces everything before it, once it's signed. Spell an
+aircraft's name the same way each time, since "N600" and "N-600" aren't alike.
+
+A superseded report's page doesn't say that it's superseded, because a signed page never changes.
+Before you rely on a printout, check that its number is the `id` that `GET /current` gives.
 
 If the current report was signed after a weighing was opened, only a person knows which of them is
 right. So signing that weighing gets `newer_report`, after any other refusal, and the `error` ends with
@@ -138,7 +202,7 @@ with that code. Reopen it, and it moves as a draft that shows the obstacle.
 that aircraft that was signed after its base. The `error` gives that item, as the mover spelled it, and
 that amendment's number. If the change really was made twice, clear the item, move, and enter it again.
 
-Those two refusals have limits, which are left to the mechanic and the inspector:
+`newer_report` and `repeated_item` have limits, which are left to the mechanic and the inspector:
 
 - The service can't tell what was aboard at a weighing. An amendment that's moved onto a new weighing
   counts its items again if they'd already been installed or removed by then.
@@ -178,6 +242,28 @@ other admin until it's changed again.
 
 ## What's proved, and what's only tested
 
+A proof covers every input, and a test covers only those that it tries. `stet prove --thorough` checks
+the proofs, and `stet test --thorough --scripts` runs the tests. In short, these things are proved:
+
+- Readings that disagree, or that have a negative net weight, are refused.
+- Given the wheels' corrected arms, a report's weight, moment and arm are what its entries come to, and
+  no route saves an arm that's outside the wheels'.
+- No route changes a signed report, and a report is signed only at the revision that its inspector gave.
+- An amendment is signed only on the report that the database says is current, and a move alters none
+  of its items.
+
+These things are only tested:
+
+- The arms are corrected rightly for pitch.
+- The database loads and saves reports, and knows which is current, even when several people act at once.
+- The JSON and the printed page show the right numbers, and a signed page stays the same.
+- Drafts are private, each route is for the right role, and accounts and sessions work as described.
+- The right names count as alike, and a move that repeats an item is refused.
+
+The rest of this section gives the details.
+
+### What's proved
+
 The proofs cover what happens to a report between loading it and saving it, and they share these
 limits:
 
@@ -187,7 +273,7 @@ limits:
   writes, or a report that already broke the rule when it was loaded.
 - They don't show that a request gets an answer, or that what was entered is true of the aircraft.
 
-Proved about a weighing's figures:
+#### A weighing's figures
 
 - A set of readings is accepted exactly when no net weight is negative and all are within the
   tolerance of each other. No route can leave a weighing with any other set.
@@ -201,7 +287,7 @@ Proved about a weighing's figures:
 - Without fluids, the arm always comes out between the three corrected arms. Fluids can push it
   outside, so it's checked each time, and no route can save an arm that's outside.
 
-Proved about an amendment's figures:
+#### An amendment's figures
 
 - An amendment keeps a copy of its base's figures, date of signing and aircraft, and of the outermost
   corrected arms of the weighing that its chain began with. Opening or moving it copies those exactly,
@@ -210,14 +296,14 @@ Proved about an amendment's figures:
   rounded half to even, and no route can save one that's outside those outermost arms.
 - A draft shows those figures, or else the first obstacle that applies.
 
-Proved about the figures of both:
+#### The figures of both
 
 - No route can save figures other than those of the report's entries. A finished or signed report
   shows its saved figures, which aren't worked out again.
 - The weights and the moments in the rows of the printed weight and balance table add up to the
   report's totals.
 
-Proved about editing:
+#### Editing
 
 - A valid change to a draft's details, scales, fluids or items is accepted, takes effect, and leaves
   the other entries alone. The details count as one entry here, so it's only tested that a `PATCH` of
@@ -235,7 +321,7 @@ Proved about editing:
 - A move keeps the status, and never loses, adds or alters an item. It changes no other report, and
   one that's refused changes nothing.
 
-Proved about signing:
+#### Signing
 
 - Every edit or move makes a new revision. A report is signed only if it's finished and the inspector
   gives its latest revision.
@@ -249,7 +335,7 @@ Proved about signing:
   signed. Finding their name, and the date of signing, are only tested.
 - Nothing that a mechanic does signs a report, or gives it a signature.
 
-Proved about names and roles:
+#### Names and roles
 
 - No route enters an unprintable name for a weighing's aircraft, a fluid or an item.
 - No route adds a fluid to a weighing, or an item to a list, that already has one with an alike name.
@@ -261,7 +347,7 @@ Proved about names and roles:
 - A route for inspectors lets in only inspectors, one for mechanics only mechanics, and one for both
   nobody else. Which route is for whom, and which role a session has, are only tested.
 
-Checked at run time, and tested:
+### What's checked as it runs, and tested
 
 - Each save tests again that the weighing's readings agree.
 - The database refuses another program's `insert`, `update`, `delete` or `truncate` that would change
@@ -269,25 +355,25 @@ Checked at run time, and tested:
   turning them off, or from altering or dropping a table. They don't protect an unsigned report, or
   the tables of aircraft's names and current reports.
 
-Only tested:
+### What's only tested
 
-- The correction for pitch, which uses a floating-point tangent. It's compared with the lever rule on
-  a tilted body.
-- The JSON and the printed page. test/service.py compares the built server's entries, figures and
-  printed rows with exact fractions, up to the largest weighing and amendment allowed.
-- Which report is current and which are an aircraft's, including those that an earlier release saved.
-  That an amendment of the current report isn't refused as superseded, and that only one of several
-  that are signed at once succeeds. test/races.py races those, moves and rejections on two copies of
-  the server.
-- That a refused signing or rejection changes nothing, which rests on its transaction being undone.
-- That no name reorders the text around it. test/direction.py lays out pages with ICU, with every
-  character and with drawn names, and is skipped without ICU or psql. No browser is used.
-- That a signed report goes on printing as it did. The page is made afresh each time, so src/golden/
-  holds a weighing and an amendment as they were first saved, each with its whole page and its JSON.
-- That drafts are private. Another mechanic and an inspector call every route with a draft there and
-  with it discarded, and get the same replies. How long a reply takes isn't compared.
-- That only a report's own mechanic edits, reopens, moves or discards it, and who may read a finished
-  or a signed one.
-- Signing in and invitations, how long each lasts, that only an admin manages accounts, that a role is
-  for good, and that starting the service enables no account and changes no password.
-- Loading, saving and locking, with races, retries and restarts.
+- The correction for pitch uses a floating-point tangent. It's compared with the lever rule on a tilted
+  body.
+- The JSON and the printed page have the right entries, figures and rows. test/service.py compares the
+  built server's with exact fractions, up to the largest weighing and amendment allowed.
+- The right report is current, and the right ones are listed as an aircraft's, including those that an
+  earlier release saved. An amendment of the current report isn't refused as superseded.
+- Of several rival reports that are signed at once, only one succeeds. test/races.py races signings,
+  moves and rejections on two copies of the server.
+- A refused signing or rejection changes nothing. That rests on its transaction being undone.
+- No name reorders the text around it. test/direction.py lays out pages with ICU, with every character
+  and with drawn names, and is skipped without ICU or psql. No browser is used.
+- A signed report goes on printing as it did. The page is made afresh each time, so src/golden/ holds a
+  weighing and an amendment as they were first saved, each with its whole page and its JSON.
+- Drafts are private. Another mechanic and an inspector call every route with a draft there and with it
+  discarded, and get the same replies. How long a reply takes isn't compared.
+- Only a report's own mechanic edits, reopens, moves or discards it, and only the right people read a
+  finished or a signed one.
+- Sessions and invitations work, and last as long as they should. Only an admin manages accounts, a role
+  is for good, and starting the service enables no account and changes no password.
+- Reports are loaded, saved and locked rightly, through races, retries and restarts.
